@@ -1,0 +1,36 @@
+// water --listen HOST:PORT --data FOLDER
+//
+// A UDP server that tells drip irrigation valves how long to open. README.md has the protocol.
+import cli
+import error
+import net
+import serving
+import system
+import tasks
+import server/saved_state
+import ./state { database }
+import ./talk
+
+data Options is cli.Cli {
+  listen: net.Address,  // where datagrams arrive
+  data: cli.File,       // the folder that keeps the diary
+}
+
+fn serve_until_stopped(address: net.Address) {
+  _serving = serving.begin()
+  socket = net.listen_udp(address.host, address.port)
+  Console.line("ready")
+  was_told_to_stop =
+    tasks.cancel_when(() => talk.serve(socket), () => { _ = Signal.wait_for_term() })
+  if not was_told_to_stop { fail error.other("the socket failed") }
+}
+
+// The exit code is 2 for a bad setting, 3 if the data is in use, 4 if it's damaged, and 1 for any
+// other failure.
+fn main() {
+  system.private_file_modes()
+  options = cli.read<Options>("water")
+  with saved_state.Store = database.open_in(options.data.path()) {
+    database.upkeep().run(() => serve_until_stopped(options.listen))
+  }
+}

@@ -1,0 +1,75 @@
+// These tests run the real main on a simulated network, disk and clock.
+import time
+import server/scenarios { checkpoint, move_clock, power_loss, send_sigterm, set_disk_fault, start }
+
+with scenarios
+
+// The scene begins at 05:00 UTC on 1 July 2027.
+fn with_server(scene: fn()) {
+  scenarios.run(main, settings: ["--listen", "127.0.0.1:8090", "--data", "data"], () => {
+    dawn = time.parse("2027-07-01T05:00:00Z") else panic("that's a time")
+    move_clock(dawn - Clock.now())
+    scene()
+  })
+}
+
+// Returns the reply, which is empty if there wasn't one.
+fn send(request: Str, client: Str = "client") -> Text {
+  scenarios.udp_connect_to(client, scenarios.port)
+  scenarios.write_bytes(client, request, 2s).bytes().utf8_lossy()
+}
+
+test "a weather reading can be repeated or corrected, but an old one doesn't come back" {
+  with_server(() => {
+    expect send("WEATHER 2027-06-30 1 0 5.2") == "OK"
+    expect send("WEATHER 2027-06-30 1 0 5.2") == "OK"
+    expect send("WEATHER 2027-06-30 1 3 5.2") == "ERR stale 1"
+    expect send("WEATHER 2027-06-30 2 3 5.2") == "OK"
+    expect send("WEATHER 2027-06-30 1 0 5.2") == "ERR stale 2"
+  })
+}
+
+test "weather is taken for today, but not for tomorrow" {
+  with_server(() => {
+    expect send("WEATHER 2027-07-01 1 0 5") == "OK"
+    expect send("WEATHER 2027-07-02 1 0 5") == "ERR future"
+  })
+}
+
+test "a bad request is refused, and anything else gets no reply" {
+  with_server(() => {
+    for arguments in [
+      "",
+      "2027-02-30 1 0 5",
+      "2027-06-30 0 0 5",
+      "2027-06-30 1 -1 5",
+      "2027-06-30 1 0 50.001",
+      "2027-06-30 1 0.0001 5",
+      "2027-06-30 1 0 5 6",
+    ] {
+      expect send("WEATHER {arguments}") == "ERR malformed"
+    }
+
+    expect send("ERR malformed") == ""
+  })
+}
+
+test "a confirmed reading survives a power failure, and one that can't be saved isn't confirmed" {
+  with_server(() => {
+    expect send("WEATHER 2027-06-30 2 0 5") == "OK"
+    power_loss()
+    start([])
+    expect send("WEATHER 2027-06-30 1 0 5") == "ERR stale 2"
+
+    set_disk_fault(:full)
+    expect send("WEATHER 2027-06-30 3 0 5") == "ERR down"
+  })
+}
+
+test "a shutdown is clean" {
+  with_server(() => {
+    since = checkpoint()
+    send_sigterm()
+    expect since.exit_codes() == [0]
+  })
+}

@@ -1,0 +1,68 @@
+// Answers datagrams. A request gets its reply only once what it changed is on disk.
+import error
+import net
+import tasks
+import time
+import server/rules
+import ./protocol { Request }
+import ./refusal { Refusal }
+import ./state { database, State }
+import ./units { Day }
+
+const max_datagram_size = 1_200  // This fits in one packet on any network.
+
+data Datagram { sender: net.Peer, bytes: List<u8> }
+
+// Gives each datagram a task of its own. Returns true if it was canceled, and false if the socket
+// failed.
+pub fn serve(socket: net.Socket) -> Bool {
+  tasks.workers<Datagram>(
+    limits: tasks.request_limits,
+    () => next_datagram(socket),
+    datagram => {
+      // If the reply is lost, the sender asks again.
+      if reply_to(datagram.bytes) is some(reply) { _ = Udp.reply(socket, datagram.sender, reply) }
+    },
+  )
+  tasks.is_canceled()
+}
+
+fn next_datagram(socket: net.Socket) -> tasks.Next<Datagram> {
+  var bytes = List<u8>()
+  match Udp.receive(socket, edit bytes, max_datagram_size) {
+    :ok(_, sender) => :ok(Datagram { sender, bytes })
+    :refused | :timed_out => :not_yet
+    :closed | :canceled | :malformed => :done
+  }
+}
+
+// Only a request gets a reply. Two servers that answered each other's errors would never stop.
+fn reply_to(datagram: [u8]) -> Text? {
+  line = try datagram.utf8()
+  request = try (protocol.parse(line) catch refusal { return protocol.refusal_line(refusal) })
+  respond(request) catch e {
+    match e {
+      Refusal(refusal) => protocol.refusal_line(refusal)
+      error.Error(failure) => {
+        Log.line("can't save a change: {failure}")
+        "ERR down"
+      }
+    }
+  }
+}
+
+fn respond(request: Request) -> Text {
+  database.change(rules.no_caller(), (state, tx) => {
+    carry_out(edit state, time.date(tx.now).day_number(), request)
+  })
+}
+
+fn carry_out(edit state: State, today: Day, request: Request) -> Text {
+  match request {
+    :weather(day, reading) => {
+      if day > today { fail Refusal.future }
+      state.record_weather(day, reading)
+      "OK"
+    }
+  }
+}

@@ -1,0 +1,19 @@
+// Quantities and their ranges. Each range is checked once, where a number is read.
+import time
+
+pub type Day = time.DayNumber
+
+// A depth of water. It's exact to a micrometer, which is a milliliter on each square meter.
+pub type Millimeters = Decimal(3)
+
+// A day's rain. The most ever measured is 1,825 mm.
+pub type Rain = Millimeters where 0 <= it <= 2_000
+
+// A day's reference evapotranspiration (ET0), which is what a well-watered lawn would use.
+pub type Evaporation = Millimeters where 0 <= it <= 50
+
+// Datagrams can be repeated and reordered, so a correction has a higher number than what it
+// replaces.
+pub type Revision = Int where it >= 1
+
+pub fn date_of(day: Day) -> time.Date { time.Date.from_day_number(day) }
