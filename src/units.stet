@@ -3,6 +3,11 @@ import time
 
 pub type Day = time.DayNumber
 
+pub type Percent = Int where 0 <= it <= 100
+
+// The balance is kept in whole milliliters, so it adds up exactly.
+pub type Milliliters = Int where 0 <= it <= 10_000_000_000_000
+
 // A depth of water. It's exact to a micrometer, which is a milliliter on each square meter.
 pub type Millimeters = Decimal(3)
 
