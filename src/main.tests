@@ -1,12 +1,17 @@
 // These tests run the real main on a simulated network, disk and clock.
 import time
 import server/scenarios { checkpoint, move_clock, power_loss, send_sigterm, set_disk_fault, start }
+import ./samples
 
 with scenarios
 
+const settings: [Str] = [
+  "--listen", "127.0.0.1:8090", "--orchard", "orchard.json", "--data", "data",
+]
+
 // The scene begins at 05:00 UTC on 1 July 2027.
 fn with_server(scene: fn()) {
-  scenarios.run(main, settings: ["--listen", "127.0.0.1:8090", "--data", "data"], () => {
+  scenarios.run(main, settings: settings, files: [("orchard.json", samples.orchard_json)], () => {
     dawn = time.parse("2027-07-01T05:00:00Z") else panic("that's a time")
     move_clock(dawn - Clock.now())
     scene()
@@ -33,6 +38,15 @@ test "weather is taken for today, but not for tomorrow" {
   with_server(() => {
     expect send("WEATHER 2027-07-01 1 0 5") == "OK"
     expect send("WEATHER 2027-07-02 1 0 5") == "ERR future"
+  })
+}
+
+test "the day begins at the orchard's own midnight" {
+  with_server(() => {
+    move_clock(16h + 59m)
+    expect send("WEATHER 2027-07-02 1 0 5") == "ERR future"
+    move_clock(1m)
+    expect send("WEATHER 2027-07-02 1 0 5") == "OK"
   })
 }
 
@@ -71,5 +85,12 @@ test "a shutdown is clean" {
     since = checkpoint()
     send_sigterm()
     expect since.exit_codes() == [0]
+  })
+}
+
+test "the server doesn't start with a bad orchard file" {
+  scenarios.run(main, autostart: false, files: [("orchard.json", "[]")], () => {
+    outcome = scenarios.run_command(settings.join(" "))
+    expect outcome.exit_code == 2 and outcome.stderr.contains("orchard.json")
   })
 }

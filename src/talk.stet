@@ -2,8 +2,8 @@
 import error
 import net
 import tasks
-import time
 import server/rules
+import ./orchard { Orchard }
 import ./protocol { Request }
 import ./refusal { Refusal }
 import ./state { database, State }
@@ -15,13 +15,15 @@ data Datagram { sender: net.Peer, bytes: List<u8> }
 
 // Gives each datagram a task of its own. Returns true if it was canceled, and false if the socket
 // failed.
-pub fn serve(socket: net.Socket) -> Bool {
+pub fn serve(socket: net.Socket, orchard: Orchard) -> Bool {
   tasks.workers<Datagram>(
     limits: tasks.request_limits,
     () => next_datagram(socket),
     datagram => {
       // If the reply is lost, the sender asks again.
-      if reply_to(datagram.bytes) is some(reply) { _ = Udp.reply(socket, datagram.sender, reply) }
+      if reply_to(orchard, datagram.bytes) is some(reply) {
+        _ = Udp.reply(socket, datagram.sender, reply)
+      }
     },
   )
   tasks.is_canceled()
@@ -37,10 +39,10 @@ fn next_datagram(socket: net.Socket) -> tasks.Next<Datagram> {
 }
 
 // Only a request gets a reply. Two servers that answered each other's errors would never stop.
-fn reply_to(datagram: [u8]) -> Text? {
+fn reply_to(orchard: Orchard, datagram: [u8]) -> Text? {
   line = try datagram.utf8()
   request = try (protocol.parse(line) catch refusal { return protocol.refusal_line(refusal) })
-  respond(request) catch e {
+  respond(orchard, request) catch e {
     match e {
       Refusal(refusal) => protocol.refusal_line(refusal)
       error.Error(failure) => {
@@ -51,9 +53,9 @@ fn reply_to(datagram: [u8]) -> Text? {
   }
 }
 
-fn respond(request: Request) -> Text {
+fn respond(orchard: Orchard, request: Request) -> Text {
   database.change(rules.no_caller(), (state, tx) => {
-    carry_out(edit state, time.date(tx.now).day_number(), request)
+    carry_out(edit state, orchard.day_at(tx.now), request)
   })
 }
 

@@ -21,4 +21,13 @@ pub type Evaporation = Millimeters where 0 <= it <= 50
 // replaces.
 pub type Revision = Int where it >= 1
 
+pub type SquareMeters = Int where 1 <= it <= 1_000_000
+
+// The name of a block or of a stage of growth, which has to be one word of the protocol.
+pub type Name = Text where is_name(it), "has to be 1 to 32 of a-z, 0-9 and -"
+
+fn is_name(text: Str) -> Bool {
+  1 <= text.size <= 32 and text.bytes.all(c => c is 'a'..='z' | '0'..='9' | '-')
+}
+
 pub fn date_of(day: Day) -> time.Date { time.Date.from_day_number(day) }

@@ -1,0 +1,24 @@
+// A crop's stages of growth, which repeat every year.
+import time
+import ./units { Name }
+
+// The crop's use of water, as a multiple of the reference evaporation.
+pub type Coefficient = Decimal(2) where 0 <= it <= 2
+
+// A stage begins on this day of this month, and lasts until the next one does.
+pub data Stage { name: Name, month: time.Month, day: time.Day, coefficient: Coefficient }
+  where time.Date.of(2000, month, day) is not none, "has to begin on a day of the calendar"
+
+pub type Crop = List<Stage> where is_in_order(it), "needs a stage or more, in the calendar's order"
+
+fn is_in_order(stages: [Stage]) -> Bool {
+  stages.size >= 1 and every i in 1..stages.size {
+    (stages[i - 1].month, stages[i - 1].day) < (stages[i].month, stages[i].day)
+  }
+}
+
+// Until the year's first stage begins, the crop is still in last year's final one.
+pub fn stage_on(crop: Crop, date: time.Date) -> read Stage {
+  latest = crop.find_last_where(stage => (stage.month, stage.day) <= (date.month, date.day))
+  crop[latest else crop.size - 1]
+}

@@ -1,0 +1,84 @@
+// Reads the JSON file that describes the orchard. README.md explains its fields.
+import error
+import json { Json }
+import time
+import ./crop { Crop }
+import ./orchard { Block, Orchard, UtcOffset }
+import ./soil { Layer, max_layers, Soil }
+import ./units { Evaporation, Name, Percent, SquareMeters }
+
+// These limits only keep a slip of the finger from slowing the server down.
+const max_blocks = 500
+const earliest_year = 2000
+
+type LayerDepth = Int where 1 <= it <= 5_000
+type Holding = Int where 1 <= it <= 100
+
+data LayerEntry { depth_mm: LayerDepth, holds_percent: Holding, roots_percent: Percent }
+
+data BlockEntry {
+  name: Name,
+  crop: Text,
+  start: time.Date,
+  start_percent: Percent,
+  area_m2: SquareMeters,
+  wetted_m2: SquareMeters,
+  layers: List<LayerEntry>,
+}
+
+data OrchardFile {
+  utc_offset_minutes: UtcOffset,
+  usual_evaporation_mm: [Evaporation; 12],
+  crops: Map<Text, Crop>,
+  blocks: List<BlockEntry>,
+}
+
+OrchardFile is Json
+
+pub fn parse(contents: [u8]) -> Orchard {
+  file = json.decode_strict<OrchardFile>(contents)
+  if file.blocks.size > max_blocks { fail error.other("there are over {max_blocks} blocks") }
+  for entry in file.blocks {
+    if file.blocks.count(other => other.name == entry.name) > 1 {
+      fail entry.mistake("another block has the same name")
+    }
+  }
+
+  Orchard {
+    utc_offset: file.utc_offset_minutes,
+    usual_evaporation: file.usual_evaporation_mm,
+    blocks: file.blocks.map(entry => entry.block(file.crops)),
+  }
+}
+
+fn BlockEntry.mistake(self, problem: LogLine) -> error.Error {
+  error.other("block {@name}: {problem}")
+}
+
+fn BlockEntry.block(self, crops: Map<Text, Crop>) -> Block {
+  if @wetted_m2 > @area_m2 { fail @mistake("wetted_m2 is more than area_m2") }
+  if @start.year < earliest_year { fail @mistake("it starts before {earliest_year}") }
+  Block {
+    name: @name,
+    crop: crops.get(@crop) else fail @mistake("its crop isn't in crops"),
+    area: @area_m2,
+    wetted: @wetted_m2,
+    start: @start.day_number(),
+    soil_at_start: @soil(),
+  }
+}
+
+fn BlockEntry.soil(self) -> Soil {
+  if @layers.size > max_layers { fail @mistake("it has over {max_layers} layers") }
+  if @layers.sum(layer => layer.roots_percent) != 100 {
+    fail @mistake("its layers' roots_percent don't add up to 100")
+  }
+
+  layers = @layers.map(layer => {
+    // A millimeter of soil on a square meter is 1,000 ml, so each percent of it is 10 ml.
+    capacity = layer.depth_mm * @wetted_m2 * layer.holds_percent * 10
+    Layer { capacity, water: capacity * @start_percent / 100, roots: layer.roots_percent }
+  })
+
+  Soil { layers }
+}

@@ -1,0 +1,35 @@
+import ./samples
+
+const example: [u8] = embed "../example/orchard.json"
+
+test "the example is a valid orchard" { expect parse(example).blocks.size == 2 }
+
+test "a layer's capacity comes from its depth and the wetted area" {
+  expect samples.orchard().blocks[2].soil_at_start.layers == [
+    Layer { capacity: 3_000_000, water: 2_400_000, roots: 60 },
+    Layer { capacity: 2_000_000, water: 1_600_000, roots: 40 },
+  ]
+}
+
+// Returns what's said of the sample once `right` has been changed to `wrong`.
+fn complaint(right: Str, wrong: Str) -> Text {
+  _ = parse(samples.orchard_json.replace(right, wrong)) catch e { return "{e}" }
+  "nothing"
+}
+
+test "a mistake in the file is named" {
+  for (right, wrong, words) in [
+    (`"damp"`, `"wet"`, "same name"),
+    (`"damp"`, `"Damp one"`, "a-z"),
+    (`"crop": "pear"`, `"crop": "plum"`, "its crop"),
+    (`"wetted_m2": 50`, `"wetted_m2": 101`, "more than area_m2"),
+    (`"wetted_m2": 50`, `"wetted_m2": 0`, "wetted_m2"),
+    (`"roots_percent": 40`, `"roots_percent": 39`, "add up to 100"),
+    ("2027-06-28", "0027-06-28", "before 2000"),
+    (`"month": 11`, `"month": 5`, "calendar's order"),
+    (`"day": 29`, `"day": 31`, "day of the calendar"),
+    (`"area_m2"`, `"acres": 1, "area_m2"`, "isn't allowed here"),
+  ] {
+    expect complaint(right, wrong).contains(words)
+  }
+}
