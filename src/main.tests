@@ -34,6 +34,28 @@ test "a weather reading can be repeated or corrected, but an old one doesn't com
   })
 }
 
+test "the balance corrects itself as missing weather turns up" {
+  with_server(() => {
+    expect send("STATUS wet")
+      == "BLOCK 2027-07-01 stage=fruit water=4000 room=1000 layers=80,80 missing=3 first_missing=2027-06-28"
+    expect send("WEATHER 2027-06-30 1 0 6") == "OK"
+    expect send("WEATHER 2027-06-28 1 0 2") == "OK"
+    expect send("STATUS wet")
+      == "BLOCK 2027-07-01 stage=fruit water=3900 room=1100 layers=78,78 missing=1 first_missing=2027-06-29"
+    expect send("WEATHER 2027-06-29 1 1 3") == "OK"
+    expect send("STATUS wet")
+      == "BLOCK 2027-07-01 stage=fruit water=4050 room=950 layers=81,80 missing=0"
+  })
+}
+
+test "a block has no balance unless it's in the orchard and has started" {
+  with_server(() => {
+    expect send("STATUS swamp") == "ERR unknown_block"
+    move_clock(-24h * 4)
+    expect send("STATUS wet") == "ERR not_started"
+  })
+}
+
 test "weather is taken for today, but not for tomorrow" {
   with_server(() => {
     expect send("WEATHER 2027-07-01 1 0 5") == "OK"

@@ -1,6 +1,7 @@
 // What doesn't change while the server runs: the blocks, their soil and their crops.
 import time
 import ./crop { Crop }
+import ./refusal { Refusal }
 import ./soil { Soil }
 import ./units { Day, Evaporation, Name, SquareMeters }
 
@@ -10,16 +11,20 @@ pub type UtcOffset = Int where -12 * 60 <= it <= 14 * 60  // In minutes.
 pub data Block {
   name: Name,
   crop: Crop,
-  area: SquareMeters,    // The crop uses water over all of this,
+  area: SquareMeters,  // The crop uses water over all of this,
   wetted: SquareMeters,  // and draws it from the soil under this, which the drippers reach.
+  usual_evaporation: [Evaporation; 12],  // For each month, to stand in for a missing reading.
   start: Day,
   soil_at_start: Soil,
 }
 
-pub data Orchard {
-  utc_offset: UtcOffset,
-  usual_evaporation: [Evaporation; 12],  // For each month, to stand in for a missing reading.
-  blocks: List<Block>,
-}
+pub data Orchard { utc_offset: UtcOffset, blocks: List<Block> }
 
 pub fn Orchard.day_at(self, now: Moment) -> Day { time.date(now + 1m * @utc_offset).day_number() }
+
+// Finds a block whose balance has begun.
+pub fn Orchard.block(self, name: Name, today: Day) -> read Block fails Refusal {
+  block = @blocks.first_where(block => block.name == name) else fail :unknown_block
+  if today < block.start { fail :not_started }
+  block
+}

@@ -46,8 +46,7 @@ pub fn parse(contents: [u8]) -> Orchard {
 
   Orchard {
     utc_offset: file.utc_offset_minutes,
-    usual_evaporation: file.usual_evaporation_mm,
-    blocks: file.blocks.map(entry => entry.block(file.crops)),
+    blocks: file.blocks.map(entry => entry.block(file)),
   }
 }
 
@@ -55,14 +54,15 @@ fn BlockEntry.mistake(self, problem: LogLine) -> error.Error {
   error.other("block {@name}: {problem}")
 }
 
-fn BlockEntry.block(self, crops: Map<Text, Crop>) -> Block {
+fn BlockEntry.block(self, file: OrchardFile) -> Block {
   if @wetted_m2 > @area_m2 { fail @mistake("wetted_m2 is more than area_m2") }
   if @start.year < earliest_year { fail @mistake("it starts before {earliest_year}") }
   Block {
     name: @name,
-    crop: crops.get(@crop) else fail @mistake("its crop isn't in crops"),
+    crop: file.crops.get(@crop) else fail @mistake("its crop isn't in crops"),
     area: @area_m2,
     wetted: @wetted_m2,
+    usual_evaporation: file.usual_evaporation_mm,
     start: @start.day_number(),
     soil_at_start: @soil(),
   }

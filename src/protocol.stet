@@ -2,9 +2,9 @@
 import time
 import ./page { Reading, Weather }
 import ./refusal { Refusal }
-import ./units { Day, Evaporation, Millimeters, Rain, Revision }
+import ./units { Day, Evaporation, Millimeters, Name, Rain, Revision }
 
-pub type Request = | weather(day: Day, reading: Reading)
+pub type Request = weather(day: Day, reading: Reading) | status(block: Name)
 
 // Returns none if the line doesn't begin with a command.
 pub fn parse(line: Str) -> Request? fails Refusal {
@@ -17,10 +17,13 @@ pub fn parse(line: Str) -> Request? fails Refusal {
 
       :weather(parse_day(date), Reading { revision: parse_revision(revision), weather })
     }
-    ["WEATHER", ..] => fail :malformed
+    ["STATUS", block] => :status(parse_name(block))
+    ["WEATHER" | "STATUS", ..] => fail :malformed
     else => none
   }
 }
+
+fn parse_name(word: Str) -> Name fails Refusal { Name.of(word) else fail :malformed }
 
 fn parse_day(word: Str) -> Day fails Refusal {
   date = time.Date.read(word) else fail :malformed
@@ -40,6 +43,8 @@ fn parse_depth(word: Str) -> Millimeters fails Refusal {
 pub fn refusal_line(refusal: Refusal) -> Text {
   match refusal {
     :malformed => "ERR malformed"
+    :unknown_block => "ERR unknown_block"
+    :not_started => "ERR not_started"
     :future => "ERR future"
     :stale(saved) => "ERR stale {saved}"
   }

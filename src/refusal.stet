@@ -3,5 +3,7 @@ import ./units { Revision }
 
 pub type Refusal =
   | malformed               // An argument is missing, unreadable or out of range.
+  | unknown_block           // The orchard has no such block.
+  | not_started             // The block's first day hasn't come yet.
   | future                  // The day hasn't come yet.
   | stale(saved: Revision)  // Something else is saved under this revision or a higher one.

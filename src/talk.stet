@@ -7,6 +7,7 @@ import ./orchard { Orchard }
 import ./protocol { Request }
 import ./refusal { Refusal }
 import ./state { database, State }
+import ./status
 import ./units { Day }
 
 const max_datagram_size = 1_200  // This fits in one packet on any network.
@@ -54,17 +55,23 @@ fn reply_to(orchard: Orchard, datagram: [u8]) -> Text? {
 }
 
 fn respond(orchard: Orchard, request: Request) -> Text {
-  database.change(rules.no_caller(), (state, tx) => {
-    carry_out(edit state, orchard.day_at(tx.now), request)
-  })
-}
-
-fn carry_out(edit state: State, today: Day, request: Request) -> Text {
   match request {
-    :weather(day, reading) => {
+    :weather(day, reading) => change(orchard, (state, today) => {
       if day > today { fail Refusal.future }
       state.record_weather(day, reading)
       "OK"
+    })
+    :status(name) => {
+      today = orchard.day_at(Clock.now())
+      status.describe(database.state(), orchard.block(name, today), today)
     }
   }
+}
+
+// Runs `apply` on a draft of the State, and returns its reply once the edits are on disk.
+fn change(
+  orchard: Orchard,
+  apply: pure fn(edit State, Day) -> Text fails Refusal uses nothing,
+) -> Text {
+  database.change(rules.no_caller(), (state, tx) => apply(edit state, orchard.day_at(tx.now)))
 }

@@ -5,6 +5,8 @@ pub type Day = time.DayNumber
 
 pub type Percent = Int where 0 <= it <= 100
 
+pub type Liters = Int where 0 <= it <= 1_000_000_000
+
 // The balance is kept in whole milliliters, so it adds up exactly.
 pub type Milliliters = Int where 0 <= it <= 10_000_000_000_000
 

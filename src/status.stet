@@ -1,0 +1,23 @@
+// Describes a block for the grower.
+import ./balance
+import ./crop
+import ./orchard { Block }
+import ./state { State }
+import ./units { date_of, Day }
+
+// Shows the balance as it stood this morning, and which days' weather it still has to guess.
+pub fn describe(state: State, block: Block, today: Day) -> Text {
+  history = state.history(block, today)
+  soil = balance.replay(block, history)
+  stage = crop.stage_on(block.crop, date_of(today))
+  layers = soil.layers.map(layer => "{100 * layer.water / layer.capacity}").join(",")
+
+  var line = "BLOCK {date_of(today)} stage={stage.name}"
+  line.add(" water={soil.water() / 1_000} room={soil.room() / 1_000} layers={layers}")
+  line.add(" missing={history.count(facts => facts.weather is none)}")
+  if history.find_where(facts => facts.weather is none) is some(days_since_start) {
+    line.add(" first_missing={date_of(block.start + days_since_start)}")
+  }
+
+  line
+}
