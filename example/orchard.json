@@ -17,6 +17,9 @@
       "start_percent": 100,
       "area_m2": 4000,
       "wetted_m2": 1400,
+      "flow_liters_per_hour": 9000,
+      "max_pulse_mm": 2,
+      "intake_mm_per_hour": 3,
       "layers": [
         { "depth_mm": 300, "holds_percent": 16, "roots_percent": 55 },
         { "depth_mm": 300, "holds_percent": 15, "roots_percent": 30 },
@@ -30,6 +33,9 @@
       "start_percent": 100,
       "area_m2": 2500,
       "wetted_m2": 800,
+      "flow_liters_per_hour": 6000,
+      "max_pulse_mm": 3,
+      "intake_mm_per_hour": 5,
       "layers": [
         { "depth_mm": 300, "holds_percent": 10, "roots_percent": 70 },
         { "depth_mm": 300, "holds_percent": 8, "roots_percent": 30 }

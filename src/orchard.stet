@@ -1,6 +1,7 @@
 // What doesn't change while the server runs: the blocks, their soil and their crops.
 import time
 import ./crop { Crop }
+import ./drip { Drip }
 import ./refusal { Refusal }
 import ./soil { Soil }
 import ./units { Day, Evaporation, Name, SquareMeters }
@@ -14,6 +15,7 @@ pub data Block {
   area: SquareMeters,  // The crop uses water over all of this,
   wetted: SquareMeters,  // and draws it from the soil under this, which the drippers reach.
   usual_evaporation: [Evaporation; 12],  // For each month, to stand in for a missing reading.
+  drip: Drip,
   start: Day,
   soil_at_start: Soil,
 }

@@ -3,9 +3,10 @@ import error
 import json { Json }
 import time
 import ./crop { Crop }
+import ./drip { Drip, Flow, Hours, Ratings }
 import ./orchard { Block, Orchard, UtcOffset }
 import ./soil { Layer, max_layers, Soil }
-import ./units { Evaporation, Name, Percent, SquareMeters }
+import ./units { Evaporation, Millimeters, Name, Percent, SquareMeters }
 
 // These limits only keep a slip of the finger from slowing the server down.
 const max_blocks = 500
@@ -13,6 +14,7 @@ const earliest_year = 2000
 
 type LayerDepth = Int where 1 <= it <= 5_000
 type Holding = Int where 1 <= it <= 100
+type Absorption = Millimeters where 0 < it <= 1_000
 
 data LayerEntry { depth_mm: LayerDepth, holds_percent: Holding, roots_percent: Percent }
 
@@ -23,6 +25,10 @@ data BlockEntry {
   start_percent: Percent,
   area_m2: SquareMeters,
   wetted_m2: SquareMeters,
+  flow_liters_per_hour: Flow,
+  max_pulse_mm: Absorption,
+  intake_mm_per_hour: Absorption,
+  watering_hours: Hours = 12,
   layers: List<LayerEntry>,
 }
 
@@ -63,9 +69,21 @@ fn BlockEntry.block(self, file: OrchardFile) -> Block {
     area: @area_m2,
     wetted: @wetted_m2,
     usual_evaporation: file.usual_evaporation_mm,
+    drip: @drip(),
     start: @start.day_number(),
     soil_at_start: @soil(),
   }
+}
+
+fn BlockEntry.drip(self) -> Drip {
+  ratings = Ratings {
+    flow: @flow_liters_per_hour,
+    max_pulse: @max_pulse_mm.units * @wetted_m2,
+    intake: @intake_mm_per_hour.units * @wetted_m2,
+    window: @watering_hours,
+  }
+
+  Drip.of(ratings) else fail @mistake("no pulse of its flow can soak in within its watering_hours")
 }
 
 fn BlockEntry.soil(self) -> Soil {

@@ -10,6 +10,7 @@ fn block_json(name: Str, start_percent: Int) -> Text {
     \{
       "name": "{name}", "crop": "pear", "start": "2027-06-28", "start_percent": {start_percent},
       "area_m2": 100, "wetted_m2": 50,
+      "flow_liters_per_hour": 600, "max_pulse_mm": 2, "intake_mm_per_hour": 4,
       "layers": [
         \{ "depth_mm": 300, "holds_percent": 20, "roots_percent": 60 },
         \{ "depth_mm": 400, "holds_percent": 10, "roots_percent": 40 }

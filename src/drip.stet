@@ -1,0 +1,77 @@
+// Turns liters into pulses that the soil can absorb.
+must not panic
+
+import ./units { Liters, Milliliters }
+
+const longest_pulse = 1_800
+const shortest_rest = 300
+
+pub type Flow = Int where 1 <= it <= 10_000_000  // In liters an hour.
+pub type Hours = Int where 1 <= it <= 23         // A plan ends before the valve's next day begins.
+pub type Seconds = Int where 0 <= it <= 23 * 3_600
+
+// What's known of a block's drippers, and of the ground under them.
+pub data Ratings {
+  flow: Flow,
+  max_pulse: Milliliters,  // The most that the surface takes at once, without running off.
+  intake: Milliliters,     // How much soaks in each hour.
+  window: Hours,           // How long the valve has for its pulses and their rests.
+} where intake > 0
+
+pub type Drip { pub readonly ratings: Ratings, pulse: Seconds, rest: Seconds }
+  claim 1 <= @pulse <= longest_pulse and @pulse + @rest <= 3_600 * @ratings.window
+  claim @ratings.can_absorb(@pulse, @rest)
+
+// The valve opens `pulses` times, and stays shut for `rest` after each. It opens for `open` each
+// time but the last.
+pub data Plan { liters: Liters, pulses: Seconds, open: Seconds, last: Seconds, rest: Seconds }
+
+// The pulse isn't too much at once, and it has soaked in by the time the next one starts.
+spec fn Ratings.can_absorb(self, open: Int, rest: Int) -> Bool {
+  1_000 * @flow * open <= 3_600 * @max_pulse and 1_000 * @flow * open <= @intake * (open + rest)
+}
+
+pub spec fn Plan.open_seconds(self) -> Int {
+  if @pulses == 0 { 0 } else { (@pulses - 1) * @open + @last }
+}
+
+// Returns none if the longest pulse that the surface can take is under a second, or wouldn't soak
+// in within the window.
+pub fn Drip.of(ratings: Ratings) -> Drip? {
+  claim if result is some(drip) { drip.ratings == ratings }
+
+  hourly = 1_000 * ratings.flow
+  pulse = min(3_600 * ratings.max_pulse / hourly, longest_pulse)
+  rest = max((pulse * hourly).ceil_div(ratings.intake) - pulse, shortest_rest)
+  if pulse == 0 or pulse + rest > 3_600 * ratings.window { return none }
+  Drip { ratings, pulse, rest }
+}
+
+// Delivers as much of `limit` as whole seconds and the window allow.
+pub fn Drip.plan(self, limit: Size) -> Plan {
+  // What really flows is no more than the plan says, and that's no more than the limit.
+  claim result.open_seconds() * @ratings.flow <= 3_600 * result.liters and result.liters <= limit
+
+  claim @ratings.can_absorb(result.open, result.rest)
+    and result.last <= result.open <= longest_pulse
+  claim result.pulses * (result.open + result.rest) <= 3_600 * @ratings.window
+
+  // It stops short only if one more second would be too much, or one more pulse wouldn't fit.
+  claim (result.open_seconds() + 1) * @ratings.flow > 3_600 * limit
+    or (result.pulses + 1) * (result.open + result.rest) > 3_600 * @ratings.window
+
+  max_pulses = 3_600 * @ratings.window / (@pulse + @rest)
+  seconds = Int(min(i128(limit) * 3_600 / @ratings.flow, i128(max_pulses * @pulse)))
+  if seconds == 0 {
+    return Plan { liters: 0, pulses: 0, open: 0, last: 0, rest: 0 }
+  }
+
+  pulses = seconds.ceil_div(@pulse)
+  Plan {
+    liters: (seconds * @ratings.flow).ceil_div(3_600),
+    pulses,
+    open: min(seconds, @pulse),
+    last: seconds - (pulses - 1) * @pulse,
+    rest: @rest,
+  }
+}

@@ -1,0 +1,35 @@
+// A liter flows every six seconds. The surface takes 100 at once, and 200 soak in each hour.
+const sample: Ratings = Ratings { flow: 600, max_pulse: 100_000, intake: 200_000, window: 12 }
+
+fn plan(ratings: Ratings, limit: Size) -> Plan {
+  drip = Drip.of(ratings) else panic("no pulse fits")
+  drip.plan(limit)
+}
+
+test "water comes in full pulses and a shorter last one, with time to soak in" {
+  expect plan(sample, 250) == Plan { liters: 250, pulses: 3, open: 600, last: 300, rest: 1_200 }
+  expect plan(sample, 200) == Plan { liters: 200, pulses: 2, open: 600, last: 600, rest: 1_200 }
+  expect plan(sample, 1) == Plan { liters: 1, pulses: 1, open: 6, last: 6, rest: 1_200 }
+  expect plan(sample, 0) == Plan { liters: 0, pulses: 0, open: 0, last: 0, rest: 0 }
+}
+
+test "what doesn't fit in the window is left for another day" {
+  expect plan(sample, 5_000)
+    == Plan { liters: 2_400, pulses: 24, open: 600, last: 600, rest: 1_200 }
+}
+
+test "pulses are short even on soil that takes anything" {
+  sand = Ratings { ..sample, max_pulse: 9_000_000, intake: 9_000_000 }
+  expect plan(sand, 600) == Plan { liters: 600, pulses: 2, open: 1_800, last: 1_800, rest: 300 }
+}
+
+test "drippers that the soil can't keep up with are refused" {
+  expect Drip.of(Ratings { ..sample, max_pulse: 166 }) is none
+  expect Drip.of(Ratings { ..sample, intake: 8_000 }) is none
+}
+
+test "planning a plan's own liters gives the same plan" (flow: Flow, limit: u16) {
+  ratings = Ratings { flow, max_pulse: 200 * flow, intake: 400 * flow, window: 12 }
+  first = plan(ratings, limit)
+  expect plan(ratings, first.liters) == first
+}
