@@ -13,17 +13,22 @@ pub data Facts { weather: Weather?, irrigation: Liters }
 pub fn replay(block: Block, history: [Facts]) -> Soil {
   var soil = block.soil_at_start
   for days_since_start, facts in history {
-    _ = soil.soak(inflow(block, facts))
+    _ = soil.soak(rainfall(block, facts.weather) + 1_000 * facts.irrigation)
     soil.supply(demand(block, block.start + days_since_start, facts.weather))
   }
 
   soil
 }
 
+// The whole liters that the root zone can take today, after any rain that's been reported.
+pub fn room(block: Block, morning: Soil, weather: Weather?) -> Size {
+  max(morning.room() - rainfall(block, weather), 0) / 1_000
+}
+
 // A day without a reading is taken to be dry.
-fn inflow(block: Block, facts: Facts) -> Milliliters {
-  rain: Rain = facts.weather?.rain else 0
-  rain.units * block.wetted + 1_000 * facts.irrigation
+fn rainfall(block: Block, weather: Weather?) -> Milliliters {
+  rain: Rain = weather?.rain else 0
+  rain.units * block.wetted
 }
 
 // What the crop would use if it had all the water that it wanted.

@@ -24,6 +24,74 @@ fn send(request: Str, client: Str = "client") -> Text {
   scenarios.write_bytes(client, request, 2s).bytes().utf8_lossy()
 }
 
+// Sends a valve's request, and returns the liters in its plan.
+fn liters(request: Str, client: Str = "client") -> Int {
+  reply = send("ASK {request}", client)
+  word = reply.words().get(2)?.strip_prefix("liters=") else panic("the reply is {reply}")
+  word.to_int() else panic("the reply is {reply}")
+}
+
+test "a valve is told to fill its root zone, and gets the same plan if it asks again" {
+  with_server(() => {
+    for _ in 0..2 {
+      expect send("ASK damp 2027-07-01")
+        == "PLAN 2027-07-01 liters=1500 pulses=15 open=600 last=600 rest=1200"
+    }
+  })
+}
+
+test "a delivery is counted once, however many requests mention it" {
+  with_server(() => {
+    expect liters("wet 2027-07-01 2027-06-30=300 2027-06-30=300") == 700
+    expect liters("wet 2027-07-01 2027-06-30=300") == 700
+    move_clock(24h)
+    expect liters("wet 2027-07-02 2027-06-30=300 2027-07-01=700") == 500
+  })
+}
+
+test "a plan counts as delivered until its valve says otherwise" {
+  with_server(() => {
+    expect liters("wet 2027-07-01") == 1_000
+    move_clock(24h)
+    expect send("STATUS wet").contains(" room=500 ")
+    expect liters("wet 2027-07-02 2027-07-01=400") == 1_100
+  })
+}
+
+test "a valve that restarts partway through its plan is given only the rest" {
+  with_server(() => {
+    expect liters("wet 2027-07-01") == 1_000
+    expect liters("wet 2027-07-01 2027-07-01=300") == 700
+    expect liters("wet 2027-07-01") == 700  // This is a late copy of the first request.
+
+    // The 300 liters weren't the day's total.
+    move_clock(24h)
+    expect liters("wet 2027-07-02") == 500
+  })
+}
+
+test "asking again gets less after news of rain, and never more" {
+  with_server(() => {
+    expect liters("wet 2027-07-01") == 1_000
+    expect send("WEATHER 2027-06-30 1 0 9") == "OK"
+    expect liters("wet 2027-07-01") == 1_000
+    expect send("WEATHER 2027-07-01 1 20 0") == "OK"
+    expect liters("wet 2027-07-01") == 500
+    expect send("WEATHER 2027-07-01 2 31 0") == "OK"
+    expect send("ASK wet 2027-07-01") == "PLAN 2027-07-01 liters=0 pulses=0 open=0 last=0 rest=0"
+  })
+}
+
+test "a refused request's deliveries aren't counted, nor are those from before the block's start" {
+  with_server(() => {
+    expect send("ASK wet 2027-06-30 2027-06-29=100") == "ERR wrong_day 2027-07-01"
+    expect send("ASK wet 2027-07-01 2027-06-29=100 2027-07-02=1") == "ERR future"
+    expect send("ASK wet 2027-07-01 2027-06-29=100 2027-06-30") == "ERR malformed"
+    expect send("ASK wet 2027-07-01 2027-06-29=1000000001") == "ERR malformed"
+    expect liters("wet 2027-07-01 2027-06-27=100") == 1_000
+  })
+}
+
 test "a weather reading can be repeated or corrected, but an old one doesn't come back" {
   with_server(() => {
     expect send("WEATHER 2027-06-30 1 0 5.2") == "OK"

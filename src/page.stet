@@ -1,16 +1,28 @@
 // One day's page of the orchard's diary, which has all that's known about that day.
 import server/store
 import ./refusal { Refusal }
-import ./units { Evaporation, Rain, Revision }
+import ./units { Evaporation, Liters, Name, Rain, Revision }
 
 pub data Weather { rain: Rain, evaporation: Evaporation }
 pub data Reading { revision: Revision, weather: Weather }
 
-pub type Page { pub readonly reading: Reading? = none }
+// What a valve has reported for the day. A report is final if it was made on a later day.
+pub data Meter { liters: Liters, is_final: Bool }
+
+pub type Page {
+  pub readonly reading: Reading? = none,
+  pub readonly meters: Map<Name, Meter> = Map(),
+  // The liters planned for each valve that has asked.
+  pub readonly allowances: Map<Name, Liters> = Map(),
+}
 
 pub Page is store.Row
 
 pub fn Page.new() -> Page { Page {} }
+
+// ## Weather
+
+pub fn Page.weather(self) -> Weather? { @reading?.weather }
 
 // Keeps the reading with the highest revision. A repeat of that one is accepted, and does nothing.
 pub fn Page.record_weather(edit self, reading: Reading) fails Refusal {
@@ -19,4 +31,47 @@ pub fn Page.record_weather(edit self, reading: Reading) fails Refusal {
   }
 
   @reading = reading
+}
+
+// ## Deliveries
+
+pub fn Page.metered(self, block: Name) -> Liters { @meters.get(block)?.liters else 0 }
+
+pub fn Page.is_final(self, block: Name) -> Bool { @meters.get(block)?.is_final else false }
+
+// The liters that count toward the block's balance. Until the valve's final report, it's assumed to
+// have carried out its plan.
+pub fn Page.irrigation(self, block: Name) -> Liters {
+  if @meters.get(block) is some(meter) and meter.is_final { return meter.liters }
+  max(@metered(block), @allowance(block))
+}
+
+// A report is of the day's total, which can only grow, so the highest is the latest.
+pub fn Page.record_delivery(edit self, block: Name, report: Meter) {
+  // **A delivery is counted once.** Reports are never added together.
+  claim @metered(block) == max(old @metered(block), report.liters)
+  claim @is_final(block) == (old @is_final(block) or report.is_final)
+  claim if report.is_final { @irrigation(block) == @metered(block) }
+  claim every other: Name {
+    other == block or @meters.get(other) == (old @meters).get(other)
+  }
+
+  claim identical(self, Page { ..old self, meters: @meters })
+
+  @meters[block] = Meter {
+    liters: max(@metered(block), report.liters),
+    is_final: @is_final(block) or report.is_final,
+  }
+}
+
+// ## Plans
+
+pub fn Page.allowance(self, block: Name) -> Liters { @allowances.get(block) else 0 }
+
+// A block gets one allowance a day. It's never changed, since the valve may already be acting on
+// it.
+pub fn Page.allow(edit self, block: Name, liters: Liters) {
+  require not @allowances.has(block)
+
+  @allowances[block] = liters
 }

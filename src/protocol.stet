@@ -1,14 +1,22 @@
 // Reads requests and writes replies. README.md describes them.
 import time
+import ./drip { Plan }
 import ./page { Reading, Weather }
 import ./refusal { Refusal }
-import ./units { Day, Evaporation, Millimeters, Name, Rain, Revision }
+import ./units { date_of, Day, Evaporation, Liters, Millimeters, Name, Rain, Revision }
+import ./watering { Delivery }
 
-pub type Request = weather(day: Day, reading: Reading) | status(block: Name)
+pub type Request =
+  | ask(block: Name, day: Day, deliveries: List<Delivery>)
+  | weather(day: Day, reading: Reading)
+  | status(block: Name)
 
 // Returns none if the line doesn't begin with a command.
 pub fn parse(line: Str) -> Request? fails Refusal {
-  match line.words().list()[..] {
+  words = line.words().list()
+  match words[..] {
+    ["ASK", block, date, ..] =>
+      :ask(parse_name(block), parse_day(date), words[3..].map(word => parse_delivery(word)))
     ["WEATHER", date, revision, rain, evaporation] => {
       weather = Weather {
         rain: Rain.of(parse_depth(rain)) else fail :malformed,
@@ -18,9 +26,14 @@ pub fn parse(line: Str) -> Request? fails Refusal {
       :weather(parse_day(date), Reading { revision: parse_revision(revision), weather })
     }
     ["STATUS", block] => :status(parse_name(block))
-    ["WEATHER" | "STATUS", ..] => fail :malformed
+    ["ASK" | "WEATHER" | "STATUS", ..] => fail :malformed
     else => none
   }
+}
+
+fn parse_delivery(word: Str) -> Delivery fails Refusal {
+  (date, liters) = word.cut('=')
+  Delivery { day: parse_day(date), liters: parse_liters(liters else fail :malformed) }
 }
 
 fn parse_name(word: Str) -> Name fails Refusal { Name.of(word) else fail :malformed }
@@ -32,6 +45,10 @@ fn parse_day(word: Str) -> Day fails Refusal {
 
 fn parse_number(word: Str) -> Int fails Refusal { word.parse_digits(10) else fail :malformed }
 
+fn parse_liters(word: Str) -> Liters fails Refusal {
+  Liters.of(parse_number(word)) else fail :malformed
+}
+
 fn parse_revision(word: Str) -> Revision fails Refusal {
   Revision.of(parse_number(word)) else fail :malformed
 }
@@ -40,12 +57,18 @@ fn parse_depth(word: Str) -> Millimeters fails Refusal {
   Millimeters.read(word) else fail :malformed
 }
 
+pub fn plan_line(day: Day, plan: Plan) -> Text {
+  "PLAN {date_of(day)} liters={plan.liters} pulses={plan.pulses}"
+    + " open={plan.open} last={plan.last} rest={plan.rest}"
+}
+
 pub fn refusal_line(refusal: Refusal) -> Text {
   match refusal {
     :malformed => "ERR malformed"
     :unknown_block => "ERR unknown_block"
     :not_started => "ERR not_started"
     :future => "ERR future"
+    :wrong_day(today) => "ERR wrong_day {date_of(today)}"
     :stale(saved) => "ERR stale {saved}"
   }
 }

@@ -1,9 +1,10 @@
 // Why a request was refused. A refused request changes nothing.
-import ./units { Revision }
+import ./units { Day, Revision }
 
 pub type Refusal =
   | malformed               // An argument is missing, unreadable or out of range.
   | unknown_block           // The orchard has no such block.
   | not_started             // The block's first day hasn't come yet.
   | future                  // The day hasn't come yet.
+  | wrong_day(today: Day)   // The valve's calendar is wrong, or its request is an old one.
   | stale(saved: Revision)  // Something else is saved under this revision or a higher one.

@@ -3,8 +3,8 @@ import server/saved_state
 import server/store
 import ./balance { Facts }
 import ./orchard { Block }
-import ./page { Page, Reading }
-import ./units { Day }
+import ./page { Meter, Page, Reading }
+import ./units { Day, Liters, Name }
 
 pub type State { pages: store.Table<Day, Page> = store.Table() }
 
@@ -27,14 +27,28 @@ pub fn State.record_weather(edit self, day: Day, reading: Reading) {
   @pages.put(day, page)
 }
 
+pub fn State.record_delivery(edit self, day: Day, block: Name, report: Meter) {
+  var page = @page(day)
+  page.record_delivery(block, report)
+
+  // Most reports are repeats, which needn't be written again.
+  if page != @page(day) { @pages.put(day, page) }
+}
+
+pub fn State.allow(edit self, day: Day, block: Name, liters: Liters) {
+  var page = @page(day)
+  page.allow(block, liters)
+  @pages.put(day, page)
+}
+
 // Returns what happened to the block on each of its days before this one.
 pub fn State.history(self, block: Block, until: Day) -> List<Facts> {
   var history = List<Facts>()
-  for day in block.start..until { history.push(@facts(day)) }
+  for day in block.start..until { history.push(@facts(block.name, day)) }
   history
 }
 
-fn State.facts(self, day: Day) -> Facts {
-  @pages.read(day, page => Facts { weather: page.reading?.weather, irrigation: 0 })
+fn State.facts(self, block: Name, day: Day) -> Facts {
+  @pages.read(day, page => Facts { weather: page.weather(), irrigation: page.irrigation(block) })
     else Facts { weather: none, irrigation: 0 }
 }

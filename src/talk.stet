@@ -9,6 +9,7 @@ import ./refusal { Refusal }
 import ./state { database, State }
 import ./status
 import ./units { Day }
+import ./watering
 
 const max_datagram_size = 1_200  // This fits in one packet on any network.
 
@@ -56,6 +57,13 @@ fn reply_to(orchard: Orchard, datagram: [u8]) -> Text? {
 
 fn respond(orchard: Orchard, request: Request) -> Text {
   match request {
+    :ask(name, day, deliveries) => change(orchard, (state, today) => {
+      if day != today { fail Refusal.wrong_day(today) }
+      protocol.plan_line(
+        today,
+        watering.ask(edit state, orchard.block(name, today), today, deliveries),
+      )
+    })
     :weather(day, reading) => change(orchard, (state, today) => {
       if day > today { fail Refusal.future }
       state.record_weather(day, reading)
