@@ -1,5 +1,6 @@
 {
   "utc_offset_minutes": 0,
+  "usual_ration_liters": 60000,
   "usual_evaporation_mm": [0.8, 1.3, 2.3, 3.4, 4.5, 5.5, 6, 5.2, 3.7, 2.2, 1.1, 0.7],
   "crops": {
     "apple": [

@@ -1,4 +1,5 @@
 // These tests run the real main on a simulated network, disk and clock.
+import tasks
 import time
 import server/scenarios { checkpoint, move_clock, power_loss, send_sigterm, set_disk_fault, start }
 import ./samples
@@ -89,6 +90,68 @@ test "a refused request's deliveries aren't counted, nor are those from before t
     expect send("ASK wet 2027-07-01 2027-06-29=100 2027-06-30") == "ERR malformed"
     expect send("ASK wet 2027-07-01 2027-06-29=1000000001") == "ERR malformed"
     expect liters("wet 2027-07-01 2027-06-27=100") == 1_000
+  })
+}
+
+// With no readings, the blocks have room for 1,000, 1,500 and 2,000 liters on 1 July.
+test "a short ration goes to the driest blocks, whichever valve wakes first" {
+  with_server(() => {
+    expect send("RATION 2027-07-01 1 2500") == "OK"
+    names = each(["wet", "damp", "dry"], ["dry", "wet", "damp"], ["damp", "dry", "wet"])
+    plans = names.map(name => (name, liters("{name} 2027-07-01")))
+    expect plans.sorted() == [("damp", 500), ("dry", 2_000), ("wet", 0)]
+  })
+}
+
+test "valves that ask at once share the ration, and so do copies of a request" {
+  with_server(() => {
+    expect send("RATION 2027-07-01 1 4000") == "OK"
+    names = ["wet", "damp", "dry", "damp"]
+    plans = simulate(
+      only: [],
+      () => tasks.map_index(4, i => liters("{names[i]} 2027-07-01", "valve-{i}")),
+    )
+    expect plans == [500, 1_500, 2_000, 1_500]
+  })
+}
+
+test "a ration can't be cut below what's been planned, or set for a day that's over" {
+  with_server(() => {
+    expect liters("dry 2027-07-01") == 2_000
+    expect send("RATION 2027-07-01 1 1999") == "ERR planned 2000"
+    for _ in 0..2 { expect send("RATION 2027-07-01 2 2100") == "OK" }
+    expect send("RATION 2027-07-01 1 9000") == "ERR stale 2"
+    expect send("RATION 2027-07-01 2 9000") == "ERR stale 2"
+    expect send("RATION 2027-06-30 1 9000") == "ERR past"
+    expect liters("damp 2027-07-01") == 100
+  })
+}
+
+test "a new orchard file doesn't change the ration of a day that has plans" {
+  with_server(() => {
+    expect liters("dry 2027-07-01") == 2_000
+    send_sigterm()
+    scenarios.write_file("orchard.json", samples.orchard_json.replace("10000", "10"))
+    start([])
+    expect liters("damp 2027-07-01") == 1_500
+    move_clock(24h)
+    expect liters("wet 2027-07-02") == 10
+  })
+}
+
+test "water is held for a silent valve for three days, and again once it's back" {
+  with_server(() => {
+    for day in 1..=5 { expect send("RATION 2027-07-0{day} 1 1000") == "OK" }
+    for day in 1..=3 {
+      expect liters("wet 2027-07-0{day}") == 0
+      move_clock(24h)
+    }
+
+    expect liters("wet 2027-07-04") == 1_000
+    expect liters("dry 2027-07-04") == 0
+    move_clock(24h)
+    expect liters("wet 2027-07-05") == 0
+    expect liters("dry 2027-07-05") == 1_000
   })
 }
 

@@ -4,7 +4,7 @@ import ./crop { Crop }
 import ./drip { Drip }
 import ./refusal { Refusal }
 import ./soil { Soil }
-import ./units { Day, Evaporation, Name, SquareMeters }
+import ./units { Day, Evaporation, Liters, Name, SquareMeters }
 
 pub type UtcOffset = Int where -12 * 60 <= it <= 14 * 60  // In minutes.
 
@@ -20,7 +20,7 @@ pub data Block {
   soil_at_start: Soil,
 }
 
-pub data Orchard { utc_offset: UtcOffset, blocks: List<Block> }
+pub data Orchard { utc_offset: UtcOffset, usual_ration: Liters, blocks: List<Block> }
 
 pub fn Orchard.day_at(self, now: Moment) -> Day { time.date(now + 1m * @utc_offset).day_number() }
 

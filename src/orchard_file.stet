@@ -6,7 +6,7 @@ import ./crop { Crop }
 import ./drip { Drip, Flow, Hours, Ratings }
 import ./orchard { Block, Orchard, UtcOffset }
 import ./soil { Layer, max_layers, Soil }
-import ./units { Evaporation, Millimeters, Name, Percent, SquareMeters }
+import ./units { Evaporation, Liters, Millimeters, Name, Percent, SquareMeters }
 
 // These limits only keep a slip of the finger from slowing the server down.
 const max_blocks = 500
@@ -34,6 +34,7 @@ data BlockEntry {
 
 data OrchardFile {
   utc_offset_minutes: UtcOffset,
+  usual_ration_liters: Liters,
   usual_evaporation_mm: [Evaporation; 12],
   crops: Map<Text, Crop>,
   blocks: List<BlockEntry>,
@@ -52,6 +53,7 @@ pub fn parse(contents: [u8]) -> Orchard {
 
   Orchard {
     utc_offset: file.utc_offset_minutes,
+    usual_ration: file.usual_ration_liters,
     blocks: file.blocks.map(entry => entry.block(file)),
   }
 }

@@ -9,12 +9,18 @@ pub data Reading { revision: Revision, weather: Weather }
 // What a valve has reported for the day. A report is final if it was made on a later day.
 pub data Meter { liters: Liters, is_final: Bool }
 
+// The most that may be planned for the whole orchard. The orchard file's figure has no revision.
+pub data Ration { revision: Revision?, liters: Liters }
+
 pub type Page {
   pub readonly reading: Reading? = none,
+  pub readonly ration: Ration? = none,
   pub readonly meters: Map<Name, Meter> = Map(),
   // The liters planned for each valve that has asked.
   pub readonly allowances: Map<Name, Liters> = Map(),
 }
+  // **The ration.** The liters planned for a day never exceed it.
+  claim @allowances.values().sum() <= (@ration?.liters else 0)
 
 pub Page is store.Row
 
@@ -68,10 +74,32 @@ pub fn Page.record_delivery(edit self, block: Name, report: Meter) {
 
 pub fn Page.allowance(self, block: Name) -> Liters { @allowances.get(block) else 0 }
 
+pub fn Page.planned(self) -> Liters { @allowances.values().sum() }
+
+// The liters of the ration that no plan has taken.
+pub fn Page.unplanned(self) -> Liters { (@ration?.liters else 0) - @planned() }
+
 // A block gets one allowance a day. It's never changed, since the valve may already be acting on
 // it.
 pub fn Page.allow(edit self, block: Name, liters: Liters) {
-  require not @allowances.has(block)
+  require not @allowances.has(block), liters <= @unplanned()
 
   @allowances[block] = liters
+}
+
+// Gives the day the usual ration, unless it has one. Later edits of the orchard file then can't
+// take back what's been planned.
+pub fn Page.default_ration(edit self, liters: Liters) {
+  if @ration is none { @ration = Ration { revision: none, liters } }
+}
+
+// Revisions work as they do for weather.
+pub fn Page.set_ration(edit self, revision: Revision, liters: Liters) fails Refusal {
+  ration = Ration { revision, liters }
+  if @ration?.revision is some(saved) and @ration != ration and saved >= revision {
+    fail :stale(saved)
+  }
+
+  if liters < @planned() { fail :planned(@planned()) }
+  @ration = ration
 }

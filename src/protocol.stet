@@ -9,6 +9,7 @@ import ./watering { Delivery }
 pub type Request =
   | ask(block: Name, day: Day, deliveries: List<Delivery>)
   | weather(day: Day, reading: Reading)
+  | ration(day: Day, revision: Revision, liters: Liters)
   | status(block: Name)
 
 // Returns none if the line doesn't begin with a command.
@@ -25,8 +26,10 @@ pub fn parse(line: Str) -> Request? fails Refusal {
 
       :weather(parse_day(date), Reading { revision: parse_revision(revision), weather })
     }
+    ["RATION", date, revision, liters] =>
+      :ration(parse_day(date), parse_revision(revision), parse_liters(liters))
     ["STATUS", block] => :status(parse_name(block))
-    ["ASK" | "WEATHER" | "STATUS", ..] => fail :malformed
+    ["ASK" | "WEATHER" | "RATION" | "STATUS", ..] => fail :malformed
     else => none
   }
 }
@@ -68,6 +71,8 @@ pub fn refusal_line(refusal: Refusal) -> Text {
     :unknown_block => "ERR unknown_block"
     :not_started => "ERR not_started"
     :future => "ERR future"
+    :past => "ERR past"
+    :planned(liters) => "ERR planned {liters}"
     :wrong_day(today) => "ERR wrong_day {date_of(today)}"
     :stale(saved) => "ERR stale {saved}"
   }

@@ -22,6 +22,7 @@ fn block_json(name: Str, start_percent: Int) -> Text {
 pub const orchard_json: Text = """
   \{
     "utc_offset_minutes": 120,
+    "usual_ration_liters": 10000,
     "usual_evaporation_mm": [1, 1, 2, 3, 3, 4, 5, 5, 3, 2, 1, 1],
     "crops": \{
       "pear": [

@@ -3,8 +3,8 @@ import server/saved_state
 import server/store
 import ./balance { Facts }
 import ./orchard { Block }
-import ./page { Meter, Page, Reading }
-import ./units { Day, Liters, Name }
+import ./page { Meter, Page, Reading, Weather }
+import ./units { Day, Liters, Name, Revision }
 
 pub type State { pages: store.Table<Day, Page> = store.Table() }
 
@@ -21,6 +21,8 @@ pub fn State.new() -> State { State {} }
 
 pub fn State.page(self, day: Day) -> Page { @pages.get(day) else Page() }
 
+pub fn State.weather(self, day: Day) -> Weather? { try @pages.read(day, page => page.weather()) }
+
 pub fn State.record_weather(edit self, day: Day, reading: Reading) {
   var page = @page(day)
   page.record_weather(reading)
@@ -35,10 +37,34 @@ pub fn State.record_delivery(edit self, day: Day, block: Name, report: Meter) {
   if page != @page(day) { @pages.put(day, page) }
 }
 
+pub fn State.set_ration(edit self, day: Day, revision: Revision, liters: Liters) {
+  var page = @page(day)
+  page.set_ration(revision, liters)
+  @pages.put(day, page)
+}
+
+pub fn State.default_ration(edit self, day: Day, liters: Liters) {
+  var page = @page(day)
+  page.default_ration(liters)
+  @pages.put(day, page)
+}
+
 pub fn State.allow(edit self, day: Day, block: Name, liters: Liters) {
   var page = @page(day)
   page.allow(block, liters)
   @pages.put(day, page)
+}
+
+// Returns the pages of the latest days before this one on which any valve asked.
+pub fn State.days_with_plans(self, before: Day, count: Size) -> List<Page> {
+  var found = List<Page>()
+  for row in @pages.all().before(before).reversed() {
+    if found.size == count { break }
+    page = row.value()
+    if not page.allowances.is_empty() { found.push(page) }
+  }
+
+  found
 }
 
 // Returns what happened to the block on each of its days before this one.

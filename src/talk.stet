@@ -59,14 +59,17 @@ fn respond(orchard: Orchard, request: Request) -> Text {
   match request {
     :ask(name, day, deliveries) => change(orchard, (state, today) => {
       if day != today { fail Refusal.wrong_day(today) }
-      protocol.plan_line(
-        today,
-        watering.ask(edit state, orchard.block(name, today), today, deliveries),
-      )
+      block = orchard.block(name, today)
+      protocol.plan_line(today, watering.ask(edit state, orchard, block, today, deliveries))
     })
     :weather(day, reading) => change(orchard, (state, today) => {
       if day > today { fail Refusal.future }
       state.record_weather(day, reading)
+      "OK"
+    })
+    :ration(day, revision, liters) => change(orchard, (state, today) => {
+      if day < today { fail Refusal.past }
+      state.set_ration(day, revision, liters)
       "OK"
     })
     :status(name) => {

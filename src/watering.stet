@@ -1,17 +1,42 @@
 // Answers a valve that has woken up.
 import ./balance
 import ./drip { Plan }
-import ./orchard { Block }
-import ./page { Meter }
+import ./orchard { Block, Orchard }
+import ./page { Meter, Page }
+import ./ration { Thirst }
 import ./refusal { Refusal }
 import ./state { State }
 import ./units { Day, Liters }
+
+// A block whose valve has died gets drier and drier, and would come to hold back the whole ration.
+// So none is held for a valve that has missed this many days on which others asked.
+const missed_days_limit = 3
 
 // All that a valve has delivered on one day.
 pub data Delivery { day: Day, liters: Liters }
 
 // Takes in the valve's deliveries, and tells it what to deliver from now on.
-pub fn ask(edit state: State, block: Block, today: Day, deliveries: [Delivery]) -> Plan {
+pub fn ask(
+  edit state: State,
+  orchard: Orchard,
+  block: Block,
+  today: Day,
+  deliveries: [Delivery],
+) -> Plan {
+  record_deliveries(edit state, block, today, deliveries)
+  if not state.page(today).allowances.has(block.name) {
+    state.default_ration(today, orchard.usual_ration)
+    state.allow(today, block.name, fair_share(state, orchard, block, today))
+  }
+
+  // A valve may ask again because a reply was lost, or because it restarted partway through its
+  // plan.
+  page = state.page(today)
+  limit = min(page.allowance(block.name), room_today(state, block, today))
+  block.drip.plan(max(limit - page.metered(block.name), 0))
+}
+
+fn record_deliveries(edit state: State, block: Block, today: Day, deliveries: [Delivery]) {
   for delivery in deliveries {
     if delivery.day > today { fail Refusal.future }
 
@@ -21,15 +46,36 @@ pub fn ask(edit state: State, block: Block, today: Day, deliveries: [Delivery]) 
       state.record_delivery(delivery.day, block.name, report)
     }
   }
+}
 
-  morning = balance.replay(block, state.history(block, today))
-  room = balance.room(block, morning, state.page(today).weather())
-  if not state.page(today).allowances.has(block.name) {
-    state.allow(today, block.name, block.drip.plan(room).liters)
+fn fair_share(state: State, orchard: Orchard, block: Block, today: Day) -> Liters {
+  page = state.page(today)
+  recent = state.days_with_plans(today, missed_days_limit)
+  var waiting = List<Thirst>()
+  for other in orchard.blocks {
+    if other.name != block.name and is_expected(other, today, page, recent) {
+      waiting.push(thirst(state, other, today))
+    }
   }
 
-  // A valve may ask again because a reply was lost, or because it restarted partway through its
-  // plan.
-  page = state.page(today)
-  block.drip.plan(max(min(page.allowance(block.name), room) - page.metered(block.name), 0))
+  block.drip.plan(ration.share(page.unplanned(), thirst(state, block, today), waiting)).liters
+}
+
+// Whether a block's valve should still be waited for today.
+fn is_expected(block: Block, today: Day, page: Page, recent: [Page]) -> Bool {
+  is_dead =
+    recent.size == missed_days_limit and not recent.any(day => day.allowances.has(block.name))
+  block.start <= today and not page.allowances.has(block.name) and not is_dead
+}
+
+fn thirst(state: State, block: Block, today: Day) -> Thirst {
+  room = room_today(state, block, today)
+  Thirst {
+    dryness: 10_000 * 1_000 * room / block.soil_at_start.capacity(),
+    liters: block.drip.plan(room).liters,
+  }
+}
+
+fn room_today(state: State, block: Block, today: Day) -> Size {
+  balance.room(block, balance.replay(block, state.history(block, today)), state.weather(today))
 }
