@@ -5,3 +5,4 @@ limits src/main.stet
   may listen on $--listen
   may read $BACKUP_SENT, $--orchard
   may edit $--data
+  only src/signing may use settings.Secret.expose

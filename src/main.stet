@@ -1,4 +1,4 @@
-// water --listen HOST:PORT --orchard FILE --data FOLDER
+// WATER_KEY=SECRET water --listen HOST:PORT --orchard FILE --data FOLDER
 //
 // A UDP server that tells drip irrigation valves how long to open. README.md has the protocol.
 import cli
@@ -12,6 +12,7 @@ import server/config
 import server/saved_state
 import ./orchard { Orchard }
 import ./orchard_file
+import ./signing { Key }
 import ./state { database }
 import ./talk
 
@@ -25,12 +26,12 @@ fn load_orchard(file: cli.File) -> Orchard {
   orchard_file.parse(io.read(file.path())) catch e { fail config.exit_error(2, "{file}: {e}") }
 }
 
-fn serve_until_stopped(address: net.Address, orchard: Orchard) {
+fn serve_until_stopped(address: net.Address, key: Key, orchard: Orchard) {
   _serving = serving.begin()
   socket = net.listen_udp(address.host, address.port)
   Console.line("ready")
   was_told_to_stop =
-    tasks.cancel_when(() => talk.serve(socket, orchard), () => { _ = Signal.wait_for_term() })
+    tasks.cancel_when(() => talk.serve(socket, key, orchard), () => { _ = Signal.wait_for_term() })
   if not was_told_to_stop { fail error.other("the socket failed") }
 }
 
@@ -39,8 +40,9 @@ fn serve_until_stopped(address: net.Address, orchard: Orchard) {
 fn main() {
   system.private_file_modes()
   options = cli.read<Options>("water")
+  key = signing.key_from_env()
   orchard = load_orchard(options.orchard)
   with saved_state.Store = database.open_in(options.data.path()) {
-    database.upkeep().run(() => serve_until_stopped(options.listen, orchard))
+    database.upkeep().run(() => serve_until_stopped(options.listen, key, orchard))
   }
 }

@@ -1,4 +1,6 @@
 // These tests run the real main on a simulated network, disk and clock.
+import codec
+import sha256
 import tasks
 import time
 import server/scenarios { checkpoint, move_clock, power_loss, send_sigterm, set_disk_fault, start }
@@ -6,12 +8,13 @@ import ./samples
 
 with scenarios
 
-const settings: [Str] = [
-  "--listen", "127.0.0.1:8090", "--orchard", "orchard.json", "--data", "data",
-]
+const office_key = "a key for the tests"
+const command_line = "--listen 127.0.0.1:8090 --orchard orchard.json --data data"
 
 // The scene begins at 05:00 UTC on 1 July 2027.
 fn with_server(scene: fn()) {
+  key_setting = "WATER_KEY={office_key}"
+  settings = command_line.words().list() + [key_setting[..]]
   scenarios.run(main, settings: settings, files: [("orchard.json", samples.orchard_json)], () => {
     dawn = time.parse("2027-07-01T05:00:00Z") else panic("that's a time")
     move_clock(dawn - Clock.now())
@@ -19,10 +22,31 @@ fn with_server(scene: fn()) {
   })
 }
 
-// Returns the reply, which is empty if there wasn't one.
-fn send(request: Str, client: Str = "client") -> Text {
+fn tag_for(key: Str, message: Str) -> Text { codec.hex(sha256.hmac_bytes(key, message)) }
+
+fn valve_key(block: Str) -> Text { tag_for(office_key, "valve {block}") }
+
+// Returns the datagram that comes back, which is empty if none does.
+fn exchange(datagram: [u8], client: Str = "client") -> Text {
   scenarios.udp_connect_to(client, scenarios.port)
-  scenarios.write_bytes(client, request, 2s).bytes().utf8_lossy()
+  scenarios.write_bytes(client, datagram, 2s).bytes().utf8_lossy()
+}
+
+// Signs a request with its sender's key. Returns the reply's line, once its tag has been checked.
+fn send(request: Str, client: Str = "client") -> Text {
+  key: Text = if request.words().list()[..] is ["ASK", block, ..] {
+    valve_key(block)
+  } else {
+    office_key
+  }
+
+  tag = tag_for(key, request)
+  datagram = exchange("{tag} {request}", client)
+  if datagram.is_empty() { return "" }
+
+  reply = datagram[65..]
+  expect datagram == "{tag_for(key, "{tag} {reply}")} {reply}"
+  reply
 }
 
 // Sends a valve's request, and returns the liters in its plan.
@@ -241,9 +265,38 @@ test "a shutdown is clean" {
   })
 }
 
-test "the server doesn't start with a bad orchard file" {
-  scenarios.run(main, autostart: false, files: [("orchard.json", "[]")], () => {
-    outcome = scenarios.run_command(settings.join(" "))
-    expect outcome.exit_code == 2 and outcome.stderr.contains("orchard.json")
+test "a request gets no reply and does nothing unless its own sender signed it" {
+  with_server(() => {
+    ask = "ASK wet 2027-07-01 2027-06-30=900"
+    rain = "WEATHER 2027-06-30 1 90 0"
+    for datagram in [
+      "{ask}",
+      " {ask}",
+      "{tag_for(valve_key("dry"), ask)} {ask}",
+      "{tag_for(valve_key("wet"), ask)}0 {ask}",
+      "{tag_for(valve_key("wet"), ask)[..32]} {ask}",
+      "{tag_for(valve_key("wet"), ask)} {ask}0",
+      "{tag_for(valve_key("wet"), rain)} {rain}",
+      "{tag_for("another key", rain)} {rain}",
+    ] {
+      expect exchange(datagram) == ""
+    }
+
+    expect exchange([0xff, ' ', 0]) == ""
+    expect liters("wet 2027-07-01") == 1_000
   })
+}
+
+test "the server doesn't start with a short key or a bad orchard file" {
+  (key, named) = each(("short", "WATER_KEY"), (office_key, "orchard.json"))
+  scenarios.run(
+    main,
+    autostart: false,
+    settings: ["WATER_KEY={key}"],
+    files: [("orchard.json", "[]")],
+    () => {
+      outcome = scenarios.run_command(command_line)
+      expect outcome.exit_code == 2 and outcome.stderr.contains(named)
+    },
+  )
 }

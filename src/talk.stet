@@ -6,6 +6,7 @@ import server/rules
 import ./orchard { Orchard }
 import ./protocol { Request }
 import ./refusal { Refusal }
+import ./signing { Key }
 import ./state { database, State }
 import ./status
 import ./units { Day }
@@ -17,16 +18,11 @@ data Datagram { sender: net.Peer, bytes: List<u8> }
 
 // Gives each datagram a task of its own. Returns true if it was canceled, and false if the socket
 // failed.
-pub fn serve(socket: net.Socket, orchard: Orchard) -> Bool {
+pub fn serve(socket: net.Socket, key: Key, orchard: Orchard) -> Bool {
   tasks.workers<Datagram>(
     limits: tasks.request_limits,
     () => next_datagram(socket),
-    datagram => {
-      // If the reply is lost, the sender asks again.
-      if reply_to(orchard, datagram.bytes) is some(reply) {
-        _ = Udp.reply(socket, datagram.sender, reply)
-      }
-    },
+    datagram => answer(socket, key, orchard, datagram),
   )
   tasks.is_canceled()
 }
@@ -40,9 +36,16 @@ fn next_datagram(socket: net.Socket) -> tasks.Next<Datagram> {
   }
 }
 
-// Only a request gets a reply. Two servers that answered each other's errors would never stop.
-fn reply_to(orchard: Orchard, datagram: [u8]) -> Text? {
-  line = try datagram.utf8()
+// Only a signed request gets a reply, so a stranger can't use the server to flood someone else.
+fn answer(socket: net.Socket, key: Key, orchard: Orchard, datagram: Datagram) {
+  signed = key.verify(datagram.bytes) else return
+  reply = reply_to(orchard, signed.line) else return
+
+  // If the reply is lost, the sender asks again.
+  _ = Udp.reply(socket, datagram.sender, signed.sign_reply(reply))
+}
+
+fn reply_to(orchard: Orchard, line: Str) -> Text? {
   request = try (protocol.parse(line) catch refusal { return protocol.refusal_line(refusal) })
   respond(orchard, request) catch e {
     match e {
