@@ -257,6 +257,29 @@ test "a confirmed reading survives a power failure, and one that can't be saved 
   })
 }
 
+// This runs many times, each with a different fault inside `simulate`: a crash, a power loss, a
+// full disk or a failed sync, at each write and sync in turn.
+test "whatever fails, a plan that was sent is kept, and a retry's delivery is counted once" {
+  with_server(() => {
+    expect send("RATION 2027-07-01 1 9000") == "OK"
+    request = "dry 2027-07-01 2027-06-30=300"
+
+    // The valve has a socket of its own, since its reply may come after it has given up.
+    reply = simulate(() => send("ASK {request}", "valve"))
+
+    // This is refused just when the plan was saved.
+    cut = send("RATION 2027-07-01 2 1000")
+    was_saved = cut == "ERR planned 1700"
+    expect was_saved or (cut == "OK" and not reply.starts_with("PLAN"))
+    expect send("STATUS dry").contains(if was_saved { " room=1700 " } else { " room=2000 " })
+
+    expect liters(request) == if was_saved { 1_700 } else { 1_000 }
+    power_loss()
+    start([])
+    expect send("STATUS dry").contains(" room=1700 ")
+  })
+}
+
 test "a shutdown is clean" {
   with_server(() => {
     since = checkpoint()
