@@ -4,9 +4,18 @@ import server/store
 import ./balance { Facts }
 import ./orchard { Block }
 import ./page { Meter, Page, Reading, Weather }
+import ./soil { Soil }
 import ./units { Day, Liters, Name, Revision }
 
-pub type State { pages: store.Table<Day, Page> = store.Table() }
+// A block's soil on one morning, remembered so that every request needn't replay every block.
+data Morning { block: Block, day: Day, soil: Soil }
+
+pub type State {
+  pages: store.Table<Day, Page> = store.Table(),
+
+  // Any edit of a page has to drop the mornings that it could change.
+  mornings: store.Table<Name, Morning, store.Unsaved> = store.Table(),
+}
 
 pub State is store.Tables
 
@@ -27,6 +36,7 @@ pub fn State.record_weather(edit self, day: Day, reading: Reading) {
   var page = @page(day)
   page.record_weather(reading)
   @pages.put(day, page)
+  @mornings.clear()
 }
 
 pub fn State.record_delivery(edit self, day: Day, block: Name, report: Meter) {
@@ -34,7 +44,10 @@ pub fn State.record_delivery(edit self, day: Day, block: Name, report: Meter) {
   page.record_delivery(block, report)
 
   // Most reports are repeats, which needn't be written again.
-  if page != @page(day) { @pages.put(day, page) }
+  if page != @page(day) {
+    @pages.put(day, page)
+    @mornings.remove(block)
+  }
 }
 
 pub fn State.set_ration(edit self, day: Day, revision: Revision, liters: Liters) {
@@ -53,6 +66,7 @@ pub fn State.allow(edit self, day: Day, block: Name, liters: Liters) {
   var page = @page(day)
   page.allow(block, liters)
   @pages.put(day, page)
+  @mornings.remove(block)
 }
 
 // Returns the pages of the latest days before this one on which any valve asked.
@@ -65,6 +79,17 @@ pub fn State.days_with_plans(self, before: Day, count: Size) -> List<Page> {
   }
 
   found
+}
+
+// Returns the block's soil at the start of a day.
+pub fn State.morning(edit self, block: Block, day: Day) -> Soil {
+  if @mornings.get(block.name) is some(known) and known.day == day and known.block == block {
+    return known.soil
+  }
+
+  soil = balance.replay(block, @history(block, day))
+  @mornings.put(block.name, Morning { block, day, soil })
+  soil
 }
 
 // Returns what happened to the block on each of its days before this one.

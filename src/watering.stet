@@ -26,13 +26,15 @@ pub fn ask(
   record_deliveries(edit state, block, today, deliveries)
   if not state.page(today).allowances.has(block.name) {
     state.default_ration(today, orchard.usual_ration)
-    state.allow(today, block.name, fair_share(state, orchard, block, today))
+    allowance = fair_share(edit state, orchard, block, today)
+    state.allow(today, block.name, allowance)
   }
 
   // A valve may ask again because a reply was lost, or because it restarted partway through its
   // plan.
+  room = room_today(edit state, block, today)
   page = state.page(today)
-  limit = min(page.allowance(block.name), room_today(state, block, today))
+  limit = min(page.allowance(block.name), room)
   block.drip.plan(max(limit - page.metered(block.name), 0))
 }
 
@@ -48,17 +50,17 @@ fn record_deliveries(edit state: State, block: Block, today: Day, deliveries: [D
   }
 }
 
-fn fair_share(state: State, orchard: Orchard, block: Block, today: Day) -> Liters {
+fn fair_share(edit state: State, orchard: Orchard, block: Block, today: Day) -> Liters {
   page = state.page(today)
   recent = state.days_with_plans(today, missed_days_limit)
   var waiting = List<Thirst>()
   for other in orchard.blocks {
     if other.name != block.name and is_expected(other, today, page, recent) {
-      waiting.push(thirst(state, other, today))
+      waiting.push(thirst(edit state, other, today))
     }
   }
 
-  block.drip.plan(ration.share(page.unplanned(), thirst(state, block, today), waiting)).liters
+  block.drip.plan(ration.share(page.unplanned(), thirst(edit state, block, today), waiting)).liters
 }
 
 // Whether a block's valve should still be waited for today.
@@ -68,14 +70,15 @@ fn is_expected(block: Block, today: Day, page: Page, recent: [Page]) -> Bool {
   block.start <= today and not page.allowances.has(block.name) and not is_dead
 }
 
-fn thirst(state: State, block: Block, today: Day) -> Thirst {
-  room = room_today(state, block, today)
+fn thirst(edit state: State, block: Block, today: Day) -> Thirst {
+  room = room_today(edit state, block, today)
   Thirst {
     dryness: 10_000 * 1_000 * room / block.soil_at_start.capacity(),
     liters: block.drip.plan(room).liters,
   }
 }
 
-fn room_today(state: State, block: Block, today: Day) -> Size {
-  balance.room(block, balance.replay(block, state.history(block, today)), state.weather(today))
+fn room_today(edit state: State, block: Block, today: Day) -> Size {
+  morning = state.morning(block, today)
+  balance.room(block, morning, state.weather(today))
 }

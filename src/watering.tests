@@ -155,7 +155,7 @@ test "plans and balances match the model's" (days: List<List<Step>>) {
   for steps in days {
     for step in steps + [:next_day] { take_step(edit state, edit model, orchard, step) }
     for valve, block in orchard.blocks {
-      expect morning(state, block, block.start + model.today).sum() == model.morning_water(valve)
+      expect state.morning(block, block.start + model.today).water() == model.morning_water(valve)
     }
   }
 }

@@ -1,0 +1,111 @@
+#!/usr/bin/env python3
+"""Runs the built server on the largest orchard that's allowed: 500 blocks of 16 layers, since 2000."""
+import concurrent.futures
+import datetime
+import hashlib
+import hmac
+import json
+import os
+import socket
+import subprocess
+import time
+
+KEY = "a key for the tests"
+ADDRESS = ("127.0.0.1", int(os.environ["PORT"]))
+BLOCKS = 500
+RATION = 1_000_000_000
+
+# It's about noon in the orchard, so the date doesn't change during the test.
+now = datetime.datetime.now(datetime.timezone.utc)
+utc_offset_hours = 12 - now.hour
+today = now.date()
+
+
+def tag_for(key, message):
+    return hmac.new(key.encode(), message.encode(), hashlib.sha256).hexdigest()
+
+
+def send(line):
+    key = tag_for(KEY, f"valve {line.split()[1]}") if line.startswith("ASK") else KEY
+    tag = tag_for(key, line)
+    with socket.socket(socket.AF_INET, socket.SOCK_DGRAM) as udp:
+        udp.settimeout(60)
+        udp.sendto(f"{tag} {line}".encode(), ADDRESS)
+        reply_tag, reply = udp.recv(1200).decode().split(" ", 1)
+    assert reply_tag == tag_for(key, f"{tag} {reply}"), reply
+    return reply
+
+
+def field(reply, name):
+    return int(dict(word.split("=") for word in reply.split()[2:])[name])
+
+
+def days_ago(count):
+    return today - datetime.timedelta(days=count)
+
+
+def block(number):
+    return {
+        "name": f"{number:032}",
+        "crop": "thirsty",
+        "start": "2000-01-01",
+        "start_percent": 100,
+        "area_m2": 1_000_000,
+        "wetted_m2": 1_000_000,
+        "flow_liters_per_hour": 10_000_000,
+        "max_pulse_mm": 1000,
+        "intake_mm_per_hour": 1000,
+        "watering_hours": 23,
+        "layers": [{"depth_mm": 5000, "holds_percent": 100, "roots_percent": share} for share in [6] * 15 + [10]],
+    }
+
+
+def start():
+    options = ["--listen", "%s:%d" % ADDRESS, "--orchard", "orchard.json", "--data", "data"]
+    server = subprocess.Popen([os.environ["PROGRAM"], *options], env={**os.environ, "WATER_KEY": KEY}, stdout=subprocess.PIPE)
+    assert server.stdout.readline() == b"ready\n"
+    return server
+
+
+def ask(number):
+    """Sends as many deliveries as fit in a datagram."""
+    deliveries = " ".join(f"{days_ago(day)}={RATION}" for day in range(1, 50))
+    return send(f"ASK {number:032} {today} {deliveries}")
+
+
+def ask_all():
+    began = time.monotonic()
+    with concurrent.futures.ThreadPoolExecutor(50) as pool:
+        plans = list(pool.map(ask, range(BLOCKS)))
+    print(f"{BLOCKS} valves were answered in {time.monotonic() - began:.1f} s")
+    return plans
+
+
+with open("orchard.json", "w") as file:
+    json.dump({
+        "utc_offset_minutes": 60 * utc_offset_hours,
+        "usual_ration_liters": RATION,
+        "usual_evaporation_mm": [50] * 12,
+        "crops": {"thirsty": [{"name": "growing", "month": month, "day": 1, "coefficient": 2} for month in range(1, 13)]},
+        "blocks": [block(number) for number in range(BLOCKS)],
+    }, file)
+
+server = start()
+try:
+    assert send("WEATHER 2000-01-01 1 2000 50") == "OK"
+    assert field(send(f"STATUS {0:032}"), "missing") == (today - datetime.date(2000, 1, 2)).days
+
+    plans = ask_all()
+    planned = sum(field(plan, "liters") for plan in plans)
+    assert 0 < planned <= RATION, planned
+    assert send(f"RATION {today} 1 0") == f"ERR planned {planned}"
+
+    server.kill()
+    server.wait()
+    server = start()
+    assert ask_all() == plans
+
+    server.terminate()
+    assert server.wait(10) == 0
+finally:
+    server.kill()
