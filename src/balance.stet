@@ -22,6 +22,12 @@ pub fn replay(block: Block, history: [Facts]) -> Soil {
 
 // The whole liters that the root zone can take today, after any rain that's been reported.
 pub fn room(block: Block, morning: Soil, weather: Weather?) -> Size {
+  // On top of the rain they make nothing drain below the roots, and one more would.
+  spec rain = if weather is some(known) { known.rain.units * block.wetted } else { 0 }
+
+  claim result == 0 or rain + 1_000 * result <= morning.room()
+  claim rain + 1_000 * (result + 1) > morning.room()
+
   max(morning.room() - rainfall(block, weather), 0) / 1_000
 }
 

@@ -22,6 +22,11 @@ pub type Page {
   // **The ration.** The liters planned for a day never exceed it.
   claim @allowances.values().sum() <= (@ration?.liters else 0)
 
+  // A plan is never taken back, which would free its liters to be planned again.
+  claim every method {
+    every block, liters in old @allowances { @allowances.get(block) == liters }
+  }
+
 pub Page is store.Row
 
 pub fn Page.new() -> Page { Page {} }
@@ -32,6 +37,14 @@ pub fn Page.weather(self) -> Weather? { @reading?.weather }
 
 // Keeps the reading with the highest revision. A repeat of that one is accepted, and does nothing.
 pub fn Page.record_weather(edit self, reading: Reading) fails Refusal {
+  // Whether it's taken depends on nothing but the saved reading, and it changes nothing else.
+  claim succeeds
+    == (old @reading is none
+      or old @reading == reading
+      or reading.revision > (old @reading?.revision else 0))
+  claim @reading == if succeeds { some(reading) } else { old @reading }
+  claim identical(self, Page { ..old self, reading: @reading })
+
   if @reading is some(saved) and saved != reading and saved.revision >= reading.revision {
     fail :stale(saved.revision)
   }
@@ -82,7 +95,14 @@ pub fn Page.unplanned(self) -> Liters { (@ration?.liters else 0) - @planned() }
 // A block gets one allowance a day. It's never changed, since the valve may already be acting on
 // it.
 pub fn Page.allow(edit self, block: Name, liters: Liters) {
-  require not @allowances.has(block), liters <= @unplanned()
+  proved require not @allowances.has(block), liters <= @unplanned()
+
+  claim @allowances.get(block) == liters
+  claim every other: Name {
+    other == block or @allowances.get(other) == (old @allowances).get(other)
+  }
+
+  claim identical(self, Page { ..old self, allowances: @allowances })
 
   @allowances[block] = liters
 }

@@ -12,16 +12,82 @@ data Morning { block: Block, day: Day, soil: Soil }
 
 pub type State {
   pages: store.Table<Day, Page> = store.Table(),
-
-  // Any edit of a page has to drop the mornings that it could change.
   mornings: store.Table<Name, Morning, store.Unsaved> = store.Table(),
+}
+
+// No remembered morning has outlived a change to the history that it came from.
+pub spec fn State.is_fresh(self) -> Bool {
+  every name: Name {
+    if @mornings.row(name) is some(known) {
+      known.block.name == name
+        and known.soil == balance.replay(known.block, history_in(@pages, known.block, known.day))
+    }
+  }
+}
+
+// Mornings aren't saved, so the server starts with none, whatever is in the diary.
+pub proof fn starts_fresh(state: State) {
+  require state.mornings.size() == 0
+
+  claim state.is_fresh()
+}
+
+// After an edit of a page, it's enough to forget the mornings of the blocks whose facts changed.
+proof fn stays_fresh(before: State, after: State, day: Day) {
+  require after.pages.differs_only_at(before.pages, day)
+  require every name: Name {
+    after.mornings.row(name) is none
+      or (identical(after.mornings.row(name), before.mornings.row(name))
+        and facts_in(after.pages, name, day) == facts_in(before.pages, name, day))
+  }
+
+  claim if before.is_fresh() { after.is_fresh() }
+
+  prove every name: Name {
+    if after.mornings.row(name) is some(known) and known.block.name == name {
+      history_in(after.pages, known.block, known.day)
+        == history_in(before.pages, known.block, known.day)
+    }
+  } by {
+    if after.mornings.row(name) is some(known) and known.block.name == name {
+      same_history(after.pages, before.pages, known.block, known.day)
+    }
+  }
+}
+
+spec fn facts_in(pages: store.Table<Day, Page>, block: Name, day: Day) -> Facts {
+  page = pages.row(day) else return Facts { weather: none, irrigation: 0 }
+  Facts { weather: page.weather(), irrigation: page.irrigation(block) }
+}
+
+spec fn history_in(pages: store.Table<Day, Page>, block: Block, until: Day) -> [Facts] {
+  claim result.size == max(until - block.start, 0)
+  decreases max(until - block.start, 0)
+
+  if until <= block.start { return [] }
+  history_in(pages, block, until - 1) + [facts_in(pages, block.name, until - 1)]
+}
+
+proof fn same_history(
+  a: store.Table<Day, Page>,
+  b: store.Table<Day, Page>,
+  block: Block,
+  until: Day,
+) {
+  require every day: Day { facts_in(a, block.name, day) == facts_in(b, block.name, day) }
+
+  claim history_in(a, block, until) == history_in(b, block, until)
+  decreases max(until - block.start, 0)
+
+  if until > block.start { same_history(a, b, block, until - 1) }
 }
 
 pub State is store.Tables
 
 pub State is saved_state.Stored {
-  // No rule spans two pages, and a Page keeps its own.
-  fn rules(_before: State, _after: State, edit _tx: saved_state.Tx) {}
+  fn rules(before: State, after: State, edit _tx: saved_state.Tx) {
+    proved require if before.is_fresh() { after.is_fresh() }
+  }
 }
 
 pub const database = saved_state.Database<State>.new()
@@ -30,16 +96,34 @@ pub fn State.new() -> State { State {} }
 
 pub fn State.page(self, day: Day) -> Page { @pages.get(day) else Page() }
 
+pub spec fn State.metered(self, day: Day, block: Name) -> Int {
+  @pages.row(day)?.metered(block) else 0
+}
+
 pub fn State.weather(self, day: Day) -> Weather? { try @pages.read(day, page => page.weather()) }
 
 pub fn State.record_weather(edit self, day: Day, reading: Reading) {
+  claim if old @is_fresh() { @is_fresh() }
+
   var page = @page(day)
   page.record_weather(reading)
   @pages.put(day, page)
   @mornings.clear()
+  proof starts_fresh(self)
 }
 
 pub fn State.record_delivery(edit self, day: Day, block: Name, report: Meter) {
+  claim every other: Day {
+    @metered(other, block)
+      == if other == day {
+        max(old @metered(day, block), report.liters)
+      } else {
+        old @metered(other, block)
+      }
+  }
+
+  claim if old @is_fresh() { @is_fresh() }
+
   var page = @page(day)
   page.record_delivery(block, report)
 
@@ -47,26 +131,38 @@ pub fn State.record_delivery(edit self, day: Day, block: Name, report: Meter) {
   if page != @page(day) {
     @pages.put(day, page)
     @mornings.remove(block)
+    proof stays_fresh(old self, self, day)
   }
 }
 
 pub fn State.set_ration(edit self, day: Day, revision: Revision, liters: Liters) {
+  claim if old @is_fresh() { @is_fresh() }
+
   var page = @page(day)
   page.set_ration(revision, liters)
   @pages.put(day, page)
+  proof stays_fresh(old self, self, day)
 }
 
 pub fn State.default_ration(edit self, day: Day, liters: Liters) {
+  claim if old @is_fresh() { @is_fresh() }
+
   var page = @page(day)
   page.default_ration(liters)
   @pages.put(day, page)
+  proof stays_fresh(old self, self, day)
 }
 
 pub fn State.allow(edit self, day: Day, block: Name, liters: Liters) {
+  proved require not @page(day).allowances.has(block), liters <= @page(day).unplanned()
+
+  claim if old @is_fresh() { @is_fresh() }
+
   var page = @page(day)
   page.allow(block, liters)
   @pages.put(day, page)
   @mornings.remove(block)
+  proof stays_fresh(old self, self, day)
 }
 
 // Returns the pages of the latest days before this one on which any valve asked.
@@ -83,23 +179,36 @@ pub fn State.days_with_plans(self, before: Day, count: Size) -> List<Page> {
 
 // Returns the block's soil at the start of a day.
 pub fn State.morning(edit self, block: Block, day: Day) -> Soil {
+  // **Late weather.** It's what the diary now gives, however and whenever that was filled in.
+  claim if old @is_fresh() { result == balance.replay(block, @history(block, day)) }
+  claim if old @is_fresh() { @is_fresh() }
+  claim identical(@pages, old @pages)
+
   if @mornings.get(block.name) is some(known) and known.day == day and known.block == block {
     return known.soil
   }
 
   soil = balance.replay(block, @history(block, day))
   @mornings.put(block.name, Morning { block, day, soil })
+  prove every other: Name {
+    other == block.name or identical(@mornings.row(other), (old @mornings).row(other))
+  }
+
   soil
 }
 
 // Returns what happened to the block on each of its days before this one.
 pub fn State.history(self, block: Block, until: Day) -> List<Facts> {
+  claim result == history_in(@pages, block, until)
+
   var history = List<Facts>()
   for day in block.start..until { history.push(@facts(block.name, day)) }
   history
 }
 
 fn State.facts(self, block: Name, day: Day) -> Facts {
+  claim result == facts_in(@pages, block, day)
+
   @pages.read(day, page => Facts { weather: page.weather(), irrigation: page.irrigation(block) })
     else Facts { weather: none, irrigation: 0 }
 }

@@ -23,6 +23,20 @@ pub fn ask(
   today: Day,
   deliveries: [Delivery],
 ) -> Plan {
+  // **The room.** With what it has already delivered today, a valve never overfills its root zone.
+  claim if succeeds and old state.is_fresh() and result.liters > 0 {
+    state.page(today).metered(block.name) + result.liters <= balance.room(
+      block,
+      balance.replay(block, state.history(block, today)),
+      state.weather(today),
+    )
+  }
+
+  // **The ration.** Nor does it get more than has been taken from the ration for it.
+  claim if succeeds and result.liters > 0 {
+    state.page(today).metered(block.name) + result.liters <= state.page(today).allowance(block.name)
+  }
+
   record_deliveries(edit state, block, today, deliveries)
   if not state.page(today).allowances.has(block.name) {
     state.default_ration(today, orchard.usual_ration)
@@ -39,6 +53,21 @@ pub fn ask(
 }
 
 fn record_deliveries(edit state: State, block: Block, today: Day, deliveries: [Delivery]) {
+  // **A delivery is counted once.** Each day's total is at least what any request said, and is
+  // something that one of them said.
+  claim if succeeds {
+    every delivery in deliveries {
+      delivery.day < block.start or state.metered(delivery.day, block.name) >= delivery.liters
+    }
+  }
+
+  claim every day: Day {
+    state.metered(day, block.name) == (old state).metered(day, block.name)
+      or any delivery in deliveries {
+        delivery.day == day and delivery.liters == state.metered(day, block.name)
+      }
+  }
+
   for delivery in deliveries {
     if delivery.day > today { fail Refusal.future }
 
