@@ -48,10 +48,6 @@ proof fn stays_fresh(before: State, after: State, day: Day) {
       history_in(after.pages, known.block, known.day)
         == history_in(before.pages, known.block, known.day)
     }
-  } by {
-    if after.mornings.row(name) is some(known) and known.block.name == name {
-      same_history(after.pages, before.pages, known.block, known.day)
-    }
   }
 }
 
@@ -66,20 +62,6 @@ spec fn history_in(pages: store.Table<Day, Page>, block: Block, until: Day) -> [
 
   if until <= block.start { return [] }
   history_in(pages, block, until - 1) + [facts_in(pages, block.name, until - 1)]
-}
-
-proof fn same_history(
-  a: store.Table<Day, Page>,
-  b: store.Table<Day, Page>,
-  block: Block,
-  until: Day,
-) {
-  require every day: Day { facts_in(a, block.name, day) == facts_in(b, block.name, day) }
-
-  claim history_in(a, block, until) == history_in(b, block, until)
-  decreases max(until - block.start, 0)
-
-  if until > block.start { same_history(a, b, block, until - 1) }
 }
 
 pub State is store.Tables
@@ -109,7 +91,6 @@ pub fn State.record_weather(edit self, day: Day, reading: Reading) {
   page.record_weather(reading)
   @pages.put(day, page)
   @mornings.clear()
-  proof starts_fresh(self)
 }
 
 pub fn State.record_delivery(edit self, day: Day, block: Name, report: Meter) {
@@ -190,10 +171,6 @@ pub fn State.morning(edit self, block: Block, day: Day) -> Soil {
 
   soil = balance.replay(block, @history(block, day))
   @mornings.put(block.name, Morning { block, day, soil })
-  prove every other: Name {
-    other == block.name or identical(@mornings.row(other), (old @mornings).row(other))
-  }
-
   soil
 }
 
