@@ -1,3 +1,93 @@
 # How Long to Water
 
 A UDP server that gives drip irrigation valves their running times from a daily soil water balance.
+
+It keeps a diary of weather, deliveries and plans, and works each block's moisture out from that, so a late reading corrects the balance however old it is. When a valve wakes, it's given short pulses that refill its root zone, as far as the day's ration allows. The driest blocks come first.
+
+## Running it
+
+    stet build
+    export WATER_KEY=$(openssl rand -hex 16)
+    tmp/main --listen 127.0.0.1:9000 --orchard example/orchard.json --data data &
+
+Once it prints `ready`, example/send.py can play the office and the valves. These replies are from 8 January 2027. On another day, use that day's date for RATION and ASK.
+
+    $ example/send.py 127.0.0.1:9000 RATION 2027-01-08 1 5000
+    OK
+    $ example/send.py 127.0.0.1:9000 ASK north 2027-01-08 2027-01-07=0
+    PLAN 2027-01-08 liters=2200 pulses=1 open=880 last=880 rest=1280
+    $ example/send.py 127.0.0.1:9000 ASK ridge 2027-01-08 2027-01-07=0
+    PLAN 2027-01-08 liters=2800 pulses=2 open=1440 last=240 rest=720
+    $ example/send.py 127.0.0.1:9000 WEATHER 2027-01-05 1 12.5 0.4
+    OK
+    $ example/send.py 127.0.0.1:9000 STATUS north
+    BLOCK 2027-01-08 stage=dormant water=201400 room=1600 layers=98,99,99 missing=6 first_missing=2027-01-01
+
+North asked first, but water was held back for ridge, which is drier.
+
+## The protocol
+A datagram is a tag, a space and a line, in at most 1,200 bytes. Any request is safe to send again, so repeat it until there's a reply.
+
+| Line | From | Reply |
+|-|-|-|
+| `ASK block today date=liters …` | a valve | `PLAN today liters= pulses= open= last= rest=` |
+| `WEATHER date revision rain evaporation` | the office | `OK` |
+| `RATION date revision liters` | the office | `OK` |
+| `STATUS block` | the office | `BLOCK today stage= water= room= layers= missing= first_missing=` |
+
+- **ASK** lists the valve's total for each recent day. A week is plenty, and a day on which it didn't open should be listed as 0. Water counts under the date of its plan. A valve that restarts partway through should list today too, and rest before it goes on.
+- **PLAN** says to open `pulses` times, for `open` seconds each but `last` the final time, and to stay shut for `rest` seconds after each.
+- **WEATHER** gives a day's rain and reference evapotranspiration (ET0), in millimeters, for today or any earlier day. **RATION** replaces the usual ration for today or one later day. For both, revisions start at 1, and a correction needs a higher one.
+- **BLOCK** has this morning's water and room in liters, how full each layer is in percent, and how many days have no weather yet, with the first if there are any.
+
+A refused request changes nothing, and gets `ERR` and one of these:
+
+| | |
+|-|-|
+| `wrong_day DATE` | Today is DATE. The valve should set its calendar and ask again. |
+| `stale N` | Something else is saved as revision N. |
+| `planned N` | N liters have been planned already, so the ration can't be less. |
+| `future`, `past` | That date isn't allowed. |
+| `unknown_block`, `not_started`, `malformed` | The block or the line is wrong. |
+
+`ERR down` means that the server couldn't save the request, or can't tell whether it did. Send it again.
+
+**Tags** are HMAC-SHA-256 in hex. A request's is over its line, and a reply's is over the request's tag, a space and the reply's line. The office's key is WATER_KEY. A valve's key is the lower-case hex text of the office's tag for `valve BLOCK`, so a stolen valve can only speak for its own block. A wrong tag or an unknown command gets no reply. Nothing is encrypted.
+
+## The orchard file
+[example/orchard.json](example/orchard.json) is a whole one. It's read at startup.
+
+| Field | Meaning |
+|-|-|
+| `utc_offset_minutes` | Where the orchard's midnight falls. It doesn't follow summer time. |
+| `usual_ration_liters` | The whole orchard's ration, on a day with no RATION. |
+| `usual_evaporation_mm` | A day's ET0 in each month, used until its reading arrives. |
+| `crops` | Each crop's stages in calendar order, with the day that each begins and its crop coefficient. |
+| `start`, `start_percent` | The block's first day, from 2000 on, and how full its soil was that morning. |
+| `area_m2`, `wetted_m2` | The crop uses water over the whole area. Only the wetted part stores water and catches rain. |
+| `flow_liters_per_hour` | What the block's drippers deliver together. |
+| `max_pulse_mm`, `intake_mm_per_hour` | What the wetted ground takes at once, and how fast that soaks in. |
+| `watering_hours` | The longest that a plan may take, which is 12 unless it's given. |
+| `layers` | The root zone from the top down: each layer's depth, the percent of its volume that holds water for the crop, and its percent of the roots. |
+
+Each day, rain and irrigation fill the layers from the top, and what doesn't fit drains away. The crop then draws ET0 × coefficient × area from the layers by their roots, and gets less from any that's under half full.
+
+There may be 500 blocks of 16 layers. With that many, 27 years of balance and three of deliveries, the server took 70 MB, and a second to recalculate everything. It does that at the first ASK of a day, and at the first after new weather.
+
+## What's proved
+- **Ration.** A day's plans never add up to more than the ration on its page of the diary, and no reply exceeds its block's part of that. That the page has the ration you gave is only tested.
+- **Room.** A plan, with what its valve has reported for today, never exceeds the room in the calculated root zone after today's reported rain. That it fills that room when it may is only tested.
+- **Counted once.** A day's recorded delivery is the highest total reported for it, and never a sum of reports. That it replaces the day's plan in the balance at the right time is only tested.
+- **Late weather.** The moisture that a plan starts from is always what a replay of the diary gives, so it can't depend on when a reading came. A day's page keeps the reading with the highest revision. That the reading gets to the right page is only tested.
+- **Driest first.** A block's share leaves enough for every drier block that's waiting, and is cut no further than that. Finding those blocks and how dry they are is only tested.
+- **Pulses.** They deliver no more than the plan's liters, and fit in the watering hours. None is over half an hour or more than the ground takes at once, and each soaks in before the next.
+- **Soil.** Soaking makes and loses no water, and none drains while there's room.
+
+The rest is only tested: the crop's use, the orchard file and its units, the protocol, the tags, and that answers survive crashes and power failures. Random seasons are compared with a plain model, and test/largest.py runs the largest orchard. Nothing has been compared with real soil.
+
+## Where things are in src/
+- **main**, **talk**, **signing** and **protocol** get a request in and its reply out.
+- **watering** answers a valve, with **ration** and **drip**, and **status** answers the grower.
+- **state** is the diary, and **page** is one day of it.
+- **balance** replays a block's days through its **soil** and **crop**.
+- **orchard_file** reads the **orchard**.
