@@ -4,7 +4,7 @@ import sha256
 import tasks
 import time
 import server/scenarios { checkpoint, move_clock, power_loss, send_sigterm, set_disk_fault, start }
-import ./samples
+import ./samples { Plot }
 
 with scenarios
 
@@ -12,15 +12,18 @@ const office_key = "a key for the tests"
 const command_line = "--listen 127.0.0.1:8090 --orchard orchard.json --data data"
 
 // The scene begins at 05:00 UTC on 1 July 2027.
-fn with_server(scene: fn()) {
+fn with_orchard(plots: [Plot], scene: fn()) {
   key_setting = "WATER_KEY={office_key}"
   settings = command_line.words().list() + [key_setting[..]]
-  scenarios.run(main, settings: settings, files: [("orchard.json", samples.orchard_json)], () => {
+  file = samples.json_of(plots)
+  scenarios.run(main, settings: settings, files: [("orchard.json", file)], () => {
     dawn = time.parse("2027-07-01T05:00:00Z") else panic("that's a time")
     move_clock(dawn - Clock.now())
     scene()
   })
 }
+
+fn with_server(scene: fn()) { with_orchard(samples.even_plots, scene) }
 
 fn tag_for(key: Str, message: Str) -> Text { codec.hex(sha256.hmac_bytes(key, message)) }
 
@@ -124,6 +127,68 @@ test "a short ration goes to the driest blocks, whichever valve wakes first" {
     names = each(["wet", "damp", "dry"], ["dry", "wet", "damp"], ["damp", "dry", "wet"])
     plans = names.map(name => (name, liters("{name} 2027-07-01")))
     expect plans.sorted() == [("damp", 500), ("dry", 2_000), ("wet", 0)]
+  })
+}
+
+test "a small block that's half empty comes before a large one with more room" {
+  plots = [
+    Plot { name: "large", start_percent: 90, first_day: 3, area: 400, wetted: 200 },
+    Plot { name: "small", start_percent: 50, first_day: 3, area: 20, wetted: 10, hours: 23 },
+  ]
+  with_orchard(plots, () => {
+    expect send("RATION 2027-07-01 1 800") == "OK"
+    names = each(["large", "small"], ["small", "large"])
+    plans = names.map(name => (name, liters("{name} 2027-07-01")))
+    expect plans.sorted() == [("large", 300), ("small", 500)]
+  })
+}
+
+test "no water is held for a block until it starts" {
+  plots = [
+    Plot { name: "wet", start_percent: 100 },
+    Plot { name: "young", start_percent: 10, first_day: 4 },
+  ]
+  with_orchard(plots, () => {
+    for day in 1..=2 { expect send("RATION 2027-07-0{day} 1 1000") == "OK" }
+    expect liters("wet 2027-07-01") == 1_000
+    expect send("ASK young 2027-07-01") == "ERR not_started"
+    move_clock(24h)
+    expect liters("wet 2027-07-02") == 0
+    expect liters("young 2027-07-02") == 1_000
+  })
+}
+
+test "a plan fits its own block's hours, and no more than that is held for it" {
+  (hours, fitting) = each((1, 200), (11, 2_200), (13, 2_600), (23, 4_600))
+  plots = [Plot { name: "wet", start_percent: 100 }, Plot { name: "dry", start_percent: 0, hours }]
+  with_orchard(plots, () => {
+    expect send("RATION 2027-07-01 1 {fitting + 50}") == "OK"
+    expect liters("wet 2027-07-01") == 50
+    expect send("ASK dry 2027-07-01")
+      == "PLAN 2027-07-01 liters={fitting} pulses={2 * hours} open=600 last=600 rest=1200"
+  })
+}
+
+test "liters that are less than a second of one valve's flow are left for another" {
+  plots = [
+    Plot { name: "slow", start_percent: 100 },
+    Plot { name: "fast", start_percent: 50, flow: 36_000 },
+  ]
+  with_orchard(plots, () => {
+    expect send("RATION 2027-07-01 1 129") == "OK"
+    expect send("ASK fast 2027-07-01")
+      == "PLAN 2027-07-01 liters=120 pulses=2 open=10 last=2 rest=1790"
+    expect send("RATION 2027-07-01 2 0") == "ERR planned 120"
+    expect liters("slow 2027-07-01") == 9
+  })
+}
+
+test "of two blocks that are equally dry, the first to ask comes first" {
+  plots = [Plot { name: "east", start_percent: 100 }, Plot { name: "west", start_percent: 100 }]
+  with_orchard(plots, () => {
+    expect send("RATION 2027-07-01 1 1200") == "OK"
+    names = each(["east", "west"], ["west", "east"])
+    expect names.map(name => liters("{name} 2027-07-01")) == [1_000, 200]
   })
 }
 

@@ -1,16 +1,30 @@
-// An orchard with round numbers. Each block holds 5,000 liters, and in July its crop uses 100
-// liters for each millimeter of evaporation. A millimeter of rain gives it 50.
+// Orchards for the tests. Each is written as a file and read back, so the tests cover that too.
 import time
 import ./orchard { Orchard }
 import ./orchard_file
 import ./units { Day }
 
-fn block_json(name: Str, start_percent: Int) -> Text {
+// The figures in which blocks differ. With the defaults a block holds 5,000 liters, and in July its
+// crop uses 100 liters for each millimeter of evaporation. A millimeter of rain gives it 50.
+pub data Plot {
+  name: Text,
+  start_percent: Int,
+  first_day: Int = 0,  // In days from 28 June 2027.
+  area: Int = 100,
+  wetted: Int = 50,
+  flow: Int = 600,
+  hours: Int? = none,
+}
+
+fn block_json(plot: Plot) -> Text {
+  start = time.Date.from_day_number(day("2027-06-28") + plot.first_day)
+  hours: Text = if plot.hours is some(given) { "\"watering_hours\": {given}," } else { "" }
   """
     \{
-      "name": "{name}", "crop": "pear", "start": "2027-06-28", "start_percent": {start_percent},
-      "area_m2": 100, "wetted_m2": 50,
-      "flow_liters_per_hour": 600, "max_pulse_mm": 2, "intake_mm_per_hour": 4,
+      "name": "{plot.name}", "crop": "pear",
+      "start": "{start}", "start_percent": {plot.start_percent},
+      "area_m2": {plot.area}, "wetted_m2": {plot.wetted}, {hours}
+      "flow_liters_per_hour": {plot.flow}, "max_pulse_mm": 2, "intake_mm_per_hour": 4,
       "layers": [
         \{ "depth_mm": 300, "holds_percent": 20, "roots_percent": 60 },
         \{ "depth_mm": 400, "holds_percent": 10, "roots_percent": 40 }
@@ -19,25 +33,38 @@ fn block_json(name: Str, start_percent: Int) -> Text {
     """
 }
 
-pub const orchard_json: Text = """
-  \{
-    "utc_offset_minutes": 120,
-    "usual_ration_liters": 10000,
-    "usual_evaporation_mm": [1, 1, 2, 3, 3, 4, 5, 5, 3, 2, 1, 1],
-    "crops": \{
-      "pear": [
-        \{ "name": "bloom", "month": 4, "day": 1, "coefficient": 0.5 },
-        \{ "name": "fruit", "month": 6, "day": 29, "coefficient": 1 },
-        \{ "name": "dormant", "month": 11, "day": 1, "coefficient": 0.1 }
-      ]
-    },
-    "blocks": [{block_json("wet", 100)}, {block_json("damp", 90)}, {block_json("dry", 80)}]
-  }
+pub fn json_of(plots: [Plot]) -> Text {
   """
-
-pub fn orchard() -> Orchard {
-  orchard_file.parse(orchard_json) catch e { panic("{e}") }
+    \{
+      "utc_offset_minutes": 120,
+      "usual_ration_liters": 10000,
+      "usual_evaporation_mm": [1, 1, 2, 3, 3, 4, 5, 5, 3, 2, 1, 1],
+      "crops": \{
+        "pear": [
+          \{ "name": "bloom", "month": 4, "day": 1, "coefficient": 0.5 },
+          \{ "name": "fruit", "month": 6, "day": 29, "coefficient": 1 },
+          \{ "name": "dormant", "month": 11, "day": 1, "coefficient": 0.1 }
+        ]
+      },
+      "blocks": [{plots.map(plot => block_json(plot)).join(", ")}]
+    }
+    """
 }
+
+pub fn orchard_of(plots: [Plot]) -> Orchard {
+  orchard_file.parse(json_of(plots)) catch e { panic("{e}") }
+}
+
+// Most tests use these, which have round numbers and differ only in how wet they start.
+pub const even_plots: List<Plot> = [
+  Plot { name: "wet", start_percent: 100 },
+  Plot { name: "damp", start_percent: 90 },
+  Plot { name: "dry", start_percent: 80 },
+]
+
+pub const orchard_json: Text = json_of(even_plots)
+
+pub fn orchard() -> Orchard { orchard_of(even_plots) }
 
 pub fn date(text: Str) -> time.Date { time.Date.read(text) else panic("that isn't a date") }
 
