@@ -20,7 +20,7 @@
 - If reports of one day differ, the highest counts, so a total can't be corrected downward. Deliveries from before a block's start are ignored.
 - The ration limits plans. If a valve delivers more than its plan, that wets its soil but takes nothing from other blocks.
 - Dryness is the fraction of the root zone that's empty. Between equally dry blocks, the first to ask comes first.
-- No water is held back for a valve that has missed the last three days on which any valve asked. Until then, what's held for it goes unused.
+- No water is held back for a valve that has missed the last three days on which any valve asked. Until then, what's held for it goes unused. Days before its block's start don't count as missed.
 - Rain that's reported for today comes off today's room. That reading stands for the whole day until a revision replaces it.
 - A pulse lasts at most 30 minutes, and a rest at least 5. Water that doesn't fit in the watering hours waits for another day.
 - Editing a block in the orchard file recalculates its whole past. To change it only from now on, move its `start` too. Renaming it loses its deliveries.

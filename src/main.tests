@@ -244,6 +244,22 @@ test "water is held for a silent valve for three days, and again once it's back"
   })
 }
 
+test "a new block hasn't missed the days before its start" {
+  plots = [
+    Plot { name: "wet", start_percent: 100 },
+    Plot { name: "young", start_percent: 10, first_day: 6 },
+  ]
+  with_orchard(plots, () => {
+    for day in 1..=7 { expect send("RATION 2027-07-0{day} 1 400") == "OK" }
+
+    // Water is held for the young block from 4 July, until it has missed three days of its own.
+    for days_past, expected in [400, 400, 400, 0, 0, 0, 400] {
+      expect liters("wet 2027-07-0{1 + days_past}") == expected
+      move_clock(24h)
+    }
+  })
+}
+
 test "a weather reading can be repeated or corrected, but an old one doesn't come back" {
   with_server(() => {
     expect send("WEATHER 2027-06-30 1 0 5.2") == "OK"

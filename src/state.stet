@@ -146,13 +146,16 @@ pub fn State.allow(edit self, day: Day, block: Name, liters: Liters) {
   proof stays_fresh(old self, self, day)
 }
 
-// Returns the pages of the latest days before this one on which any valve asked.
-pub fn State.days_with_plans(self, before: Day, count: Size) -> List<Page> {
-  var found = List<Page>()
+pub fn State.has_asked(self, day: Day, block: Name) -> Bool {
+  @pages.read(day, page => page.allowances.has(block)) else false
+}
+
+// Returns the latest days before this one on which any valve asked, the most recent first.
+pub fn State.days_with_plans(self, before: Day, count: Size) -> List<Day> {
+  var found = List<Day>()
   for row in @pages.all().before(before).reversed() {
     if found.size == count { break }
-    page = row.value()
-    if not page.allowances.is_empty() { found.push(page) }
+    if not row.value().allowances.is_empty() { found.push(row.key()) }
   }
 
   found

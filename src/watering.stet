@@ -2,7 +2,7 @@
 import ./balance
 import ./drip { Plan }
 import ./orchard { Block, Orchard }
-import ./page { Meter, Page }
+import ./page { Meter }
 import ./ration { Thirst }
 import ./refusal { Refusal }
 import ./state { State }
@@ -84,7 +84,7 @@ fn fair_share(edit state: State, orchard: Orchard, block: Block, today: Day) -> 
   recent = state.days_with_plans(today, missed_days_limit)
   var waiting = List<Thirst>()
   for other in orchard.blocks {
-    if other.name != block.name and is_expected(other, today, page, recent) {
+    if other.name != block.name and is_expected(state, other, today, recent) {
       waiting.push(thirst(edit state, other, today))
     }
   }
@@ -92,11 +92,12 @@ fn fair_share(edit state: State, orchard: Orchard, block: Block, today: Day) -> 
   block.drip.plan(ration.share(page.unplanned(), thirst(edit state, block, today), waiting)).liters
 }
 
-// Whether a block's valve should still be waited for today.
-fn is_expected(block: Block, today: Day, page: Page, recent: [Page]) -> Bool {
-  is_dead =
-    recent.size == missed_days_limit and not recent.any(day => day.allowances.has(block.name))
-  block.start <= today and not page.allowances.has(block.name) and not is_dead
+// Whether a block's valve should still be waited for today. It can't have missed a day from before
+// its start, when it would have been refused.
+fn is_expected(state: State, block: Block, today: Day, recent: [Day]) -> Bool {
+  is_dead = recent.size == missed_days_limit
+    and recent.all(day => block.start <= day and not state.has_asked(day, block.name))
+  block.start <= today and not state.has_asked(today, block.name) and not is_dead
 }
 
 fn thirst(edit state: State, block: Block, today: Day) -> Thirst {
