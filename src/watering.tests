@@ -1,8 +1,9 @@
-// Compares the server with a slow model of the sample orchard. The model only keeps lists of the
-// messages that it accepted, and works everything out from those.
+// Compares the server with a slow model of a sample orchard. The model only keeps lists of the
+// messages that it accepted, and works everything out from those and the plots' figures.
+import ./drip { Hours }
 import ./page { Reading, Weather }
-import ./samples
-import ./units { Evaporation, Millimeters, Rain }
+import ./samples { Plot }
+import ./units { Evaporation, Millimeters, Percent, Rain }
 
 type Valve = Int where 0 <= it < 3
 type DaysAgo = Int where 0 <= it <= 4
@@ -18,12 +19,38 @@ type Step =
   | ask(Valve)
   | ask_and_report(Valve, DaysAgo, Hundreds)
 
-// The model counts days from 28 June, when the blocks start.
+type Scale = Int where 1 <= it <= 9
+type Pace = Int where 0 <= it < 5
+type FirstDay = Int where 0 <= it <= 6
+
+// In liters an hour. A second of the fastest is 19.4 liters.
+const flows = [600, 35, 2_500, 9_000, 70_000]
+
+// What's drawn for a block of an uneven orchard.
+data Shape {
+  size: Scale,
+  spread: Scale,  // Its area, as a multiple of the wetted part.
+  pace: Pace,
+  hours: Hours,
+  first_day: FirstDay,
+  start_percent: Percent,
+}
+
+fn plots_of(shapes: [Shape; 3]) -> List<Plot> {
+  List.filled_by(3, valve => {
+    Shape { size, spread, pace, hours, first_day, start_percent } = shapes[valve]
+    (wetted, flow) = (10 * size, flows[pace])
+    Plot { name: "{valve}", start_percent, first_day, area: wetted * spread, wetted, flow, hours }
+  })
+}
+
+// The model counts days from 28 June.
 data Observed { day: Int, revision: Int, rain: Int, evaporation: Int }
 data Report { valve: Valve, day: Int, liters: Int, made_on: Int }
 data Promise { valve: Valve, day: Int, liters: Int }
 
 type Model {
+  plots: List<Plot>,
   today: Int = 0,
   readings: List<Observed> = [],
   reports: List<Report> = [],
@@ -52,14 +79,22 @@ fn Model.watered(self, valve: Valve, day: Int) -> Int {
   max(@reported(valve, day), if is_final { 0 } else { @promised(valve, day) else 0 })
 }
 
+fn Model.rain_liters(self, valve: Valve, day: Int) -> Int {
+  (@reading(day)?.rain else 0) * @plots[valve].wetted
+}
+
+fn Model.full_liters(self, valve: Valve) -> Int { 100 * @plots[valve].wetted }
+
 // In milliliters.
 fn Model.morning_water(self, valve: Valve) -> Int {
-  capacities = [3_000_000, 2_000_000]
-  var layers = capacities.map(capacity => capacity * [100, 90, 80][valve] / 100)
-  for day in 0..@today {
+  plot = @plots[valve]
+  capacities = [60_000 * plot.wetted, 40_000 * plot.wetted]
+  var layers = capacities.map(capacity => capacity * plot.start_percent / 100)
+  for day in plot.first_day..@today {
     usual = if day < 3 { 4 } else { 5 }
-    demand = (@reading(day)?.evaporation else usual) * if day == 0 { 50_000 } else { 100_000 }
-    layers[0] += (@reading(day)?.rain else 0) * 50_000 + @watered(valve, day) * 1_000
+    demand = (@reading(day)?.evaporation else usual) * plot.area
+      * if day == 0 { 500 } else { 1_000 }
+    layers[0] += (@rain_liters(valve, day) + @watered(valve, day)) * 1_000
     layers[1] += max(layers[0] - capacities[0], 0)
     for i in 0..2 {
       layers[i] = min(layers[i], capacities[i])
@@ -72,11 +107,31 @@ fn Model.morning_water(self, valve: Valve) -> Int {
 }
 
 fn Model.room(self, valve: Valve) -> Int {
-  max((5_000_000 - @morning_water(valve)) / 1_000 - 50 * (@reading(@today)?.rain else 0), 0)
+  held = @morning_water(valve).ceil_div(1_000) + @rain_liters(valve, @today)
+  max(@full_liters(valve) - held, 0)
 }
 
+fn Model.dryness(self, valve: Valve) -> Int { 10_000 * @room(valve) / @full_liters(valve) }
+
+// Runs pulses until the liters or the hours are used up, and returns the liters that took.
+fn Model.deliverable(self, valve: Valve, liters: Int) -> Int {
+  plot = @plots[valve]
+  pulse = min(2 * plot.wetted * 3_600 / plot.flow, 1_800)
+  cycle = max((pulse * plot.flow).ceil_div(4 * plot.wetted), pulse + 300)
+  var open = 0, clock = 0
+  while clock + cycle <= 3_600 * (plot.hours else 12) {
+    open = min(open + pulse, liters * 3_600 / plot.flow)
+    clock += cycle
+  }
+
+  (open * plot.flow).ceil_div(3_600)
+}
+
+fn Model.has_started(self, valve: Valve) -> Bool { @plots[valve].first_day <= @today }
+
 fn Model.is_dead(self, valve: Valve) -> Bool {
-  days = Set.of(@promises.map(it => it.day).filter(day => day < @today)).keys().sorted()
+  own_days = @promises.map(it => it.day).filter(day => @plots[valve].first_day <= day < @today)
+  days = Set.of(own_days).keys().sorted()
   days.size >= 3 and days.last_items(3).all(day => @promised(valve, day) is none)
 }
 
@@ -84,10 +139,12 @@ fn Model.is_dead(self, valve: Valve) -> Bool {
 fn Model.share(self, asker: Valve) -> Int {
   valves: List<Valve> = [0, 1, 2]
   var left = (@rations.get(@today) else 10_000) - @planned()
-  for valve in valves.sorted_by(valve => (-@room(valve), valve != asker)) {
-    portion = min(min(@room(valve), 2_400), left)
-    if valve == asker { return portion }
-    if @promised(valve, @today) is none and not @is_dead(valve) { left -= portion }
+  for valve in valves.sorted_by(valve => (-@dryness(valve), valve != asker)) {
+    portion = min(@deliverable(valve, @room(valve)), left)
+    if valve == asker { return @deliverable(valve, portion) }
+    if @has_started(valve) and @promised(valve, @today) is none and not @is_dead(valve) {
+      left -= portion
+    }
   }
 
   panic("the asker is one of the valves")
@@ -99,7 +156,7 @@ fn Model.ask(edit self, valve: Valve) -> Int {
     @promises.push(Promise { valve, day: @today, liters: allowance })
   }
 
-  max(min(allowance, @room(valve)) - @reported(valve, @today), 0)
+  @deliverable(valve, max(min(allowance, @room(valve)) - @reported(valve, @today), 0))
 }
 
 fn reading(
@@ -116,7 +173,7 @@ fn reading(
 }
 
 fn take_step(edit state: State, edit model: Model, orchard: Orchard, step: Step) {
-  today = orchard.blocks[0].start + model.today
+  today = samples.day("2027-06-28") + model.today
   match step {
     // The model knows the usual evaporation for June and July.
     :next_day => if model.today < 33 { model.today += 1 }
@@ -133,6 +190,8 @@ fn take_step(edit state: State, edit model: Model, orchard: Orchard, step: Step)
       state.set_ration(today, revision, 100 * hundreds) catch _ {}
       if 100 * hundreds >= model.planned() { model.rations[model.today] = 100 * hundreds }
     }
+    :ask(valve) | :ask_and_report(valve, _, _) if not model.has_started(valve) =>
+      expect orchard.block(orchard.blocks[valve].name, today) fails :not_started
     :ask(valve) =>
       expect ask(edit state, orchard, orchard.blocks[valve], today, []).liters == model.ask(valve)
     :ask_and_report(valve, ago, hundreds) => {
@@ -149,15 +208,24 @@ fn morning(state: State, block: Block, day: Day) -> List<Int> {
   balance.replay(block, state.history(block, day)).layers.map(layer => layer.water)
 }
 
-test "plans and balances match the model's" (days: List<List<Step>>) {
-  orchard = samples.orchard()
-  var state = State.new(), model = Model {}
+fn compare_with_model(plots: [Plot], days: [List<Step>]) {
+  orchard = samples.orchard_of(plots)
+  var state = State.new(), model = Model { plots }
   for steps in days {
     for step in steps + [:next_day] { take_step(edit state, edit model, orchard, step) }
+    today = samples.day("2027-06-28") + model.today
     for valve, block in orchard.blocks {
-      expect state.morning(block, block.start + model.today).water() == model.morning_water(valve)
+      expect state.morning(block, today).water() == model.morning_water(valve)
     }
   }
+}
+
+test "plans and balances match the model's" (days: List<List<Step>>) {
+  compare_with_model(samples.even_plots, days)
+}
+
+test "an uneven orchard matches the model too" (shapes: [Shape; 3], days: List<List<Step>>) {
+  compare_with_model(plots_of(shapes), days)
 }
 
 data FieldDay {
