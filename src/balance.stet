@@ -11,12 +11,44 @@ pub data Facts { weather: Weather?, irrigation: Liters }
 
 // Returns the soil on the morning after the history, which begins on the block's first day.
 pub fn replay(block: Block, history: [Facts]) -> Soil {
+  claim result == replayed(block, history)
+
   var soil = block.soil_at_start
   for days_since_start, facts in history {
-    _ = soil.soak(rainfall(block, facts.weather) + 1_000 * facts.irrigation)
-    soil.supply(demand(block, block.start + days_since_start, facts.weather))
+    invariant soil == replayed(block, history[..days_since_start])
+
+    soil = next_morning(block, soil, block.start + days_since_start, facts)
   }
 
+  soil
+}
+
+// Each day of the history is lived once, in order, and under its own date.
+pub spec fn replayed(block: Block, history: [Facts]) -> Soil {
+  opaque
+
+  claim result.capacity() == block.soil_at_start.capacity()
+
+  facts = history.last() else return block.soil_at_start
+  earlier = history[..history.size - 1]
+
+  // No diary runs past the end of the calendar, but a spec needs a value for every input.
+  day = Day.of(block.start + earlier.size) else return block.soil_at_start
+  next_morning(block, replayed(block, earlier), day, facts)
+}
+
+fn next_morning(block: Block, take soil: Soil, day: Day, facts: Facts) -> Soil {
+  spec inflow = rainfall(block, facts.weather) + 1_000 * facts.irrigation
+  spec drained = max(inflow - (old soil).room(), 0)
+  spec wanted = demand(block, day, facts.weather)
+  spec used = (old soil).soaked(inflow).uptake(wanted)
+
+  // **A day adds up,** and the crop takes no more than its demand.
+  claim result.water() == (old soil).water() + inflow - drained - used and 0 <= used <= wanted
+  claim result.capacity() == (old soil).capacity()
+
+  _ = soil.soak(rainfall(block, facts.weather) + 1_000 * facts.irrigation)
+  soil.supply(demand(block, day, facts.weather))
   soil
 }
 
@@ -33,12 +65,21 @@ pub fn room(block: Block, morning: Soil, weather: Weather?) -> Size {
 
 // A day without a reading is taken to be dry.
 fn rainfall(block: Block, weather: Weather?) -> Milliliters {
+  claim result == if weather is some(known) { known.rain.units * block.wetted } else { 0 }
+
   rain: Rain = weather?.rain else 0
   rain.units * block.wetted
 }
 
 // What the crop would use if it had all the water that it wanted.
 fn demand(block: Block, day: Day, weather: Weather?) -> Milliliters {
+  spec usual = block.usual_evaporation[date_of(day).month - 1]
+  spec depth = if weather is some(known) { known.evaporation } else { usual }
+  spec percent = crop.stage_on(block.crop, date_of(day)).coefficient.units
+
+  // It's ET0 × area × coefficient, rounded down to a milliliter.
+  claim 0 <= depth.units * block.area * percent - 100 * result < 100
+
   date = date_of(day)
   evaporation = weather?.evaporation else block.usual_evaporation[date.month - 1]
   evaporation.units * block.area * crop.stage_on(block.crop, date).coefficient.units / 100

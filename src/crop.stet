@@ -17,8 +17,22 @@ fn is_in_order(stages: [Stage]) -> Bool {
   }
 }
 
+spec fn Stage.has_begun_by(self, month: Int, day: Int) -> Bool {
+  @month < month or (@month == month and @day <= day)
+}
+
 // Until the year's first stage begins, the crop is still in last year's final one.
 pub fn stage_on(crop: Crop, date: time.Date) -> read Stage {
+  // It's the latest stage to have begun this year, if any has.
+  claim crop.has(result)
+  claim every stage in crop {
+    if stage.has_begun_by(date.month, date.day) {
+      result.has_begun_by(date.month, date.day) and stage.has_begun_by(result.month, result.day)
+    }
+  }
+
+  claim result.has_begun_by(date.month, date.day) or result == crop[crop.size - 1]
+
   latest = crop.find_last_where(stage => (stage.month, stage.day) <= (date.month, date.day))
   crop[latest else crop.size - 1]
 }

@@ -90,15 +90,11 @@ fn BlockEntry.drip(self) -> Drip {
 
 fn BlockEntry.soil(self) -> Soil {
   if @layers.size > max_layers { fail @mistake("it has over {max_layers} layers") }
-  if @layers.sum(layer => layer.roots_percent) != 100 {
-    fail @mistake("its layers' roots_percent don't add up to 100")
-  }
-
   layers = @layers.map(layer => {
     // A millimeter of soil on a square meter is 1,000 ml, so each percent of it is 10 ml.
     capacity = layer.depth_mm * @wetted_m2 * layer.holds_percent * 10
     Layer { capacity, water: capacity * @start_percent / 100, roots: layer.roots_percent }
   })
 
-  Soil { layers }
+  Soil.of(layers) else fail @mistake("its layers' roots_percent don't add up to 100")
 }

@@ -34,3 +34,13 @@ test "a mistake in the file is named" {
     expect complaint(right, wrong).contains(words)
   }
 }
+
+test "an orchard may have 500 blocks of 16 layers, and no more" {
+  plots = List.filled_by(501, number => samples.Plot { name: "{number}", start_percent: 50 })
+  expect parse(samples.json_of(plots[..500])).blocks.size == 500
+  expect parse(samples.json_of(plots)) fails _
+
+  bare = `{ "depth_mm": 1, "holds_percent": 1, "roots_percent": 0 },`
+  expect complaint(`"layers": [`, `"layers": [` + bare.repeat(14)) == "nothing"
+  expect complaint(`"layers": [`, `"layers": [` + bare.repeat(15)).contains("over 16 layers")
+}

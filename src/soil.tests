@@ -1,11 +1,10 @@
 // Each layer holds a liter, and the upper one has three quarters of the roots.
 fn two_layers(upper: Milliliters, lower: Milliliters) -> Soil {
-  Soil {
-    layers: [
-      Layer { capacity: 1_000, water: upper, roots: 75 },
-      Layer { capacity: 1_000, water: lower, roots: 25 },
-    ],
-  }
+  layers: List<Layer> = [
+    Layer { capacity: 1_000, water: upper, roots: 75 },
+    Layer { capacity: 1_000, water: lower, roots: 25 },
+  ]
+  Soil.of(layers) else panic("those are all the roots")
 }
 
 test "water fills the upper layer first, and drains once both are full" {
@@ -32,4 +31,10 @@ test "a layer can't give more than it has" {
   var soil = two_layers(600, 1_000)
   soil.supply(2_000)
   expect soil == two_layers(0, 500)
+}
+
+test "a soil's layers have all of the roots between them" {
+  expect Soil.of([]) is none
+  layer = Layer { capacity: 1_000, water: 0, roots: 50 }
+  expect Soil.of([layer, Layer { ..layer, roots: each(49, 51) }]) is none
 }

@@ -20,7 +20,7 @@ pub spec fn State.is_fresh(self) -> Bool {
   every name: Name {
     if @mornings.row(name) is some(known) {
       known.block.name == name
-        and known.soil == balance.replay(known.block, history_in(@pages, known.block, known.day))
+        and known.soil == balance.replayed(known.block, history_in(@pages, known.block, known.day))
     }
   }
 }
@@ -161,10 +161,19 @@ pub fn State.days_with_plans(self, before: Day, count: Size) -> List<Day> {
   found
 }
 
+// What the diary says of a block's soil at the start of a day, with nothing remembered.
+pub spec fn State.soil_on(self, block: Block, day: Day) -> Soil {
+  balance.replayed(block, history_in(@pages, block, day))
+}
+
+pub spec fn State.room_on(self, block: Block, day: Day) -> Size {
+  balance.room(block, @soil_on(block, day), @weather(day))
+}
+
 // Returns the block's soil at the start of a day.
 pub fn State.morning(edit self, block: Block, day: Day) -> Soil {
   // **Late weather.** It's what the diary now gives, however and whenever that was filled in.
-  claim if old @is_fresh() { result == balance.replay(block, @history(block, day)) }
+  claim if old @is_fresh() { result == @soil_on(block, day) }
   claim if old @is_fresh() { @is_fresh() }
   claim identical(@pages, old @pages)
 

@@ -25,11 +25,7 @@ pub fn ask(
 ) -> Plan {
   // **The room.** With what it has already delivered today, a valve never overfills its root zone.
   claim if succeeds and old state.is_fresh() and result.liters > 0 {
-    state.page(today).metered(block.name) + result.liters <= balance.room(
-      block,
-      balance.replay(block, state.history(block, today)),
-      state.weather(today),
-    )
+    state.page(today).metered(block.name) + result.liters <= state.room_on(block, today)
   }
 
   // **The ration.** Nor does it get more than has been taken from the ration for it.
