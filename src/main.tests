@@ -216,6 +216,17 @@ test "a ration can't be cut below what's been planned, or set for a day that's o
   })
 }
 
+test "a ration is for its own day alone, and the others have the usual one" {
+  with_server(() => {
+    expect send("RATION 2027-07-02 1 70") == "OK"
+    for days_past, expected in [1_000, 70, 930] {
+      expect liters("wet 2027-07-0{1 + days_past}") == expected
+      for name in ["damp", "dry"] { _ = liters("{name} 2027-07-0{1 + days_past}") }
+      move_clock(24h)
+    }
+  })
+}
+
 test "a new orchard file doesn't change the ration of a day that has plans" {
   with_server(() => {
     expect liters("dry 2027-07-01") == 2_000

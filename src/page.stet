@@ -35,13 +35,14 @@ pub fn Page.new() -> Page { Page {} }
 
 pub fn Page.weather(self) -> Weather? { @reading?.weather }
 
+// Whether a reading is taken depends on nothing but the saved one.
+pub spec fn Page.takes_reading(self, reading: Reading) -> Bool {
+  @reading is none or @reading == reading or reading.revision > (@reading?.revision else 0)
+}
+
 // Keeps the reading with the highest revision. A repeat of that one is accepted, and does nothing.
 pub fn Page.record_weather(edit self, reading: Reading) fails Refusal {
-  // Whether it's taken depends on nothing but the saved reading, and it changes nothing else.
-  claim succeeds
-    == (old @reading is none
-      or old @reading == reading
-      or reading.revision > (old @reading?.revision else 0))
+  claim succeeds == old @takes_reading(reading)
   claim @reading == if succeeds { some(reading) } else { old @reading }
   claim identical(self, Page { ..old self, reading: @reading })
 
@@ -110,11 +111,23 @@ pub fn Page.allow(edit self, block: Name, liters: Liters) {
 // Gives the day the usual ration, unless it has one. Later edits of the orchard file then can't
 // take back what's been planned.
 pub fn Page.default_ration(edit self, liters: Liters) {
+  claim @ration == (old @ration else Ration { revision: none, liters })
+  claim identical(self, Page { ..old self, ration: @ration })
+
   if @ration is none { @ration = Ration { revision: none, liters } }
 }
 
-// Revisions work as they do for weather.
+// Revisions work as they do for weather, and the ration has to cover the plans that are out.
+pub spec fn Page.takes_ration(self, revision: Revision, liters: Liters) -> Bool {
+  (@ration == Ration { revision, liters } or revision > (@ration?.revision else 0))
+    and liters >= @allowances.values().sum()
+}
+
 pub fn Page.set_ration(edit self, revision: Revision, liters: Liters) fails Refusal {
+  claim succeeds == old @takes_ration(revision, liters)
+  claim @ration == if succeeds { some(Ration { revision, liters }) } else { old @ration }
+  claim identical(self, Page { ..old self, ration: @ration })
+
   ration = Ration { revision, liters }
   if @ration?.revision is some(saved) and @ration != ration and saved >= revision {
     fail :stale(saved)

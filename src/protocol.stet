@@ -6,28 +6,32 @@ import ./refusal { Refusal }
 import ./units { date_of, Day, Evaporation, Liters, Millimeters, Name, Rain, Revision }
 import ./watering { Delivery }
 
-pub type Request =
+// A request that writes in the diary.
+pub type Entry =
   | ask(block: Name, day: Day, deliveries: List<Delivery>)
   | weather(day: Day, reading: Reading)
   | ration(day: Day, revision: Revision, liters: Liters)
-  | status(block: Name)
+
+pub type Request = entry(Entry) | status(block: Name)
 
 // Returns none if the line doesn't begin with a command.
 pub fn parse(line: Str) -> Request? fails Refusal {
   words = line.words().list()
   match words[..] {
-    ["ASK", block, date, ..] =>
-      :ask(parse_name(block), parse_day(date), words[3..].map(word => parse_delivery(word)))
+    ["ASK", block, date, ..] => {
+      deliveries = words[3..].map(word => parse_delivery(word))
+      :entry(:ask(parse_name(block), parse_day(date), deliveries))
+    }
     ["WEATHER", date, revision, rain, evaporation] => {
       weather = Weather {
         rain: Rain.of(parse_depth(rain)) else fail :malformed,
         evaporation: Evaporation.of(parse_depth(evaporation)) else fail :malformed,
       }
 
-      :weather(parse_day(date), Reading { revision: parse_revision(revision), weather })
+      :entry(:weather(parse_day(date), Reading { revision: parse_revision(revision), weather }))
     }
     ["RATION", date, revision, liters] =>
-      :ration(parse_day(date), parse_revision(revision), parse_liters(liters))
+      :entry(:ration(parse_day(date), parse_revision(revision), parse_liters(liters)))
     ["STATUS", block] => :status(parse_name(block))
     ["ASK" | "WEATHER" | "RATION" | "STATUS", ..] => fail :malformed
     else => none

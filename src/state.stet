@@ -3,7 +3,7 @@ import server/saved_state
 import server/store
 import ./balance { Facts }
 import ./orchard { Block }
-import ./page { Meter, Page, Reading, Weather }
+import ./page { Meter, Page, Ration, Reading, Weather }
 import ./soil { Soil }
 import ./units { Day, Liters, Name, Revision }
 
@@ -78,6 +78,25 @@ pub fn State.new() -> State { State {} }
 
 pub fn State.page(self, day: Day) -> Page { @pages.get(day) else Page() }
 
+pub spec fn State.differs_only_on(self, before: State, day: Day) -> Bool {
+  every other: Day { other == day or identical(@page(other), before.page(other)) }
+}
+
+// That day's page has this reading and this ration, and all else in the diary is as it was.
+pub spec fn State.only_sets(
+  self,
+  before: State,
+  day: Day,
+  reading: Reading?,
+  ration: Ration?,
+) -> Bool {
+  @page(day).reading == reading
+    and @page(day).ration == ration
+    and identical(@page(day).meters, before.page(day).meters)
+    and identical(@page(day).allowances, before.page(day).allowances)
+    and @differs_only_on(before, day)
+}
+
 pub spec fn State.metered(self, day: Day, block: Name) -> Int {
   @pages.row(day)?.metered(block) else 0
 }
@@ -85,6 +104,8 @@ pub spec fn State.metered(self, day: Day, block: Name) -> Int {
 pub fn State.weather(self, day: Day) -> Weather? { try @pages.read(day, page => page.weather()) }
 
 pub fn State.record_weather(edit self, day: Day, reading: Reading) {
+  claim succeeds == old @page(day).takes_reading(reading)
+  claim if succeeds { @only_sets(old self, day, reading, old @page(day).ration) }
   claim if old @is_fresh() { @is_fresh() }
 
   var page = @page(day)
@@ -117,6 +138,10 @@ pub fn State.record_delivery(edit self, day: Day, block: Name, report: Meter) {
 }
 
 pub fn State.set_ration(edit self, day: Day, revision: Revision, liters: Liters) {
+  spec ration = Ration { revision, liters }
+
+  claim succeeds == old @page(day).takes_ration(revision, liters)
+  claim if succeeds { @only_sets(old self, day, old @page(day).reading, ration) }
   claim if old @is_fresh() { @is_fresh() }
 
   var page = @page(day)
@@ -126,6 +151,9 @@ pub fn State.set_ration(edit self, day: Day, revision: Revision, liters: Liters)
 }
 
 pub fn State.default_ration(edit self, day: Day, liters: Liters) {
+  spec ration = old @page(day).ration else Ration { revision: none, liters }
+
+  claim @only_sets(old self, day, old @page(day).reading, ration)
   claim if old @is_fresh() { @is_fresh() }
 
   var page = @page(day)

@@ -3,14 +3,13 @@ import error
 import net
 import tasks
 import server/rules
+import ./entries
 import ./orchard { Orchard }
 import ./protocol { Request }
 import ./refusal { Refusal }
 import ./signing { Key }
-import ./state { database, State }
+import ./state { database }
 import ./status
-import ./units { Day }
-import ./watering
 
 const max_datagram_size = 1_200  // This fits in one packet on any network.
 
@@ -60,32 +59,13 @@ fn reply_to(orchard: Orchard, line: Str) -> Text? {
 
 fn respond(orchard: Orchard, request: Request) -> Text {
   match request {
-    :ask(name, day, deliveries) => change(orchard, (state, today) => {
-      if day != today { fail Refusal.wrong_day(today) }
-      block = orchard.block(name, today)
-      protocol.plan_line(today, watering.ask(edit state, orchard, block, today, deliveries))
-    })
-    :weather(day, reading) => change(orchard, (state, today) => {
-      if day > today { fail Refusal.future }
-      state.record_weather(day, reading)
-      "OK"
-    })
-    :ration(day, revision, liters) => change(orchard, (state, today) => {
-      if day < today { fail Refusal.past }
-      state.set_ration(day, revision, liters)
-      "OK"
+    // This works on a draft of the State, and returns its reply once the edits are on disk.
+    :entry(entry) => database.change(rules.no_caller(), (state, tx) => {
+      entries.apply(edit state, orchard, orchard.day_at(tx.now), entry)
     })
     :status(name) => {
       today = orchard.day_at(Clock.now())
       status.describe(database.state(), orchard.block(name, today), today)
     }
   }
-}
-
-// Runs `apply` on a draft of the State, and returns its reply once the edits are on disk.
-fn change(
-  orchard: Orchard,
-  apply: pure fn(edit State, Day) -> Text fails Refusal uses nothing,
-) -> Text {
-  database.change(rules.no_caller(), (state, tx) => apply(edit state, orchard.day_at(tx.now)))
 }

@@ -1,0 +1,44 @@
+// What each request does to the diary.
+import ./orchard { Orchard }
+import ./page { Ration }
+import ./protocol { Entry }
+import ./refusal { Refusal }
+import ./state { State }
+import ./units { Day }
+import ./watering
+
+// Returns the reply's line. After a refusal, the caller has to discard the edits.
+pub fn apply(edit state: State, orchard: Orchard, today: Day, entry: Entry) -> Text fails Refusal {
+  // **Late weather.** A reading is taken however old it is, and goes on its own day's page.
+  claim if entry is :weather(day, reading) {
+    page = (old state).page(day)
+    succeeds == (day <= today and page.takes_reading(reading))
+      and if succeeds { state.only_sets(old state, day, reading, page.ration) }
+  }
+
+  // **The ration** on a day's page is the one that was given for that day.
+  claim if entry is :ration(day, revision, liters) {
+    page = (old state).page(day)
+    ration = Ration { revision, liters }
+    succeeds == (day >= today and page.takes_ration(revision, liters))
+      and if succeeds { state.only_sets(old state, day, page.reading, ration) }
+  }
+
+  match entry {
+    :ask(name, day, deliveries) => {
+      if day != today { fail :wrong_day(today) }
+      block = orchard.block(name, today)
+      protocol.plan_line(today, watering.ask(edit state, orchard, block, today, deliveries))
+    }
+    :weather(day, reading) => {
+      if day > today { fail :future }
+      state.record_weather(day, reading)
+      "OK"
+    }
+    :ration(day, revision, liters) => {
+      if day < today { fail :past }
+      state.set_ration(day, revision, liters)
+      "OK"
+    }
+  }
+}
