@@ -37,14 +37,26 @@ pub spec fn replayed(block: Block, history: [Facts]) -> Soil {
   next_morning(block, replayed(block, earlier), day, facts)
 }
 
-fn next_morning(block: Block, take soil: Soil, day: Day, facts: Facts) -> Soil {
-  spec inflow = rainfall(block, facts.weather) + 1_000 * facts.irrigation
-  spec drained = max(inflow - (old soil).room(), 0)
-  spec wanted = demand(block, day, facts.weather)
-  spec used = (old soil).soaked(inflow).uptake(wanted)
+// **A day adds up.** The soil gains its rain and irrigation, and loses what didn't fit and what the
+// crop used, which is no more than its demand.
+pub spec fn adds_up(block: Block, day: Day, facts: Facts, morning: Soil, next: Soil) -> Bool {
+  inflow = rainfall(block, facts.weather) + 1_000 * facts.irrigation
+  drained = max(inflow - morning.room(), 0)
+  wanted = demand(block, day, facts.weather)
+  used = morning.soaked(inflow).uptake(wanted)
+  next.water() == morning.water() + inflow - drained - used and 0 <= used <= wanted
+}
 
-  // **A day adds up,** and the crop takes no more than its demand.
-  claim result.water() == (old soil).water() + inflow - drained - used and 0 <= used <= wanted
+pub proof fn one_more_day(block: Block, history: [Facts], day: Day, facts: Facts) {
+  require day == block.start + history.size
+
+  claim adds_up(block, day, facts, replayed(block, history), replayed(block, history + [facts]))
+
+  prove (history + [facts])[..history.size] == history
+}
+
+fn next_morning(block: Block, take soil: Soil, day: Day, facts: Facts) -> Soil {
+  claim adds_up(block, day, facts, old soil, result)
   claim result.capacity() == (old soil).capacity()
 
   _ = soil.soak(rainfall(block, facts.weather) + 1_000 * facts.irrigation)

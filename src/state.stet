@@ -101,6 +101,30 @@ pub spec fn State.metered(self, day: Day, block: Name) -> Int {
   @pages.row(day)?.metered(block) else 0
 }
 
+pub spec fn State.is_final(self, day: Day, block: Name) -> Bool {
+  @page(day).meters.get(block) is some(meter) and meter.is_final
+}
+
+// The liters that a block's balance should gain on a day: its valve's total, and until that's
+// final, at least its plan.
+pub spec fn State.watered(self, day: Day, block: Name) -> Liters {
+  reported = @page(day).meters.get(block)?.liters else 0
+  planned = @page(day).allowances.get(block) else 0
+  if @is_final(day, block) { reported } else { max(reported, planned) }
+}
+
+pub spec fn State.differs_only_in_meters(self, before: State, block: Name) -> Bool {
+  every day: Day {
+    (page, was) = (@page(day), before.page(day))
+    page.reading == was.reading
+      and page.ration == was.ration
+      and identical(page.allowances, was.allowances)
+      and every other: Name {
+        other == block or page.meters.get(other) == was.meters.get(other)
+      }
+  }
+}
+
 pub fn State.weather(self, day: Day) -> Weather? { try @pages.read(day, page => page.weather()) }
 
 pub fn State.record_weather(edit self, day: Day, reading: Reading) {
@@ -124,6 +148,11 @@ pub fn State.record_delivery(edit self, day: Day, block: Name, report: Meter) {
       }
   }
 
+  claim every other: Day {
+    @is_final(other, block) == (old @is_final(other, block) or (other == day and report.is_final))
+  }
+
+  claim @differs_only_in_meters(old self, block)
   claim if old @is_fresh() { @is_fresh() }
 
   var page = @page(day)
@@ -165,6 +194,14 @@ pub fn State.default_ration(edit self, day: Day, liters: Liters) {
 pub fn State.allow(edit self, day: Day, block: Name, liters: Liters) {
   proved require not @page(day).allowances.has(block), liters <= @page(day).unplanned()
 
+  claim @page(day).allowances.get(block) == liters
+  claim every other: Name {
+    other == block or @page(day).allowances.get(other) == old @page(day).allowances.get(other)
+  }
+
+  claim @page(day).reading == old @page(day).reading and @page(day).ration == old @page(day).ration
+  claim identical(@page(day).meters, old @page(day).meters)
+  claim @differs_only_on(old self, day)
   claim if old @is_fresh() { @is_fresh() }
 
   var page = @page(day)
@@ -192,6 +229,28 @@ pub fn State.days_with_plans(self, before: Day, count: Size) -> List<Day> {
 // What the diary says of a block's soil at the start of a day, with nothing remembered.
 pub spec fn State.soil_on(self, block: Block, day: Day) -> Soil {
   balance.replayed(block, history_in(@pages, block, day))
+}
+
+// From one morning to the next, the balance takes in that day's reading and its water, once each.
+pub proof fn each_page_adds_up(state: State, block: Block, day: Day, next_day: Day) {
+  require block.start <= day, next_day == day + 1
+
+  spec facts = Facts {
+    weather: state.page(day).reading?.weather,
+    irrigation: state.watered(day, block.name),
+  }
+
+  claim balance.adds_up(
+    block,
+    day,
+    facts,
+    state.soil_on(block, day),
+    state.soil_on(block, next_day),
+  )
+
+  spec history = history_in(state.pages, block, day)
+  prove history_in(state.pages, block, next_day) == history + [facts]
+  balance.one_more_day(block, history, day, facts)
 }
 
 pub spec fn State.room_on(self, block: Block, day: Day) -> Size {

@@ -15,6 +15,43 @@ const missed_days_limit = 3
 // All that a valve has delivered on one day.
 pub data Delivery { day: Day, liters: Liters }
 
+// The highest total that the deliveries give for a day, if they mention it.
+spec fn highest(deliveries: [Delivery], day: Day) -> Liters? {
+  claim every delivery in deliveries {
+    if delivery.day == day { result is some(most) and most >= delivery.liters }
+  }
+
+  claim if result is some(liters) { deliveries.has(Delivery { day, liters }) }
+
+  last = try deliveries.last()
+  earlier = highest(deliveries[..deliveries.size - 1], day)
+  if last.day == day { max(earlier else 0, last.liters) } else { earlier }
+}
+
+// **A delivery is counted once.** For a past day that's mentioned, the block's balance gains the
+// highest total ever reported, in place of the plan. Its other past days gain what they did before.
+pub spec fn counts_once(
+  before: State,
+  after: State,
+  block: Block,
+  today: Day,
+  deliveries: [Delivery],
+) -> Bool {
+  every day: Day {
+    if block.start <= day {
+      total = max(before.metered(day, block.name), highest(deliveries, day) else 0)
+      gained = if highest(deliveries, day) is none {
+        before.watered(day, block.name)
+      } else {
+        total
+      }
+
+      after.metered(day, block.name) == total
+        and if day < today { after.watered(day, block.name) == gained }
+    }
+  }
+}
+
 // Takes in the valve's deliveries, and tells it what to deliver from now on.
 pub fn ask(
   edit state: State,
@@ -23,6 +60,9 @@ pub fn ask(
   today: Day,
   deliveries: [Delivery],
 ) -> Plan {
+  claim succeeds == deliveries.all(delivery => delivery.day <= today)
+  claim if succeeds { counts_once(old state, state, block, today, deliveries) }
+
   // **The room.** With what it has already delivered today, a valve never overfills its root zone.
   claim if succeeds and old state.is_fresh() and result.liters > 0 {
     state.page(today).metered(block.name) + result.liters <= state.room_on(block, today)
@@ -49,8 +89,13 @@ pub fn ask(
 }
 
 fn record_deliveries(edit state: State, block: Block, today: Day, deliveries: [Delivery]) {
-  // **A delivery is counted once.** Each day's total is at least what any request said, and is
-  // something that one of them said.
+  claim succeeds == deliveries.all(delivery => delivery.day <= today)
+  claim if succeeds { counts_once(old state, state, block, today, deliveries) }
+  claim state.differs_only_in_meters(old state, block.name)
+  claim state.is_final(today, block.name) == (old state).is_final(today, block.name)
+  claim if old state.is_fresh() { state.is_fresh() }
+
+  // Each day's total is at least what any request said, and is something that one of them said.
   claim if succeeds {
     every delivery in deliveries {
       delivery.day < block.start or state.metered(delivery.day, block.name) >= delivery.liters
@@ -64,7 +109,15 @@ fn record_deliveries(edit state: State, block: Block, today: Day, deliveries: [D
       }
   }
 
-  for delivery in deliveries {
+  for done, delivery in deliveries {
+    invariant state.differs_only_in_meters(old state, block.name)
+    invariant every day: Day {
+      told = if block.start <= day { highest(deliveries[..done], day) } else { none }
+      state.metered(day, block.name) == max((old state).metered(day, block.name), told else 0)
+        and state.is_final(day, block.name)
+          == ((old state).is_final(day, block.name) or (told is not none and day < today))
+    }
+
     if delivery.day > today { fail Refusal.future }
 
     // The block's starting moisture already takes in whatever came before it.
