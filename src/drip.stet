@@ -22,6 +22,11 @@ pub type Drip { pub readonly ratings: Ratings, pulse: Seconds, rest: Seconds }
   claim 1 <= @pulse <= longest_pulse and @pulse + @rest <= 3_600 * @ratings.window
   claim @ratings.can_absorb(@pulse, @rest)
 
+  // The pulse is as long as it may be, and the rest as short.
+  claim @pulse == longest_pulse or 1_000 * @ratings.flow * (@pulse + 1) > 3_600 * @ratings.max_pulse
+  claim @rest == shortest_rest
+    or (@rest > shortest_rest and not @ratings.can_absorb(@pulse, @rest - 1))
+
 // The valve opens `pulses` times, and stays shut for `rest` after each. It opens for `open` each
 // time but the last.
 pub data Plan { liters: Liters, pulses: Seconds, open: Seconds, last: Seconds, rest: Seconds }
@@ -47,6 +52,27 @@ pub fn Drip.of(ratings: Ratings) -> Drip? {
   Drip { ratings, pulse, rest }
 }
 
+// How long the valve is open if the whole window is filled with pulses and their rests.
+spec fn Drip.most_seconds(self) -> Int {
+  claim result >= 1
+
+  3_600 * @ratings.window / (@pulse + @rest) * @pulse
+}
+
+// The liters of `limit` that whole seconds and the window allow.
+pub spec fn Drip.deliverable(self, limit: Int) -> Int {
+  opaque
+
+  claim 0 <= result <= max(limit, 0)
+
+  (min(3_600 * max(limit, 0) / @ratings.flow, @most_seconds()) * @ratings.flow).ceil_div(3_600)
+}
+
+// So a valve whose allowance is deliverable is told to deliver all of it.
+pub proof fn is_cut_once(drip: Drip, limit: Int) {
+  claim drip.deliverable(drip.deliverable(limit)) == drip.deliverable(limit)
+}
+
 // Delivers as much of `limit` as whole seconds and the window allow.
 pub fn Drip.plan(self, limit: Size) -> Plan {
   // What really flows is no more than the plan says, and that's no more than the limit.
@@ -59,6 +85,14 @@ pub fn Drip.plan(self, limit: Size) -> Plan {
   // It stops short only if one more second would be too much, or one more pulse wouldn't fit.
   claim (result.open_seconds() + 1) * @ratings.flow > 3_600 * limit
     or (result.pulses + 1) * (result.open + result.rest) > 3_600 * @ratings.window
+
+  // It has all the liters that can be delivered, and what flows is within a liter of that.
+  claim result.liters == @deliverable(limit)
+  claim result.open_seconds() * @ratings.flow > 3_600 * (result.liters - 1)
+
+  claim if result.pulses > 0 {
+    result.last >= 1 and result.open <= 30 * 60 and result.rest >= 5 * 60
+  }
 
   max_pulses = 3_600 * @ratings.window / (@pulse + @rest)
   seconds = Int(min(i128(limit) * 3_600 / @ratings.flow, i128(max_pulses * @pulse)))

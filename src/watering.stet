@@ -52,6 +52,12 @@ pub spec fn counts_once(
   }
 }
 
+// The liters that a valve which has asked has still to deliver today.
+pub spec fn owed(state: State, block: Block, today: Day) -> Size {
+  limit = min(state.page(today).allowance(block.name), state.room_on(block, today))
+  max(limit - state.metered(today, block.name), 0)
+}
+
 // Takes in the valve's deliveries, and tells it what to deliver from now on.
 pub fn ask(
   edit state: State,
@@ -71,6 +77,11 @@ pub fn ask(
   // **The ration.** Nor does it get more than has been taken from the ration for it.
   claim if succeeds and result.liters > 0 {
     state.page(today).metered(block.name) + result.liters <= state.page(today).allowance(block.name)
+  }
+
+  // Within those two limits it gets all that its own drippers can deliver.
+  claim if succeeds and old state.is_fresh() {
+    result == block.drip.plan(owed(state, block, today))
   }
 
   record_deliveries(edit state, block, today, deliveries)
