@@ -29,7 +29,11 @@ fn Layer.uptake(self, demand: Milliliters) -> Milliliters {
   min(demand * @roots / 100 * ease_per_mille / 1_000, @water)
 }
 
-pub fn Soil.capacity(self) -> Int { @layers.sum(layer => layer.capacity) }
+pub fn Soil.capacity(self) -> Int {
+  claim result > 0
+
+  @layers.sum(layer => layer.capacity)
+}
 
 pub fn Soil.water(self) -> Int { @layers.sum(layer => layer.water) }
 

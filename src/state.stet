@@ -25,6 +25,11 @@ pub spec fn State.is_fresh(self) -> Bool {
   }
 }
 
+// The diary is as it was, and nothing wrong has been remembered.
+pub spec fn State.only_remembers_more_than(self, before: State) -> Bool {
+  identical(@pages, before.pages) and if before.is_fresh() { @is_fresh() }
+}
+
 // Mornings aren't saved, so the server starts with none, whatever is in the diary.
 pub proof fn starts_fresh(state: State) {
   require state.mornings.size() == 0
@@ -212,13 +217,41 @@ pub fn State.allow(edit self, day: Day, block: Name, liters: Liters) {
 }
 
 pub fn State.has_asked(self, day: Day, block: Name) -> Bool {
+  claim result == @page(day).allowances.has(block)
+
   @pages.read(day, page => page.allowances.has(block)) else false
+}
+
+pub spec fn State.has_plans(self, day: Day) -> Bool { not @page(day).allowances.is_empty() }
+
+pub spec fn State.are_latest_with_plans(self, days: [Day], before: Day, count: Int) -> Bool {
+  days.size <= count
+    and every day in days { day < before and @has_plans(day) }
+    and every i in 1..days.size { days[i] < days[i - 1] }
+    and every other: Day {
+      if other < before and @has_plans(other) and not days.has(other) {
+        days.size == count and every day in days { other < day }
+      }
+    }
 }
 
 // Returns the latest days before this one on which any valve asked, the most recent first.
 pub fn State.days_with_plans(self, before: Day, count: Size) -> List<Day> {
+  claim @are_latest_with_plans(result, before, count)
+
   var found = List<Day>()
   for row in @pages.all().before(before).reversed() {
+    invariant found.size <= count
+    invariant every day: Day {
+      if day < before and @has_plans(day) { found.has(day) or _rest.rows_left().has(day) }
+    }
+
+    invariant every day in found {
+      every other: Day {
+        if _rest.rows_left().has(other) { other < day }
+      }
+    }
+
     if found.size == count { break }
     if not row.value().allowances.is_empty() { found.push(row.key()) }
   }

@@ -1,16 +1,11 @@
 // Answers a valve that has woken up.
-import ./balance
 import ./drip { Plan }
 import ./orchard { Block, Orchard }
 import ./page { Meter }
-import ./ration { Thirst }
 import ./refusal { Refusal }
 import ./state { State }
+import ./thirst { fair_share, room_today }
 import ./units { Day, Liters }
-
-// A block whose valve has died gets drier and drier, and would come to hold back the whole ration.
-// So none is held for a valve that has missed this many days on which others asked.
-const missed_days_limit = 3
 
 // All that a valve has delivered on one day.
 pub data Delivery { day: Day, liters: Liters }
@@ -137,38 +132,4 @@ fn record_deliveries(edit state: State, block: Block, today: Day, deliveries: [D
       state.record_delivery(delivery.day, block.name, report)
     }
   }
-}
-
-fn fair_share(edit state: State, orchard: Orchard, block: Block, today: Day) -> Liters {
-  page = state.page(today)
-  recent = state.days_with_plans(today, missed_days_limit)
-  var waiting = List<Thirst>()
-  for other in orchard.blocks {
-    if other.name != block.name and is_expected(state, other, today, recent) {
-      waiting.push(thirst(edit state, other, today))
-    }
-  }
-
-  block.drip.plan(ration.share(page.unplanned(), thirst(edit state, block, today), waiting)).liters
-}
-
-// Whether a block's valve should still be waited for today. It can't have missed a day from before
-// its start, when it would have been refused.
-fn is_expected(state: State, block: Block, today: Day, recent: [Day]) -> Bool {
-  is_dead = recent.size == missed_days_limit
-    and recent.all(day => block.start <= day and not state.has_asked(day, block.name))
-  block.start <= today and not state.has_asked(today, block.name) and not is_dead
-}
-
-fn thirst(edit state: State, block: Block, today: Day) -> Thirst {
-  room = room_today(edit state, block, today)
-  Thirst {
-    dryness: 10_000 * 1_000 * room / block.soil_at_start.capacity(),
-    liters: block.drip.plan(room).liters,
-  }
-}
-
-fn room_today(edit state: State, block: Block, today: Day) -> Size {
-  morning = state.morning(block, today)
-  balance.room(block, morning, state.weather(today))
 }

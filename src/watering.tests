@@ -4,6 +4,7 @@ import ./drip { Hours }
 import ./page { Reading, Weather }
 import ./samples { Plot }
 import ./units { Evaporation, Millimeters, Percent, Rain }
+import ./balance
 
 type Valve = Int where 0 <= it < 3
 type DaysAgo = Int where 0 <= it <= 4

@@ -1,0 +1,137 @@
+// Finds how dry the blocks are and which are still waiting, so that the ration can be shared out.
+import ./balance
+import ./orchard { Block, Orchard }
+import ./ration { Thirst }
+import ./state { State }
+import ./units { Day, Liters }
+
+// A block whose valve has died gets drier and drier, and would come to hold back the whole ration.
+// So none is held for a valve that has missed this many days on which others asked.
+const missed_days_limit = 3
+
+// ## The rule, in terms of the diary
+
+// The fraction of the root zone that's empty, in ten-thousandths.
+pub spec fn dryness(state: State, block: Block, today: Day) -> Int {
+  10_000 * (1_000 * state.room_on(block, today)) / state.soil_on(block, today).capacity()
+}
+
+// What the block would get if there were no ration.
+pub spec fn need(state: State, block: Block, today: Day) -> Int {
+  block.drip.deliverable(state.room_on(block, today))
+}
+
+// Since its block started and it last asked, there have been three days on which other valves did.
+pub spec fn is_dead(state: State, block: Block, today: Day) -> Bool {
+  any first: Day, second: Day, third: Day {
+    block.start <= first < second < third < today
+      and state.has_plans(first)
+      and state.has_plans(second)
+      and state.has_plans(third)
+      and every day: Day {
+        if first <= day < today { not state.page(day).allowances.has(block.name) }
+      }
+  }
+}
+
+pub spec fn is_waiting(state: State, block: Block, today: Day) -> Bool {
+  block.start <= today
+    and not state.page(today).allowances.has(block.name)
+    and not is_dead(state, block, today)
+}
+
+pub spec fn comes_before(state: State, other: Block, block: Block, today: Day) -> Bool {
+  other.name != block.name
+    and is_waiting(state, other, today)
+    and dryness(state, other, today) > dryness(state, block, today)
+}
+
+// What's needed by those of `others` that come before this block.
+pub spec fn drier_need(state: State, others: [Block], block: Block, today: Day) -> Int {
+  claim result >= 0
+
+  others.sum(other => if comes_before(state, other, block, today) {
+    need(state, other, today)
+  } else {
+    0
+  })
+}
+
+// ## Working it out
+
+pub fn fair_share(edit state: State, orchard: Orchard, block: Block, today: Day) -> Liters {
+  spec spare =
+    (old state).page(today).unplanned() - drier_need(old state, orchard.blocks, block, today)
+
+  claim if old state.is_fresh() {
+    result == block.drip.deliverable(min(need(old state, block, today), max(spare, 0)))
+  }
+
+  claim result <= (old state).page(today).unplanned()
+  claim state.only_remembers_more_than(old state)
+
+  page = state.page(today)
+  recent = state.days_with_plans(today, missed_days_limit)
+  var waiting = List<Thirst>()
+  spec own = dryness(old state, block, today)
+  for done, other in orchard.blocks {
+    invariant state.only_remembers_more_than(old state)
+    invariant if old state.is_fresh() {
+      waiting.filter(it => it.dryness > own).sum(it => it.liters)
+        == drier_need(old state, orchard.blocks[..done], block, today)
+    }
+
+    prove state.are_latest_with_plans(recent, today, 3)
+    prove is_waiting(state, other, today) == is_waiting(old state, other, today)
+    prove drier_need(old state, orchard.blocks[..done + 1], block, today)
+      == drier_need(old state, orchard.blocks[..done], block, today)
+        + if comes_before(old state, other, block, today) {
+          need(old state, other, today)
+        } else {
+          0
+        }
+
+    prove need(state, other, today) == need(old state, other, today)
+      and dryness(state, other, today) == dryness(old state, other, today)
+    if other.name != block.name and is_expected(state, other, today, recent) {
+      waiting.push(thirst(edit state, other, today))
+    }
+  }
+
+  block.drip.plan(ration.share(page.unplanned(), thirst(edit state, block, today), waiting)).liters
+}
+
+// Whether a block's valve should still be waited for today. It can't have missed a day from before
+// its start, when it would have been refused.
+fn is_expected(state: State, block: Block, today: Day, recent: [Day]) -> Bool {
+  claim if state.are_latest_with_plans(recent, today, 3) {
+    result == is_waiting(state, block, today)
+  }
+
+  has_missed_all = recent.size == missed_days_limit
+    and recent.all(day => block.start <= day and not state.has_asked(day, block.name))
+  block.start <= today and not state.has_asked(today, block.name) and not has_missed_all
+}
+
+fn thirst(edit state: State, block: Block, today: Day) -> Thirst {
+  claim if old state.is_fresh() {
+    result.dryness == dryness(old state, block, today)
+      and result.liters == need(old state, block, today)
+  }
+
+  claim state.only_remembers_more_than(old state)
+
+  room = room_today(edit state, block, today)
+  Thirst {
+    dryness: 10_000 * 1_000 * room / block.soil_at_start.capacity(),
+    liters: block.drip.plan(room).liters,
+  }
+}
+
+pub fn room_today(edit state: State, block: Block, today: Day) -> Size {
+  claim if old state.is_fresh() { result == (old state).room_on(block, today) }
+  claim state.only_remembers_more_than(old state)
+
+  morning = state.morning(block, today)
+  balance.room(block, morning, state.weather(today))
+}
