@@ -24,6 +24,22 @@ pub fn apply(edit state: State, orchard: Orchard, today: Day, entry: Entry) -> T
       and if succeeds { state.only_sets(old state, day, page.reading, ration) }
   }
 
+  // A valve's request is answered if it's for today, and by the rules, for the block that it names.
+  claim if entry is :ask(name, day, deliveries) {
+    if orchard.blocks.first_where(it => it.name == name) is some(block) {
+      succeeds == (block.start <= day and day == today and deliveries.all(it => it.day <= today))
+        and if succeeds and old state.is_fresh() {
+          watering.counts_once(old state, state, block, today, deliveries)
+            and watering.keeps_to_itself(old state, state, orchard, name, today)
+            and watering.is_fair(old state, state, orchard, block, today)
+            and result
+              == protocol.plan_line(today, block.drip.plan(watering.owed(state, block, today)))
+        }
+    } else {
+      fails
+    }
+  }
+
   match entry {
     :ask(name, day, deliveries) => {
       if day != today { fail :wrong_day(today) }

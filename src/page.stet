@@ -99,6 +99,7 @@ pub fn Page.allow(edit self, block: Name, liters: Liters) {
   proved require not @allowances.has(block), liters <= @unplanned()
 
   claim @allowances.get(block) == liters
+  claim @allowances.values().sum() == old @allowances.values().sum() + liters
   claim every other: Name {
     other == block or @allowances.get(other) == (old @allowances).get(other)
   }

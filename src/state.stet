@@ -200,6 +200,7 @@ pub fn State.allow(edit self, day: Day, block: Name, liters: Liters) {
   proved require not @page(day).allowances.has(block), liters <= @page(day).unplanned()
 
   claim @page(day).allowances.get(block) == liters
+  claim @page(day).allowances.values().sum() == old @page(day).allowances.values().sum() + liters
   claim every other: Name {
     other == block or @page(day).allowances.get(other) == old @page(day).allowances.get(other)
   }
@@ -288,6 +289,36 @@ pub proof fn each_page_adds_up(state: State, block: Block, day: Day, next_day: D
 
 pub spec fn State.room_on(self, block: Block, day: Day) -> Size {
   balance.room(block, @soil_on(block, day), @weather(day))
+}
+
+// Of a day's own page, only the reading has any bearing on that day's room.
+pub proof fn keeps_soil_and_room(before: State, after: State, day: Day) {
+  require after.differs_only_on(before, day), after.page(day).reading == before.page(day).reading
+
+  claim every block: Block {
+    after.soil_on(block, day) == before.soil_on(block, day)
+      and after.room_on(block, day) == before.room_on(block, day)
+  }
+
+  prove every block: Block {
+    history_in(after.pages, block, day) == history_in(before.pages, block, day)
+  } by {
+    arrival_is_ignored(before, after, block, day)
+  }
+}
+
+// **Late weather.** Two diaries that have the same weather and the same water for a block's earlier
+// days give it the same soil, whatever else they hold and in whatever order they were filled in.
+pub proof fn arrival_is_ignored(on_time: State, late: State, block: Block, today: Day) {
+  require every day: Day {
+    if block.start <= day < today {
+      late.page(day).reading?.weather == on_time.page(day).reading?.weather
+        and late.watered(day, block.name) == on_time.watered(day, block.name)
+    }
+  }
+
+  claim history_in(late.pages, block, today) == history_in(on_time.pages, block, today)
+  claim late.soil_on(block, today) == on_time.soil_on(block, today)
 }
 
 // Returns the block's soil at the start of a day.

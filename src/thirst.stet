@@ -2,8 +2,8 @@
 import ./balance
 import ./orchard { Block, Orchard }
 import ./ration { Thirst }
-import ./state { State }
-import ./units { Day, Liters }
+import ./state { keeps_soil_and_room, State }
+import ./units { Day, Liters, Name }
 
 // A block whose valve has died gets drier and drier, and would come to hold back the whole ration.
 // So none is held for a valve that has missed this many days on which others asked.
@@ -55,6 +55,35 @@ pub spec fn drier_need(state: State, others: [Block], block: Block, today: Day) 
   } else {
     0
   })
+}
+
+// Giving a block its allowance doesn't change what the drier ones need.
+pub proof fn keeps_drier_need(
+  before: State,
+  after: State,
+  others: [Block],
+  block: Block,
+  today: Day,
+) {
+  require after.differs_only_on(before, today),
+    after.page(today).reading == before.page(today).reading
+  require every name: Name {
+    name == block.name
+      or after.page(today).allowances.get(name) == before.page(today).allowances.get(name)
+  }
+
+  claim drier_need(after, others, block, today) == drier_need(before, others, block, today)
+  claim need(after, block, today) == need(before, block, today)
+
+  keeps_soil_and_room(before, after, today)
+  prove every other: Block {
+    is_dead(after, other, today) == is_dead(before, other, today)
+  }
+
+  prove every other in others {
+    comes_before(after, other, block, today) == comes_before(before, other, block, today)
+      and need(after, other, today) == need(before, other, today)
+  }
 }
 
 // ## Working it out

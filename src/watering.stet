@@ -1,11 +1,11 @@
 // Answers a valve that has woken up.
 import ./drip { Plan }
 import ./orchard { Block, Orchard }
-import ./page { Meter }
+import ./page { Meter, Ration }
 import ./refusal { Refusal }
 import ./state { State }
-import ./thirst { fair_share, room_today }
-import ./units { Day, Liters }
+import ./thirst { drier_need, fair_share, keeps_drier_need, need, room_today }
+import ./units { Day, Liters, Name }
 
 // All that a valve has delivered on one day.
 pub data Delivery { day: Day, liters: Liters }
@@ -47,6 +47,52 @@ pub spec fn counts_once(
   }
 }
 
+// **Driest first.** At its first request of the day, a block is allowed all that it needs of what
+// the ration has to spare once the drier blocks are provided for. Asking again doesn't change that.
+pub spec fn is_fair(
+  before: State,
+  after: State,
+  orchard: Orchard,
+  block: Block,
+  today: Day,
+) -> Bool {
+  was = before.page(today)
+  left = (was.ration?.liters else orchard.usual_ration) - was.allowances.values().sum()
+  spare = max(left - drier_need(after, orchard.blocks, block, today), 0)
+  share = block.drip.deliverable(min(need(after, block, today), spare))
+  after.page(today).allowances.get(block.name) is some(allowance)
+    and allowance == if was.allowances.get(block.name) is some(earlier) { earlier } else { share }
+}
+
+spec fn has_enough_for_drier(state: State, orchard: Orchard, block: Block, today: Day) -> Bool {
+  page = state.page(today)
+  page.allowances.values().sum() + drier_need(state, orchard.blocks, block, today)
+    <= (page.ration?.liters else 0)
+}
+
+// A valve's request changes no reading, no ration that's been set and nothing of another block's.
+pub spec fn keeps_to_itself(
+  before: State,
+  after: State,
+  orchard: Orchard,
+  block: Name,
+  today: Day,
+) -> Bool {
+  usual = Ration { revision: none, liters: orchard.usual_ration }
+  every day: Day {
+    (page, was) = (after.page(day), before.page(day))
+    is_first = day == today and not was.allowances.has(block)
+    page.reading == was.reading
+      and page.ration == if is_first { some(was.ration else usual) } else { was.ration }
+      and (is_first or identical(page.allowances, was.allowances))
+      and every other: Name {
+        other == block
+          or (page.meters.get(other) == was.meters.get(other)
+            and page.allowances.get(other) == was.allowances.get(other))
+      }
+  }
+}
+
 // The liters that a valve which has asked has still to deliver today.
 pub spec fn owed(state: State, block: Block, today: Day) -> Size {
   limit = min(state.page(today).allowance(block.name), state.room_on(block, today))
@@ -63,6 +109,18 @@ pub fn ask(
 ) -> Plan {
   claim succeeds == deliveries.all(delivery => delivery.day <= today)
   claim if succeeds { counts_once(old state, state, block, today, deliveries) }
+  claim if succeeds {
+    keeps_to_itself(old state, state, orchard, block.name, today)
+  }
+
+  claim if succeeds and old state.is_fresh() { is_fair(old state, state, orchard, block, today) }
+  claim if old state.is_fresh() { state.is_fresh() }
+
+  // A new plan never leaves too little of the ration for the drier blocks that have yet to ask.
+  claim if succeeds and old state.is_fresh() and result.liters > 0 {
+    (old state).page(today).allowances.has(block.name)
+      or has_enough_for_drier(state, orchard, block, today)
+  }
 
   // **The room.** With what it has already delivered today, a valve never overfills its root zone.
   claim if succeeds and old state.is_fresh() and result.liters > 0 {
@@ -81,9 +139,7 @@ pub fn ask(
 
   record_deliveries(edit state, block, today, deliveries)
   if not state.page(today).allowances.has(block.name) {
-    state.default_ration(today, orchard.usual_ration)
-    allowance = fair_share(edit state, orchard, block, today)
-    state.allow(today, block.name, allowance)
+    allow_share(edit state, orchard, block, today)
   }
 
   // A valve may ask again because a reply was lost, or because it restarted partway through its
@@ -92,6 +148,30 @@ pub fn ask(
   page = state.page(today)
   limit = min(page.allowance(block.name), room)
   block.drip.plan(max(limit - page.metered(block.name), 0))
+}
+
+fn allow_share(edit state: State, orchard: Orchard, block: Block, today: Day) {
+  proved require not state.page(today).allowances.has(block.name)
+
+  claim if old state.is_fresh() { is_fair(old state, state, orchard, block, today) }
+  claim if old state.is_fresh() and state.page(today).allowance(block.name) > 0 {
+    has_enough_for_drier(state, orchard, block, today)
+  }
+
+  claim keeps_to_itself(old state, state, orchard, block.name, today)
+  claim every day: Day {
+    identical(state.page(day).meters, (old state).page(day).meters)
+  }
+
+  claim if old state.is_fresh() { state.is_fresh() }
+
+  state.default_ration(today, orchard.usual_ration)
+  spec unshared = state
+  allowance = fair_share(edit state, orchard, block, today)
+  state.allow(today, block.name, allowance)
+  proof keeps_drier_need(unshared, state, orchard.blocks, block, today)
+  prove state.page(today).allowances.values().sum()
+    == unshared.page(today).allowances.values().sum() + allowance
 }
 
 fn record_deliveries(edit state: State, block: Block, today: Day, deliveries: [Delivery]) {
