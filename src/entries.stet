@@ -40,6 +40,9 @@ pub fn apply(edit state: State, orchard: Orchard, today: Day, entry: Entry) -> T
     }
   }
 
+  claim if succeeds { state.keeps_all_of(old state) }
+  claim if old state.is_fresh() { state.is_fresh() }
+
   match entry {
     :ask(name, day, deliveries) => {
       if day != today { fail :wrong_day(today) }

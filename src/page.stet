@@ -27,6 +27,20 @@ pub type Page {
     every block, liters in old @allowances { @allowances.get(block) == liters }
   }
 
+// Nothing that was on the page has been lost. A reading or a ration gives way only to a higher
+// revision, a total only grows, and an allowance never changes.
+pub spec fn Page.keeps_all_of(self, was: Page) -> Bool {
+  (@reading == was.reading or (@reading?.revision else 0) > (was.reading?.revision else 0))
+    and (@ration == was.ration
+      or was.ration is none
+      or (@ration?.revision else 0) > (was.ration?.revision else 0))
+    and every block: Name {
+      @metered(block) >= was.metered(block)
+        and (@is_final(block) or not was.is_final(block))
+        and (@allowances.get(block) == was.allowances.get(block) or not was.allowances.has(block))
+    }
+}
+
 pub Page is store.Row
 
 pub fn Page.new() -> Page { Page {} }

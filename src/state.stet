@@ -69,11 +69,16 @@ spec fn history_in(pages: store.Table<Day, Page>, block: Block, until: Day) -> [
   history_in(pages, block, until - 1) + [facts_in(pages, block.name, until - 1)]
 }
 
+pub spec fn State.keeps_all_of(self, before: State) -> Bool {
+  every day: Day { @page(day).keeps_all_of(before.page(day)) }
+}
+
 pub State is store.Tables
 
 pub State is saved_state.Stored {
   fn rules(before: State, after: State, edit _tx: saved_state.Tx) {
     proved require if before.is_fresh() { after.is_fresh() }
+    proved require after.keeps_all_of(before)
   }
 }
 

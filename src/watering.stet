@@ -113,6 +113,7 @@ pub fn ask(
     keeps_to_itself(old state, state, orchard, block.name, today)
   }
 
+  claim if succeeds { state.keeps_all_of(old state) }
   claim if succeeds and old state.is_fresh() { is_fair(old state, state, orchard, block, today) }
   claim if old state.is_fresh() { state.is_fresh() }
 
@@ -177,7 +178,7 @@ fn allow_share(edit state: State, orchard: Orchard, block: Block, today: Day) {
 fn record_deliveries(edit state: State, block: Block, today: Day, deliveries: [Delivery]) {
   claim succeeds == deliveries.all(delivery => delivery.day <= today)
   claim if succeeds { counts_once(old state, state, block, today, deliveries) }
-  claim state.differs_only_in_meters(old state, block.name)
+  claim state.differs_only_in_meters(old state, block.name) and state.keeps_all_of(old state)
   claim state.is_final(today, block.name) == (old state).is_final(today, block.name)
   claim if old state.is_fresh() { state.is_fresh() }
 
