@@ -372,6 +372,45 @@ test "whatever fails, a plan that was sent is kept, and a retry's delivery is co
   })
 }
 
+test "whatever fails, a confirmed reading is kept, and the next plan follows the diary" {
+  with_server(() => {
+    // This makes the server remember every block's morning.
+    expect liters("dry 2027-07-01") == 2_000
+    reply = simulate(() => send("WEATHER 2027-06-30 1 6 4", "office"))
+
+    was_saved = send("STATUS wet").contains(" missing=2 ")
+    expect was_saved or reply != "OK"
+    expect liters("wet 2027-07-01") == if was_saved { 700 } else { 1_000 }
+    power_loss()
+    start([])
+    expect liters("damp 2027-07-01") == if was_saved { 1_200 } else { 1_500 }
+  })
+}
+
+test "whatever fails, a confirmed ration is kept to" {
+  with_server(() => {
+    reply = simulate(() => send("RATION 2027-07-01 1 2100", "office"))
+
+    planned = liters("damp 2027-07-01")
+    was_saved = planned == 100
+    expect was_saved or (planned == 1_500 and reply != "OK")
+    power_loss()
+    start([])
+    expect liters("wet 2027-07-01") == if was_saved { 0 } else { 1_000 }
+  })
+}
+
+test "a plan and a cut in the ration that arrive together don't both go through" {
+  with_server(() => {
+    requests = ["ASK dry 2027-07-01", "RATION 2027-07-01 1 300", "WEATHER 2027-06-30 1 6 4"]
+    replies = simulate(only: [], () => tasks.map_index(3, i => send(requests[i], "caller-{i}")))
+    outcome = "{replies[0].words().list()[2]}, {replies[1]}, {replies[2]}"
+    expect outcome[..] is "liters=300, OK, OK" | "liters=2000, ERR planned 2000, OK"
+      | "liters=1700, ERR planned 1700, OK"
+    expect liters("wet 2027-07-01") == if replies[1] == "OK" { 0 } else { 700 }
+  })
+}
+
 test "a shutdown is clean" {
   with_server(() => {
     since = checkpoint()

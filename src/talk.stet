@@ -3,12 +3,13 @@ import error
 import net
 import tasks
 import server/rules
+import server/saved_state
 import ./entries
 import ./orchard { Orchard }
 import ./protocol { Request }
 import ./refusal { Refusal }
-import ./signing { Key }
-import ./state { database }
+import ./signing { Key, Signed }
+import ./state { database, State }
 import ./status
 
 const max_datagram_size = 1_200  // This fits in one packet on any network.
@@ -37,6 +38,16 @@ fn next_datagram(socket: net.Socket) -> tasks.Next<Datagram> {
 
 // Only a signed request gets a reply, so a stranger can't use the server to flood someone else.
 fn answer(socket: net.Socket, key: Key, orchard: Orchard, datagram: Datagram) {
+  // Only a line that was signed is acted on, and nothing is sent but the reply to it.
+  claim before reply_to(_, line) {
+    last Key.verify returned some(request) and request.line == line
+  }
+
+  claim before Signed.sign_reply(_, line) { last reply_to returned some(text) and text == line }
+  claim before Udp.reply(_, _, bytes) {
+    last Signed.sign_reply returned sent and sent.bytes == bytes
+  }
+
   signed = key.verify(datagram.bytes) else return
   reply = reply_to(orchard, signed.line) else return
 
@@ -58,6 +69,12 @@ fn reply_to(orchard: Orchard, line: Str) -> Text? {
 }
 
 fn respond(orchard: Orchard, request: Request) -> Text {
+  // **A crash loses nothing that was answered,** since an entry's reply comes from its saved
+  // change.
+  claim if succeeds and request is :entry(_) {
+    any saved_state.Database<State>.change<Text>(_, _) returned saved { saved == result }
+  }
+
   match request {
     // This works on a draft of the State, and returns its reply once the edits are on disk.
     :entry(entry) => database.change(rules.no_caller(), (state, tx) => {
