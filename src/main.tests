@@ -12,8 +12,8 @@ const office_key = "a key for the tests"
 const command_line = "--listen 127.0.0.1:8090 --orchard orchard.json --data data"
 
 // The scene begins at 05:00 UTC on 1 July 2027.
-fn with_orchard(plots: [Plot], scene: fn()) {
-  key_setting = "WATER_KEY={office_key}"
+fn with_key(key: Str, plots: [Plot], scene: fn()) {
+  key_setting = "WATER_KEY={key}"
   settings = command_line.words().list() + [key_setting[..]]
   file = samples.json_of(plots)
   scenarios.run(main, settings: settings, files: [("orchard.json", file)], () => {
@@ -23,11 +23,13 @@ fn with_orchard(plots: [Plot], scene: fn()) {
   })
 }
 
+fn with_orchard(plots: [Plot], scene: fn()) { with_key(office_key, plots, scene) }
+
 fn with_server(scene: fn()) { with_orchard(samples.even_plots, scene) }
 
 fn tag_for(key: Str, message: Str) -> Text { codec.hex(sha256.hmac_bytes(key, message)) }
 
-fn valve_key(block: Str) -> Text { tag_for(office_key, "valve {block}") }
+fn valve_key(block: Str, office: Str = office_key) -> Text { tag_for(office, "valve {block}") }
 
 // Returns the datagram that comes back, which is empty if none does.
 fn exchange(datagram: [u8], client: Str = "client") -> Text {
@@ -36,11 +38,11 @@ fn exchange(datagram: [u8], client: Str = "client") -> Text {
 }
 
 // Signs a request with its sender's key. Returns the reply's line, once its tag has been checked.
-fn send(request: Str, client: Str = "client") -> Text {
+fn send(request: Str, client: Str = "client", office: Str = office_key) -> Text {
   key: Text = if request.words().list()[..] is ["ASK", block, ..] {
-    valve_key(block)
+    valve_key(block, office)
   } else {
-    office_key
+    office
   }
 
   tag = tag_for(key, request)
@@ -438,6 +440,78 @@ test "a request gets no reply and does nothing unless its own sender signed it" 
 
     expect exchange([0xff, ' ', 0]) == ""
     expect liters("wet 2027-07-01") == 1_000
+  })
+}
+
+test "a valve's key is good for no other command or block, however the line is spaced" {
+  with_server(() => {
+    for line in [
+      "STATUS wet",
+      "RATION 2027-07-01 1 0",
+      "ASK",
+      " ASK dry 2027-07-01",
+      "ASK  dry 2027-07-01",
+      "ASK\tdry wet 2027-07-01",
+    ] {
+      expect exchange("{tag_for(valve_key("wet"), line)} {line}") == ""
+    }
+  })
+}
+
+// Draws every kind of reply from a server that has this key, and returns their lines. `send` checks
+// that a datagram has nothing else but its tag.
+fn replies_under(office: Str) -> List<Text> {
+  since = checkpoint()
+  requests = [
+    "ASK wet 2027-07-01 2027-06-30=10",
+    "ASK wet 2027-07-02",
+    "ASK Wet 2027-07-01",
+    "ASK young 2027-07-01",
+    "STATUS wet",
+    "STATUS swamp",
+    "WEATHER 2027-06-30 2 0 5",
+    "WEATHER 2027-06-30 1 0 5",
+    "WEATHER 2027-07-02 1 0 5",
+    "RATION 2027-06-30 1 0",
+    "RATION 2027-07-01 1 0",
+    "RATION 2027-07-01 1 lots",
+    "valve wet",
+  ]
+  var replies = requests.map(request => send(request, office: office))
+  expect send("STATUS wet", office: "someone else's key") == ""
+  set_disk_fault(:full)
+  replies.push(send("RATION 2027-07-02 1 0", office: office))
+
+  for secret in [office, valve_key("wet", office)] {
+    expect not since.was_logged(secret) and scenarios.count_files_containing(secret) == 0
+  }
+
+  replies
+}
+
+test "no reply's line depends on the key, and no key is logged or saved" {
+  key = each(office_key, "quite another secret, and longer")
+  plots = [
+    Plot { name: "wet", start_percent: 100 },
+    Plot { name: "young", start_percent: 100, first_day: 9 },
+  ]
+  with_key(key, plots, () => {
+    expect replies_under(key) == [
+      "PLAN 2027-07-01 liters=990 pulses=10 open=600 last=540 rest=1200",
+      "ERR wrong_day 2027-07-01",
+      "ERR malformed",
+      "ERR not_started",
+      "BLOCK 2027-07-01 stage=fruit water=4010 room=990 layers=80,80 missing=3 first_missing=2027-06-28",
+      "ERR unknown_block",
+      "OK",
+      "ERR stale 2",
+      "ERR future",
+      "ERR past",
+      "ERR planned 990",
+      "ERR malformed",
+      "",
+      "ERR down",
+    ]
   })
 }
 

@@ -22,6 +22,9 @@ pub fn key_from_env() -> Key {
 
 // Returns none unless the datagram comes from someone who may make its request.
 pub fn Key.verify(self, datagram: [u8]) -> Signed? {
+  // The line that's passed on is the sender's own, and so has nothing of the key in it.
+  claim if result is some(signed) { datagram.ends_with(signed.line) }
+
   (tag, rest) = (try datagram.utf8()).cut(' ')
   line = try rest
   key: Text = match line.words().list()[..] {

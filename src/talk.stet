@@ -56,6 +56,9 @@ fn answer(socket: net.Socket, key: Key, orchard: Orchard, datagram: Datagram) {
 }
 
 fn reply_to(orchard: Orchard, line: Str) -> Text? {
+  // It isn't given the key and can't look it up, so no reply or refusal can depend on that.
+  claim never uses Env
+
   request = try (protocol.parse(line) catch refusal { return protocol.refusal_line(refusal) })
   respond(orchard, request) catch e {
     match e {
