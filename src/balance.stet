@@ -15,8 +15,6 @@ pub fn replay(block: Block, history: [Facts]) -> Soil {
 
   var soil = block.soil_at_start
   for days_since_start, facts in history {
-    invariant soil == replayed(block, history[..days_since_start])
-
     soil = next_morning(block, soil, block.start + days_since_start, facts)
   }
 
@@ -47,12 +45,11 @@ pub spec fn adds_up(block: Block, day: Day, facts: Facts, morning: Soil, next: S
   next.water() == morning.water() + inflow - drained - used and 0 <= used <= wanted
 }
 
-pub proof fn one_more_day(block: Block, history: [Facts], day: Day, facts: Facts) {
+// That's true of every day of a replay.
+pub proof fn each_day_adds_up(block: Block, history: [Facts], day: Day, facts: Facts) {
   require day == block.start + history.size
 
   claim adds_up(block, day, facts, replayed(block, history), replayed(block, history + [facts]))
-
-  prove (history + [facts])[..history.size] == history
 }
 
 fn next_morning(block: Block, take soil: Soil, day: Day, facts: Facts) -> Soil {

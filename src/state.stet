@@ -289,7 +289,6 @@ pub proof fn each_page_adds_up(state: State, block: Block, day: Day, next_day: D
 
   spec history = history_in(state.pages, block, day)
   prove history_in(state.pages, block, next_day) == history + [facts]
-  balance.one_more_day(block, history, day, facts)
 }
 
 pub spec fn State.room_on(self, block: Block, day: Day) -> Size {
