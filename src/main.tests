@@ -132,6 +132,23 @@ test "a short ration goes to the driest blocks, whichever valve wakes first" {
   })
 }
 
+test "water from before a block's first plan makes it wetter, and takes none of the ration" {
+  with_server(() => {
+    expect send("RATION 2027-07-01 1 2550") == "OK"
+    expect liters("dry 2027-07-01 2027-07-01=1900") == 50
+    expect send("RATION 2027-07-01 2 0") == "ERR planned 50"
+    expect liters("damp 2027-07-01") == 1_500
+    expect liters("wet 2027-07-01") == 1_000
+
+    // The plan is on top of that water, for a valve that restarts and for the balance.
+    power_loss()
+    start([])
+    expect liters("dry 2027-07-01 2027-07-01=1920") == 30
+    move_clock(24h)
+    expect send("STATUS dry").contains(" room=550 ")
+  })
+}
+
 test "a small block that's half empty comes before a large one with more room" {
   plots = [
     Plot { name: "large", start_percent: 90, first_day: 3, area: 400, wetted: 200 },
