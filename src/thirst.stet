@@ -11,14 +11,19 @@ const missed_days_limit = 3
 
 // ## The rule, in terms of the diary
 
+// The room that remains after today's rain, and all that the valve has reported for today.
+pub spec fn room_left(state: State, block: Block, today: Day) -> Size {
+  max(state.room_on(block, today) - state.metered(today, block.name), 0)
+}
+
 // The fraction of the root zone that's empty, in ten-thousandths.
 pub spec fn dryness(state: State, block: Block, today: Day) -> Int {
-  10_000 * (1_000 * state.room_on(block, today)) / state.soil_on(block, today).capacity()
+  10_000 * (1_000 * room_left(state, block, today)) / state.soil_on(block, today).capacity()
 }
 
 // What the block would get if there were no ration.
 pub spec fn need(state: State, block: Block, today: Day) -> Int {
-  block.drip.deliverable(state.room_on(block, today))
+  block.drip.deliverable(room_left(state, block, today))
 }
 
 // Since its block started and it last asked, there have been three days on which other valves did.

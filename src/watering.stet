@@ -133,6 +133,11 @@ pub fn ask(
     state.page(today).metered(block.name) + result.liters <= state.page(today).allowance(block.name)
   }
 
+  // The ration is charged for what a block's first plan tells it to deliver, and for nothing else.
+  claim if succeeds and old state.is_fresh() and not (old state).has_asked(today, block.name) {
+    state.page(today).allowances.get(block.name) == result.liters
+  }
+
   // Within those two limits it gets all that its own drippers can deliver.
   claim if succeeds and old state.is_fresh() {
     result == block.drip.plan(owed(state, block, today))

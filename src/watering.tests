@@ -48,7 +48,7 @@ fn plots_of(shapes: [Shape; 3]) -> List<Plot> {
 // The model counts days from 28 June.
 data Observed { day: Int, revision: Int, rain: Int, evaporation: Int }
 data Report { valve: Valve, day: Int, liters: Int, made_on: Int }
-data Promise { valve: Valve, day: Int, liters: Int }
+data Promise { valve: Valve, day: Int, liters: Int, on_top_of: Int }
 
 type Model {
   plots: List<Plot>,
@@ -67,6 +67,11 @@ fn Model.promised(self, valve: Valve, day: Int) -> Int? {
   @promises.first_where(promise => promise.valve == valve and promise.day == day)?.liters
 }
 
+// The valve's total for the day, if it carries out its plan.
+fn Model.expected(self, valve: Valve, day: Int) -> Int {
+  @promises.filter(it => it.valve == valve and it.day == day).sum(it => it.on_top_of + it.liters)
+}
+
 fn Model.planned(self) -> Int {
   @promises.filter(promise => promise.day == @today).sum(promise => promise.liters)
 }
@@ -77,7 +82,7 @@ fn Model.reported(self, valve: Valve, day: Int) -> Int {
 
 fn Model.watered(self, valve: Valve, day: Int) -> Int {
   is_final = @reports.any(it => it.valve == valve and it.day == day and it.made_on > day)
-  max(@reported(valve, day), if is_final { 0 } else { @promised(valve, day) else 0 })
+  max(@reported(valve, day), if is_final { 0 } else { @expected(valve, day) })
 }
 
 fn Model.rain_liters(self, valve: Valve, day: Int) -> Int {
@@ -109,7 +114,7 @@ fn Model.morning_water(self, valve: Valve) -> Int {
 
 fn Model.room(self, valve: Valve) -> Int {
   held = @morning_water(valve).ceil_div(1_000) + @rain_liters(valve, @today)
-  max(@full_liters(valve) - held, 0)
+  max(@full_liters(valve) - held - @reported(valve, @today), 0)
 }
 
 fn Model.dryness(self, valve: Valve) -> Int { 10_000 * @room(valve) / @full_liters(valve) }
@@ -152,12 +157,12 @@ fn Model.share(self, asker: Valve) -> Int {
 }
 
 fn Model.ask(edit self, valve: Valve) -> Int {
-  allowance = @promised(valve, @today) else @share(valve)
+  so_far = @reported(valve, @today)
   if @promised(valve, @today) is none {
-    @promises.push(Promise { valve, day: @today, liters: allowance })
+    @promises.push(Promise { valve, day: @today, liters: @share(valve), on_top_of: so_far })
   }
 
-  @deliverable(valve, max(min(allowance, @room(valve)) - @reported(valve, @today), 0))
+  @deliverable(valve, (@expected(valve, @today) - so_far).clamp(0, @room(valve)))
 }
 
 fn reading(
