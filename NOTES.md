@@ -18,8 +18,8 @@
 ## Other rules
 - A block's first ASK of the day fixes its most for that day. Asking again can get less, after rain or water already delivered, but never more, even if the ration is raised. Liters that it no longer needs aren't passed to another block, since it may have acted on the first reply.
 - If reports of one day differ, the highest counts, so a total can't be corrected downward. Deliveries from before a block's start are ignored.
-- The ration limits plans. If a valve delivers more than its plan, that wets its soil but takes nothing from other blocks.
-- Dryness is the fraction of the root zone that's empty, from its room in whole liters, rounded down to a ten-thousandth. Between equally dry blocks, the first to ask comes first.
+- The ration limits plans. If a valve delivers more than its plan, or reports water for today in its first ASK, that wets its soil but takes nothing from other blocks.
+- Dryness is the fraction of the root zone that's empty, from its room in whole liters after today's reported rain and deliveries, rounded down to a ten-thousandth. Between equally dry blocks, the first to ask comes first.
 - No water is held back for a valve that has missed the last three days on which any valve asked. Until then, what's held for it goes unused. Days before its block's start don't count as missed.
 - Rain that's reported for today comes off today's room. That reading stands for the whole day until a revision replaces it.
 - A pulse lasts at most 30 minutes, and a rest at least 5. Water that doesn't fit in the watering hours waits for another day.

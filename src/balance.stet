@@ -4,10 +4,10 @@ import ./crop
 import ./orchard { Block }
 import ./page { Weather }
 import ./soil { Soil }
-import ./units { date_of, Day, Liters, Milliliters, Rain }
+import ./units { date_of, Day, Irrigation, Milliliters, Rain }
 
 // What happened to one block on one day.
-pub data Facts { weather: Weather?, irrigation: Liters }
+pub data Facts { weather: Weather?, irrigation: Irrigation }
 
 // Returns the soil on the morning after the history, which begins on the block's first day.
 pub fn replay(block: Block, history: [Facts]) -> Soil {

@@ -1,7 +1,8 @@
+import ./page { Meter, Page }
 import ./samples
 import ./units { Evaporation }
 
-fn measured(rain: Rain, evaporation: Evaporation, irrigation: Liters = 0) -> Facts {
+fn measured(rain: Rain, evaporation: Evaporation, irrigation: Irrigation = 0) -> Facts {
   Facts { weather: Weather { rain, evaporation }, irrigation }
 }
 
@@ -19,6 +20,15 @@ test "the crop's use follows its stage of growth" {
 test "rain on the wetted area and irrigation are added, and what doesn't fit drains away" {
   expect liters_after([measured(4, 0, irrigation: 30)]) == 4_230
   expect liters_after([measured(100, 2)]) == 4_900
+}
+
+test "the largest plan can come on top of the largest report" {
+  var page = Page()
+  page.default_ration(1_000_000_000)
+  page.record_delivery("dry", Meter { liters: 1_000_000_000, is_final: false })
+  page.allow("dry", 1_000_000_000)
+  expect page.irrigation("dry") == 2_000_000_000
+  expect liters_after([measured(2_000, 0, page.irrigation("dry"))]) == 5_000
 }
 
 test "a day without a reading has no rain, and the month's usual evaporation" {

@@ -1,7 +1,7 @@
 // One day's page of the orchard's diary, which has all that's known about that day.
 import server/store
 import ./refusal { Refusal }
-import ./units { Evaporation, Liters, Name, Rain, Revision }
+import ./units { Evaporation, Irrigation, Liters, Name, Rain, Revision }
 
 pub data Weather { rain: Rain, evaporation: Evaporation }
 pub data Reading { revision: Revision, weather: Weather }
@@ -18,9 +18,14 @@ pub type Page {
   pub readonly meters: Map<Name, Meter> = Map(),
   // The liters planned for each valve that has asked.
   pub readonly allowances: Map<Name, Liters> = Map(),
+  // What a valve had delivered unplanned by the time it got its allowance, if anything.
+  pub readonly head_starts: Map<Name, Liters> = Map(),
 }
   // **The ration.** The liters planned for a day never exceed it.
   claim @allowances.values().sum() <= (@ration?.liters else 0)
+
+  // A head start is part of its valve's total.
+  claim every block, liters in @head_starts { liters <= (@meters.get(block)?.liters else 0) }
 
   // A plan is never taken back, which would free its liters to be planned again.
   claim every method {
@@ -37,7 +42,10 @@ pub spec fn Page.keeps_all_of(self, was: Page) -> Bool {
     and every block: Name {
       @metered(block) >= was.metered(block)
         and (@is_final(block) or not was.is_final(block))
-        and (@allowances.get(block) == was.allowances.get(block) or not was.allowances.has(block))
+        and if was.allowances.has(block) {
+          @allowances.get(block) == was.allowances.get(block)
+            and @head_starts.get(block) == was.head_starts.get(block)
+        }
     }
 }
 
@@ -75,9 +83,9 @@ pub fn Page.is_final(self, block: Name) -> Bool { @meters.get(block)?.is_final e
 
 // The liters that count toward the block's balance. Until the valve's final report, it's assumed to
 // have carried out its plan.
-pub fn Page.irrigation(self, block: Name) -> Liters {
+pub fn Page.irrigation(self, block: Name) -> Irrigation {
   if @meters.get(block) is some(meter) and meter.is_final { return meter.liters }
-  max(@metered(block), @allowance(block))
+  max(@metered(block), @head_start(block) + @allowance(block))
 }
 
 // A report is of the day's total, which can only grow, so the highest is the latest.
@@ -102,24 +110,29 @@ pub fn Page.record_delivery(edit self, block: Name, report: Meter) {
 
 pub fn Page.allowance(self, block: Name) -> Liters { @allowances.get(block) else 0 }
 
+pub fn Page.head_start(self, block: Name) -> Liters { @head_starts.get(block) else 0 }
+
 pub fn Page.planned(self) -> Liters { @allowances.values().sum() }
 
 // The liters of the ration that no plan has taken.
 pub fn Page.unplanned(self) -> Liters { (@ration?.liters else 0) - @planned() }
 
-// A block gets one allowance a day. It's never changed, since the valve may already be acting on
-// it.
+// A block gets one allowance a day, on top of what it has had so far. It's never changed, since the
+// valve may already be acting on it.
 pub fn Page.allow(edit self, block: Name, liters: Liters) {
   proved require not @allowances.has(block), liters <= @unplanned()
 
-  claim @allowances.get(block) == liters
+  claim @allowances.get(block) == liters and @head_start(block) == @metered(block)
   claim @allowances.values().sum() == old @allowances.values().sum() + liters
   claim every other: Name {
-    other == block or @allowances.get(other) == (old @allowances).get(other)
+    other == block
+      or (@allowances.get(other) == (old @allowances).get(other)
+        and @head_starts.get(other) == (old @head_starts).get(other))
   }
 
-  claim identical(self, Page { ..old self, allowances: @allowances })
+  claim identical(self, Page { ..old self, allowances: @allowances, head_starts: @head_starts })
 
+  if @metered(block) > 0 { @head_starts[block] = @metered(block) }
   @allowances[block] = liters
 }
 

@@ -5,7 +5,7 @@ import ./balance { Facts }
 import ./orchard { Block }
 import ./page { Meter, Page, Ration, Reading, Weather }
 import ./soil { Soil }
-import ./units { Day, Liters, Name, Revision }
+import ./units { Day, Irrigation, Liters, Name, Revision }
 
 // A block's soil on one morning, remembered so that every request needn't replay every block.
 data Morning { block: Block, day: Day, soil: Soil }
@@ -104,6 +104,7 @@ pub spec fn State.only_sets(
     and @page(day).ration == ration
     and identical(@page(day).meters, before.page(day).meters)
     and identical(@page(day).allowances, before.page(day).allowances)
+    and identical(@page(day).head_starts, before.page(day).head_starts)
     and @differs_only_on(before, day)
 }
 
@@ -111,16 +112,23 @@ pub spec fn State.metered(self, day: Day, block: Name) -> Int {
   @pages.row(day)?.metered(block) else 0
 }
 
+pub fn State.reported(self, day: Day, block: Name) -> Liters {
+  claim result == @metered(day, block)
+
+  @pages.read(day, page => page.metered(block)) else 0
+}
+
 pub spec fn State.is_final(self, day: Day, block: Name) -> Bool {
   @page(day).meters.get(block) is some(meter) and meter.is_final
 }
 
 // The liters that a block's balance should gain on a day: its valve's total, and until that's
-// final, at least its plan.
-pub spec fn State.watered(self, day: Day, block: Name) -> Liters {
+// final, at least its plan and what came before that.
+pub spec fn State.watered(self, day: Day, block: Name) -> Irrigation {
   reported = @page(day).meters.get(block)?.liters else 0
   planned = @page(day).allowances.get(block) else 0
-  if @is_final(day, block) { reported } else { max(reported, planned) }
+  earlier = @page(day).head_starts.get(block) else 0
+  if @is_final(day, block) { reported } else { max(reported, earlier + planned) }
 }
 
 pub spec fn State.differs_only_in_meters(self, before: State, block: Name) -> Bool {
@@ -129,6 +137,7 @@ pub spec fn State.differs_only_in_meters(self, before: State, block: Name) -> Bo
     page.reading == was.reading
       and page.ration == was.ration
       and identical(page.allowances, was.allowances)
+      and identical(page.head_starts, was.head_starts)
       and every other: Name {
         other == block or page.meters.get(other) == was.meters.get(other)
       }
@@ -205,9 +214,12 @@ pub fn State.allow(edit self, day: Day, block: Name, liters: Liters) {
   proved require not @page(day).allowances.has(block), liters <= @page(day).unplanned()
 
   claim @page(day).allowances.get(block) == liters
+  claim @page(day).head_start(block) == @metered(day, block)
   claim @page(day).allowances.values().sum() == old @page(day).allowances.values().sum() + liters
   claim every other: Name {
-    other == block or @page(day).allowances.get(other) == old @page(day).allowances.get(other)
+    other == block
+      or (@page(day).allowances.get(other) == old @page(day).allowances.get(other)
+        and @page(day).head_starts.get(other) == old @page(day).head_starts.get(other))
   }
 
   claim @page(day).reading == old @page(day).reading and @page(day).ration == old @page(day).ration

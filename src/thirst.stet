@@ -71,7 +71,8 @@ pub proof fn keeps_drier_need(
   today: Day,
 ) {
   require after.differs_only_on(before, today),
-    after.page(today).reading == before.page(today).reading
+    after.page(today).reading == before.page(today).reading,
+    identical(after.page(today).meters, before.page(today).meters)
   require every name: Name {
     name == block.name
       or after.page(today).allowances.get(name) == before.page(today).allowances.get(name)
@@ -163,9 +164,9 @@ fn thirst(edit state: State, block: Block, today: Day) -> Thirst {
 }
 
 pub fn room_today(edit state: State, block: Block, today: Day) -> Size {
-  claim if old state.is_fresh() { result == (old state).room_on(block, today) }
+  claim if old state.is_fresh() { result == room_left(old state, block, today) }
   claim state.only_remembers_more_than(old state)
 
   morning = state.morning(block, today)
-  balance.room(block, morning, state.weather(today))
+  max(balance.room(block, morning, state.weather(today)) - state.reported(today, block.name), 0)
 }

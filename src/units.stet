@@ -7,6 +7,9 @@ pub type Percent = Int where 0 <= it <= 100
 
 pub type Liters = Int where 0 <= it <= 1_000_000_000
 
+// The liters that a block gets in a day, which may be a reported total and a plan on top of it.
+pub type Irrigation = Int where 0 <= it <= 2 * 1_000_000_000
+
 // The balance is kept in whole milliliters, so it adds up exactly.
 pub type Milliliters = Int where 0 <= it <= 10_000_000_000_000
 

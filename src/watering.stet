@@ -4,7 +4,7 @@ import ./orchard { Block, Orchard }
 import ./page { Meter, Ration }
 import ./refusal { Refusal }
 import ./state { State }
-import ./thirst { drier_need, fair_share, keeps_drier_need, need, room_today }
+import ./thirst { drier_need, fair_share, keeps_drier_need, need, room_left, room_today }
 import ./units { Day, Liters, Name }
 
 // All that a valve has delivered on one day.
@@ -62,6 +62,12 @@ pub spec fn is_fair(
   share = block.drip.deliverable(min(need(after, block, today), spare))
   after.page(today).allowances.get(block.name) is some(allowance)
     and allowance == if was.allowances.get(block.name) is some(earlier) { earlier } else { share }
+    and (was.allowances.has(block.name) or spent(after, block, today) == 0)
+}
+
+// What a valve has reported delivering since it got today's allowance.
+spec fn spent(state: State, block: Block, today: Day) -> Int {
+  state.metered(today, block.name) - (state.page(today).head_starts.get(block.name) else 0)
 }
 
 spec fn has_enough_for_drier(state: State, orchard: Orchard, block: Block, today: Day) -> Bool {
@@ -85,18 +91,20 @@ pub spec fn keeps_to_itself(
     page.reading == was.reading
       and page.ration == if is_first { some(was.ration else usual) } else { was.ration }
       and (is_first or identical(page.allowances, was.allowances))
+      and (is_first or identical(page.head_starts, was.head_starts))
       and every other: Name {
         other == block
           or (page.meters.get(other) == was.meters.get(other)
-            and page.allowances.get(other) == was.allowances.get(other))
+            and page.allowances.get(other) == was.allowances.get(other)
+            and page.head_starts.get(other) == was.head_starts.get(other))
       }
   }
 }
 
 // The liters that a valve which has asked has still to deliver today.
 pub spec fn owed(state: State, block: Block, today: Day) -> Size {
-  limit = min(state.page(today).allowance(block.name), state.room_on(block, today))
-  max(limit - state.metered(today, block.name), 0)
+  unspent = state.page(today).allowance(block.name) - spent(state, block, today)
+  min(max(unspent, 0), room_left(state, block, today))
 }
 
 // Takes in the valve's deliveries, and tells it what to deliver from now on.
@@ -130,7 +138,8 @@ pub fn ask(
 
   // **The ration.** Nor does it get more than has been taken from the ration for it.
   claim if succeeds and result.liters > 0 {
-    state.page(today).metered(block.name) + result.liters <= state.page(today).allowance(block.name)
+    spent(state, block, today) >= 0
+      and spent(state, block, today) + result.liters <= state.page(today).allowance(block.name)
   }
 
   // The ration is charged for what a block's first plan tells it to deliver, and for nothing else.
@@ -152,8 +161,8 @@ pub fn ask(
   // plan.
   room = room_today(edit state, block, today)
   page = state.page(today)
-  limit = min(page.allowance(block.name), room)
-  block.drip.plan(max(limit - page.metered(block.name), 0))
+  unspent = page.head_start(block.name) + page.allowance(block.name) - page.metered(block.name)
+  block.drip.plan(min(max(unspent, 0), room))
 }
 
 fn allow_share(edit state: State, orchard: Orchard, block: Block, today: Day) {
@@ -162,6 +171,12 @@ fn allow_share(edit state: State, orchard: Orchard, block: Block, today: Day) {
   claim if old state.is_fresh() { is_fair(old state, state, orchard, block, today) }
   claim if old state.is_fresh() and state.page(today).allowance(block.name) > 0 {
     has_enough_for_drier(state, orchard, block, today)
+  }
+
+  // The valve can deliver all of it.
+  claim if old state.is_fresh() {
+    liters = state.page(today).allowance(block.name)
+    block.drip.deliverable(liters) == liters and liters <= room_left(state, block, today)
   }
 
   claim keeps_to_itself(old state, state, orchard, block.name, today)
