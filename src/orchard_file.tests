@@ -1,3 +1,4 @@
+import ./drip
 import ./samples
 
 const example: [u8] = embed "../example/orchard.json"
@@ -33,6 +34,15 @@ test "a mistake in the file is named" {
   ] {
     expect complaint(right, wrong).contains(words)
   }
+}
+
+test "slow soil with few watering hours gets a shorter pulse" {
+  file = samples.json_of([samples.Plot { name: "clay", start_percent: 50, hours: 1 }])
+  orchard = parse(file.replace(`"intake_mm_per_hour": 4`, `"intake_mm_per_hour": 1.5`))
+
+  // The ground takes 100 liters at once, but only 75 soak in within the hour.
+  expect orchard.blocks[0].drip.plan(500)
+    == drip.Plan { liters: 75, pulses: 1, open: 450, last: 450, rest: 3_150 }
 }
 
 test "an orchard may have 500 blocks of 16 layers, and no more" {
