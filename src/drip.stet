@@ -45,6 +45,9 @@ pub spec fn Plan.open_seconds(self) -> Int {
 pub fn Drip.of(ratings: Ratings) -> Drip? {
   claim if result is some(drip) { drip.ratings == ratings }
 
+  // Only ground that can't take even a one-second pulse is refused.
+  claim (result is not none) == ratings.can_absorb(1, 3_600 * ratings.window - 1)
+
   hourly = 1_000 * ratings.flow
   pulse = min(3_600 * ratings.max_pulse / hourly, longest_pulse)
   rest = max((pulse * hourly).ceil_div(ratings.intake) - pulse, shortest_rest)
