@@ -23,7 +23,8 @@ pub type Drip { pub readonly ratings: Ratings, pulse: Seconds, rest: Seconds }
   claim @ratings.can_absorb(@pulse, @rest)
 
   // The pulse is as long as it may be, and the rest as short.
-  claim @pulse == longest_pulse or 1_000 * @ratings.flow * (@pulse + 1) > 3_600 * @ratings.max_pulse
+  claim @pulse == longest_pulse
+    or not @ratings.can_absorb(@pulse + 1, 3_600 * @ratings.window - (@pulse + 1))
   claim @rest == shortest_rest
     or (@rest > shortest_rest and not @ratings.can_absorb(@pulse, @rest - 1))
 
@@ -40,8 +41,7 @@ pub spec fn Plan.open_seconds(self) -> Int {
   if @pulses == 0 { 0 } else { (@pulses - 1) * @open + @last }
 }
 
-// Returns none if the longest pulse that the surface can take is under a second, or wouldn't soak
-// in within the window.
+// Finds the longest pulse that the surface can take, and that soaks in within the window.
 pub fn Drip.of(ratings: Ratings) -> Drip? {
   claim if result is some(drip) { drip.ratings == ratings }
 
@@ -49,9 +49,11 @@ pub fn Drip.of(ratings: Ratings) -> Drip? {
   claim (result is not none) == ratings.can_absorb(1, 3_600 * ratings.window - 1)
 
   hourly = 1_000 * ratings.flow
-  pulse = min(3_600 * ratings.max_pulse / hourly, longest_pulse)
+  largest = min(ratings.max_pulse, ratings.intake * ratings.window)
+  pulse = min(3_600 * largest / hourly, longest_pulse)
+  if pulse == 0 { return none }
+
   rest = max((pulse * hourly).ceil_div(ratings.intake) - pulse, shortest_rest)
-  if pulse == 0 or pulse + rest > 3_600 * ratings.window { return none }
   Drip { ratings, pulse, rest }
 }
 

@@ -25,7 +25,13 @@ test "pulses are short even on soil that takes anything" {
 
 test "drippers that the soil can't keep up with are refused" {
   expect Drip.of(Ratings { ..sample, max_pulse: 166 }) is none
-  expect Drip.of(Ratings { ..sample, intake: 8_000 }) is none
+  expect Drip.of(Ratings { ..sample, intake: 13 }) is none
+}
+
+test "a pulse is no more than soaks in within the window" {
+  expect plan(Ratings { ..sample, intake: 8_000 }, 500)
+    == Plan { liters: 96, pulses: 1, open: 576, last: 576, rest: 42_624 }
+  expect plan(Ratings { ..sample, intake: 14 }, 500).open == 1
 }
 
 test "planning a plan's own liters gives the same plan" (flow: Flow, limit: u16) {

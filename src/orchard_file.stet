@@ -85,7 +85,9 @@ fn BlockEntry.drip(self) -> Drip {
     window: @watering_hours,
   }
 
-  Drip.of(ratings) else fail @mistake("no pulse of its flow can soak in within its watering_hours")
+  Drip.of(ratings) else fail @mistake(
+    "a second of its flow is over max_pulse_mm, or can't soak in within its hours"
+  )
 }
 
 fn BlockEntry.soil(self) -> Soil {

@@ -26,7 +26,7 @@ test "a mistake in the file is named" {
     (`"wetted_m2": 50`, `"wetted_m2": 101`, "more than area_m2"),
     (`"wetted_m2": 50`, `"wetted_m2": 0`, "wetted_m2"),
     (`"roots_percent": 40`, `"roots_percent": 39`, "add up to 100"),
-    (`"intake_mm_per_hour": 4`, `"intake_mm_per_hour": 0.1`, "no pulse"),
+    (`"max_pulse_mm": 2`, `"max_pulse_mm": 0.003`, "a second of its flow"),
     ("2027-06-28", "0027-06-28", "before 2000"),
     (`"month": 11`, `"month": 5`, "calendar's order"),
     (`"day": 29`, `"day": 31`, "day of the calendar"),
