@@ -368,6 +368,19 @@ test "a confirmed reading survives a power failure, and one that can't be saved 
   })
 }
 
+test "a repeat of a saved request needs nothing written" {
+  with_server(() => {
+    request = each(
+      "WEATHER 2027-06-30 1 0 5",
+      "RATION 2027-07-01 1 9000",
+      "ASK dry 2027-07-01 2027-06-30=300",
+    )
+    reply = send(request)
+    set_disk_fault(:full)
+    expect send(request) == reply and not reply.starts_with("ERR")
+  })
+}
+
 // This runs many times, each with a different fault inside `simulate`: a crash, a power loss, a
 // full disk or a failed sync, at each write and sync in turn.
 test "whatever fails, a plan that was sent is kept, and a retry's delivery is counted once" {
