@@ -7,6 +7,14 @@ import ./state { State }
 import ./units { Day }
 import ./watering
 
+spec fn is_saved(state: State, entry: Entry) -> Bool {
+  match entry {
+    :weather(day, reading) => state.page(day).reading == reading
+    :ration(day, revision, liters) => state.page(day).ration == Ration { revision, liters }
+    :ask(_, _, _) => false
+  }
+}
+
 // Returns the reply's line. After a refusal, the caller has to discard the edits.
 pub fn apply(edit state: State, orchard: Orchard, today: Day, entry: Entry) -> Text fails Refusal {
   // **Late weather.** A reading is taken however old it is, and goes on its own day's page.
@@ -39,6 +47,9 @@ pub fn apply(edit state: State, orchard: Orchard, today: Day, entry: Entry) -> T
       fails
     }
   }
+
+  // A repeat from the office changes nothing, so no morning has to be worked out again.
+  claim if is_saved(old state, entry) { identical(state, old state) }
 
   claim if succeeds { state.keeps_all_of(old state) }
   claim if old state.is_fresh() { state.is_fresh() }

@@ -172,6 +172,7 @@ pub fn State.record_delivery(edit self, day: Day, block: Name, report: Meter) {
   }
 
   claim @differs_only_in_meters(old self, block)
+  claim if old @page(day).meters.get(block) == report { identical(self, old self) }
   claim if old @is_fresh() { @is_fresh() }
 
   var page = @page(day)
