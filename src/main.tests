@@ -378,6 +378,7 @@ test "a repeat of a saved request needs nothing written" {
     reply = send(request)
     set_disk_fault(:full)
     expect send(request) == reply and not reply.starts_with("ERR")
+    expect send("RATION 2027-07-02 1 0") == "ERR down"
   })
 }
 
@@ -416,6 +417,18 @@ test "whatever fails, a confirmed reading is kept, and the next plan follows the
     power_loss()
     start([])
     expect liters("damp 2027-07-01") == if was_saved { 1_200 } else { 1_500 }
+  })
+}
+
+// The later copy has nothing to write, but its reply still has to wait for the earlier one's save.
+test "whatever fails, a request whose copy was answered is kept" {
+  with_server(() => {
+    request = each("WEATHER 2027-06-30 1 6 4", "ASK dry 2027-07-01 2027-06-30=300")
+    replies = simulate(() => tasks.map_index(2, i => send(request, "caller-{i}")))
+    power_loss()
+    start([])
+    was_saved = send("STATUS dry").contains(" room=1700 ")
+    expect was_saved or replies.all(reply => reply[..] is "" | "ERR down")
   })
 }
 

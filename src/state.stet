@@ -153,8 +153,10 @@ pub fn State.record_weather(edit self, day: Day, reading: Reading) {
 
   var page = @page(day)
   page.record_weather(reading)
-  @pages.put(day, page)
-  @mornings.clear()
+  if page != @page(day) {
+    @pages.put(day, page)
+    @mornings.clear()
+  }
 }
 
 pub fn State.record_delivery(edit self, day: Day, block: Name, report: Meter) {
@@ -195,8 +197,10 @@ pub fn State.set_ration(edit self, day: Day, revision: Revision, liters: Liters)
 
   var page = @page(day)
   page.set_ration(revision, liters)
-  @pages.put(day, page)
-  proof stays_fresh(old self, self, day)
+  if page != @page(day) {
+    @pages.put(day, page)
+    proof stays_fresh(old self, self, day)
+  }
 }
 
 pub fn State.default_ration(edit self, day: Day, liters: Liters) {
