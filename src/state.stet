@@ -144,7 +144,11 @@ pub spec fn State.differs_only_in_meters(self, before: State, block: Name) -> Bo
   }
 }
 
-pub fn State.weather(self, day: Day) -> Weather? { try @pages.read(day, page => page.weather()) }
+pub fn State.weather(self, day: Day) -> Weather? {
+  claim result == @page(day).reading?.weather
+
+  try @pages.read(day, page => page.weather())
+}
 
 pub fn State.record_weather(edit self, day: Day, reading: Reading) {
   claim succeeds == old @page(day).takes_reading(reading)
