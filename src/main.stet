@@ -16,6 +16,11 @@ import ./signing { Key }
 import ./state { database }
 import ./talk
 
+// Nothing reads or changes the diary, or replies, but through the function that checks the tag.
+claim never uses saved_state.Database.change except [talk.answer]
+claim never uses saved_state.Database.state except [talk.answer]
+claim never uses Udp.reply except [talk.answer]
+
 data Options is cli.Cli {
   listen: net.Address,  // where datagrams arrive
   orchard: cli.File,    // the JSON file that describes the blocks

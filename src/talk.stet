@@ -39,6 +39,7 @@ fn next_datagram(socket: net.Socket) -> tasks.Next<Datagram> {
 // Only a signed request gets a reply, so a stranger can't use the server to flood someone else.
 fn answer(socket: net.Socket, key: Key, orchard: Orchard, datagram: Datagram) {
   // Only a line that was signed is acted on, and nothing is sent but the reply to it.
+  claim never uses saved_state.Store except [reply_to]
   claim before reply_to(_, line) {
     last Key.verify returned some(request) and request.line == line
   }
@@ -58,6 +59,11 @@ fn answer(socket: net.Socket, key: Key, orchard: Orchard, datagram: Datagram) {
 fn reply_to(orchard: Orchard, line: Str) -> Text? {
   // It isn't given the key and can't look it up, so no reply or refusal can depend on that.
   claim never uses Env
+
+  // Any other reply is a refusal, so a failure is never passed off as `OK` or a plan.
+  claim if result is some(text) {
+    text.starts_with("ERR ") or any respond(_, _) returned reply { reply == text }
+  }
 
   request = try (protocol.parse(line) catch refusal { return protocol.refusal_line(refusal) })
   respond(orchard, request) catch e {
@@ -81,6 +87,13 @@ fn respond(orchard: Orchard, request: Request) -> Text {
   match request {
     // This works on a draft of the State, and returns its reply once the edits are on disk.
     :entry(entry) => database.change(rules.no_caller(), (state, tx) => {
+      // What's saved is what this entry did, and the reply is the one that went with it.
+      claim if succeeds {
+        any entries.apply(edited, _, _, applied) returned reply {
+          applied == entry and identical(edited, state) and reply == result
+        }
+      }
+
       entries.apply(edit state, orchard, orchard.day_at(tx.now), entry)
     })
     :status(name) => {
