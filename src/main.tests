@@ -258,6 +258,20 @@ test "a new orchard file doesn't change the ration of a day that has plans" {
   })
 }
 
+test "editing a block recalculates its past, unless its start moves too" {
+  (first_day, room) = each((0, 2_000), (3, 0))
+  with_server(() => {
+    expect send("STATUS wet").contains(" room=1000 ")
+    expect liters("damp 2027-07-01") == 1_500
+    send_sigterm()
+    plot = Plot { name: "wet", start_percent: 100, area: 200, first_day }
+    scenarios.write_file("orchard.json", samples.json_of([plot]))
+    start([])
+    expect send("STATUS wet").contains(" room={room} ")
+    expect liters("wet 2027-07-01") == room
+  })
+}
+
 test "water is held for a silent valve for three days, and again once it's back" {
   with_server(() => {
     for day in 1..=5 { expect send("RATION 2027-07-0{day} 1 1000") == "OK" }
@@ -335,6 +349,7 @@ test "the day begins at the orchard's own midnight" {
     expect send("WEATHER 2027-07-02 1 0 5") == "ERR future"
     move_clock(1m)
     expect send("WEATHER 2027-07-02 1 0 5") == "OK"
+    expect send("STATUS wet").starts_with("BLOCK 2027-07-02 ")
   })
 }
 
@@ -482,6 +497,19 @@ test "a request gets no reply and does nothing unless its own sender signed it" 
     }
 
     expect exchange([0xff, ' ', 0]) == ""
+    expect liters("wet 2027-07-01") == 1_000
+  })
+}
+
+test "no command is carried out with a missing or a wrong tag" {
+  with_server(() => {
+    line = each(
+      "ASK wet 2027-07-01 2027-06-30=900",
+      "WEATHER 2027-06-30 1 90 0",
+      "RATION 2027-07-01 1 0",
+      "STATUS wet",
+    )
+    expect exchange(line) == "" and exchange("{tag_for("another key", line)} {line}") == ""
     expect liters("wet 2027-07-01") == 1_000
   })
 }
