@@ -61,6 +61,14 @@ fn liters(request: Str, client: Str = "client") -> Int {
   word.to_int() else panic("the reply is {reply}")
 }
 
+// Sends a request while something fails. Its sender may give up on a datagram that's only late, so
+// this then gives the server time to finish with that.
+fn send_under_faults(request: Str, client: Str) -> Text {
+  reply = simulate(() => send(request, client))
+  scenarios.wait(1s)
+  reply
+}
+
 test "a valve is told to fill its root zone, and gets the same plan if it asks again" {
   with_server(() => {
     for _ in 0..2 {
@@ -405,7 +413,7 @@ test "whatever fails, a plan that was sent is kept, and a retry's delivery is co
     request = "dry 2027-07-01 2027-06-30=300"
 
     // The valve has a socket of its own, since its reply may come after it has given up.
-    reply = simulate(() => send("ASK {request}", "valve"))
+    reply = send_under_faults("ASK {request}", "valve")
 
     // This is refused just when the plan was saved.
     cut = send("RATION 2027-07-01 2 1000")
@@ -424,7 +432,7 @@ test "whatever fails, a confirmed reading is kept, and the next plan follows the
   with_server(() => {
     // This makes the server remember every block's morning.
     expect liters("dry 2027-07-01") == 2_000
-    reply = simulate(() => send("WEATHER 2027-06-30 1 6 4", "office"))
+    reply = send_under_faults("WEATHER 2027-06-30 1 6 4", "office")
 
     was_saved = send("STATUS wet").contains(" missing=2 ")
     expect was_saved or reply != "OK"
@@ -449,7 +457,7 @@ test "whatever fails, a request whose copy was answered is kept" {
 
 test "whatever fails, a confirmed ration is kept to" {
   with_server(() => {
-    reply = simulate(() => send("RATION 2027-07-01 1 2100", "office"))
+    reply = send_under_faults("RATION 2027-07-01 1 2100", "office")
 
     planned = liters("damp 2027-07-01")
     was_saved = planned == 100
