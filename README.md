@@ -77,17 +77,17 @@ There may be 500 blocks of 16 layers. With that many, 27 years of balance and th
 ## What's proved
 The proofs begin with a request that has been parsed, an orchard that has been read and today's date. They end with the diary and the plan's numbers. They take Stet's store at its word, and are about requests that finish.
 
-- **Requests.** A WEATHER or RATION is accepted just when its date and revision allow, and for a ration, when it covers what's been planned. It's then on its own day's page as you gave it, and nothing else in the diary has changed. An ASK is answered just when it's for today, names a block that has started and reports no future day. It changes no weather, no ration that's been set and nothing of another block's. Which `ERR` a refusal gets, and that it changes nothing, is only tested.
-- **Ration.** A day's plans never add up to more than its ration, and no reply exceeds its block's allowance.
-- **Room.** A plan that has any water, added to what its valve has reported for today, never exceeds the room in the calculated root zone after today's reported rain. Within that room and its allowance, it has all that whole seconds and the watering hours can deliver.
-- **Driest first.** At its first ASK of a day, a block is allowed its room, as far as its drippers and the rest of the ration go once every drier block that's waiting is provided for. That covers which blocks are waiting, how dry they are and what they need, by the diary at that moment. How a whole day comes out when valves wake in different orders is only tested.
+- **Requests.** A WEATHER or RATION is accepted just when its date and revision allow, and for a ration, when it covers what's been planned. It's then on its own day's page as you gave it, and nothing else in the diary has changed. An ASK is answered just when it's for today, names a block that has started and reports no future day. It changes no weather, no ration that's been set and nothing of another block's. A repeat of a saved WEATHER or RATION changes nothing. Which `ERR` a refusal gets, and that it changes nothing, is only tested.
+- **Ration.** A day's plans never add up to more than its ration, and no reply exceeds what's left of its block's allowance. A block's first plan of the day takes just its own liters from the ration.
+- **Room.** A plan that has any water, added to what its valve has reported for today, never exceeds the room in the calculated root zone after today's reported rain. Within that room and its allowance, it has all that whole seconds can deliver, up to as many of the block's longest pulses as fit in the watering hours. Shorter pulses could sometimes deliver more.
+- **Driest first.** At its first ASK of a day, a block is allowed the room that's left after what it has reported for today, as far as its drippers and the rest of the ration go once every drier block that's waiting is provided for. That covers which blocks are waiting, how dry they are and what they need, by the diary at that moment. How a whole day comes out when valves wake in different orders is only tested.
 - **Counted once.** When a valve mentions a past day since its block's start, the balance gains the highest total ever reported for that day, in place of the plan. Its other past days gain what they did before.
 - **Late weather.** The moisture that a plan starts from is always what a replay of the diary gives. Two diaries with the same weather and the same water for a block give it the same soil, in whatever order they were filled in. (A plan that was made before a reading came may have delivered different water.) That STATUS shows the same replay is only tested.
 - **The balance.** Each day the soil gains that day's rain and irrigation, and loses only what didn't fit and what the crop used. The crop uses no more than ET0 × area × the coefficient of its stage on that date. It uses all of that, to within a milliliter a layer, if every layer is at least half full and holds its part. How much less a drier layer gives, and that layers fill from the top, is only tested.
-- **Pulses.** They deliver the plan's liters, or under a liter less, and fit in the watering hours. None is over half an hour or more than the ground takes at once. Each rest is five minutes or more, and lets the pulse soak in. Resting between two plans is up to the valve.
+- **Pulses.** They deliver the plan's liters, or under a liter less, and fit in the watering hours. None is over half an hour or more than the ground takes at once. Each rest is five minutes or more, and lets the pulse soak in. Resting between two plans is up to the valve. Drippers are refused only if the ground can't take a one-second pulse.
 - **The diary.** No change, including one that's added later, can lose a reading, a ration, a reported total or an allowance, except that a higher revision replaces a lower one.
 - **Crashes.** `OK` or `PLAN` is sent only after the store has confirmed the change. That this survives crashes and power failures is only tested.
-- **Tags.** A line is acted on only after its tag has been checked. That the check is right is only tested. The compiler checks that only src/signing.stet exposes the key, and that the code which words a reply can't read the environment. That no key reaches a datagram, the log or the disk is only tested.
+- **Tags.** A line is acted on only after its tag has been checked, and there's no other way for a request to reach the diary. That the check is right is only tested. The compiler checks that only src/signing.stet exposes the key, and that the code which words a reply can't read the environment. That no key reaches a datagram, the log or the disk is only tested.
 
 The rest is only tested: the orchard file and its units, the protocol's text, and where midnight falls. Random seasons in random orchards are compared with a plain model, and test/largest.py runs the largest orchard. Nothing has been compared with real soil.
 

@@ -64,7 +64,7 @@ spec fn Drip.most_seconds(self) -> Int {
   3_600 * @ratings.window / (@pulse + @rest) * @pulse
 }
 
-// The liters of `limit` that whole seconds and the window allow.
+// The liters of `limit` that whole seconds and a window of full pulses allow.
 pub spec fn Drip.deliverable(self, limit: Int) -> Int {
   opaque
 
@@ -78,7 +78,7 @@ pub proof fn is_cut_once(drip: Drip, limit: Int) {
   claim drip.deliverable(drip.deliverable(limit)) == drip.deliverable(limit)
 }
 
-// Delivers as much of `limit` as whole seconds and the window allow.
+// Delivers as much of `limit` as whole seconds allow, up to a window of full pulses.
 pub fn Drip.plan(self, limit: Size) -> Plan {
   // What really flows is no more than the plan says, and that's no more than the limit.
   claim result.open_seconds() * @ratings.flow <= 3_600 * result.liters and result.liters <= limit

@@ -36,7 +36,8 @@ fn next_datagram(socket: net.Socket) -> tasks.Next<Datagram> {
   }
 }
 
-// Only a signed request gets a reply, so a stranger can't use the server to flood someone else.
+// Only a signed request gets a reply, so a stranger who has overheard none can't use the server to
+// flood someone else.
 fn answer(socket: net.Socket, key: Key, orchard: Orchard, datagram: Datagram) {
   // Only a line that was signed is acted on, and nothing is sent but the reply to it.
   claim never uses saved_state.Store except [reply_to]
