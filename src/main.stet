@@ -16,11 +16,6 @@ import ./signing { Key }
 import ./state { database }
 import ./talk
 
-// Nothing reads or changes the diary, or replies, but through the function that checks the tag.
-claim never uses saved_state.Database.change except [talk.answer]
-claim never uses saved_state.Database.state except [talk.answer]
-claim never uses Udp.reply except [talk.answer]
-
 data Options is cli.Cli {
   listen: net.Address,  // where datagrams arrive
   orchard: cli.File,    // the JSON file that describes the blocks
@@ -32,6 +27,10 @@ fn load_orchard(file: cli.File) -> Orchard {
 }
 
 fn serve_until_stopped(address: net.Address, key: Key, orchard: Orchard) {
+  // Nothing reaches the diary, or replies, but through the function that checks the tag.
+  claim never uses saved_state.Store except [talk.answer]
+  claim never uses Udp.reply except [talk.answer]
+
   _serving = serving.begin()
   socket = net.listen_udp(address.host, address.port)
   Console.line("ready")
