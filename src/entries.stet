@@ -40,6 +40,7 @@ pub fn apply(edit state: State, orchard: Orchard, today: Day, entry: Entry) -> T
           watering.counts_once(old state, state, block, today, deliveries)
             and watering.keeps_to_itself(old state, state, orchard, name, today)
             and watering.is_fair(old state, state, orchard, block, today)
+            and ((old state).has_asked(today, name) or watering.spent(state, block, today) == 0)
             and result
               == protocol.plan_line(today, block.drip.plan(watering.owed(state, block, today)))
         }

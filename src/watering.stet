@@ -62,11 +62,10 @@ pub spec fn is_fair(
   share = block.drip.deliverable(min(need(after, block, today), spare))
   after.page(today).allowances.get(block.name) is some(allowance)
     and allowance == if was.allowances.get(block.name) is some(earlier) { earlier } else { share }
-    and (was.allowances.has(block.name) or spent(after, block, today) == 0)
 }
 
 // What a valve has reported delivering since it got today's allowance.
-spec fn spent(state: State, block: Block, today: Day) -> Int {
+pub spec fn spent(state: State, block: Block, today: Day) -> Int {
   state.metered(today, block.name) - (state.page(today).head_starts.get(block.name) else 0)
 }
 
@@ -145,6 +144,7 @@ pub fn ask(
   // The ration is charged for what a block's first plan tells it to deliver, and for nothing else.
   claim if succeeds and old state.is_fresh() and not (old state).has_asked(today, block.name) {
     state.page(today).allowances.get(block.name) == result.liters
+      and spent(state, block, today) == 0
   }
 
   // Within those two limits it gets all that its own drippers can deliver.
@@ -173,7 +173,8 @@ fn allow_share(edit state: State, orchard: Orchard, block: Block, today: Day) {
     has_enough_for_drier(state, orchard, block, today)
   }
 
-  // The valve can deliver all of it.
+  // None of it is spent, and the valve can deliver it all.
+  claim spent(state, block, today) == 0
   claim if old state.is_fresh() {
     liters = state.page(today).allowance(block.name)
     block.drip.deliverable(liters) == liters and liters <= room_left(state, block, today)
@@ -193,6 +194,15 @@ fn allow_share(edit state: State, orchard: Orchard, block: Block, today: Day) {
   proof keeps_drier_need(unshared, state, orchard.blocks, block, today)
   prove state.page(today).allowances.values().sum()
     == unshared.page(today).allowances.values().sum() + allowance
+
+  // The share is the same whether it's worked out before or after it's written down.
+  spec was = (old state).page(today)
+  spec left = (was.ration?.liters else orchard.usual_ration) - was.allowances.values().sum()
+  prove unshared.page(today).unplanned() == left
+  prove if old state.is_fresh() {
+    spare = max(left - drier_need(state, orchard.blocks, block, today), 0)
+    allowance == block.drip.deliverable(min(need(state, block, today), spare))
+  }
 }
 
 fn record_deliveries(edit state: State, block: Block, today: Day, deliveries: [Delivery]) {
