@@ -11,16 +11,19 @@ with scenarios
 const office_key = "a key for the tests"
 const command_line = "--listen 127.0.0.1:8090 --orchard orchard.json --data data"
 
-// The scene begins at 05:00 UTC on 1 July 2027.
-fn with_key(key: Str, plots: [Plot], scene: fn()) {
+// The scene begins at 05:00 UTC on this date.
+fn with_file(key: Str, file: Str, date: Str, scene: fn()) {
   key_setting = "WATER_KEY={key}"
   settings = command_line.words().list() + [key_setting[..]]
-  file = samples.json_of(plots)
   scenarios.run(main, settings: settings, files: [("orchard.json", file)], () => {
-    dawn = time.parse("2027-07-01T05:00:00Z") else panic("that's a time")
+    dawn = time.parse("{date}T05:00:00Z") else panic("that's a time")
     move_clock(dawn - Clock.now())
     scene()
   })
+}
+
+fn with_key(key: Str, plots: [Plot], scene: fn()) {
+  with_file(key, samples.json_of(plots), "2027-07-01", scene)
 }
 
 fn with_orchard(plots: [Plot], scene: fn()) { with_key(office_key, plots, scene) }
@@ -309,6 +312,40 @@ test "a new block hasn't missed the days before its start" {
       expect liters("wet 2027-07-0{1 + days_past}") == expected
       move_clock(24h)
     }
+  })
+}
+
+// The scene begins on 4 June. The dry block has had the whole ration for three days, and its valve
+// has reported 0 for the first two.
+fn after_three_plans(scene: fn()) {
+  with_file(office_key, samples.two_fields_json, "2027-06-01", () => {
+    for day, report in ["", " 2027-06-01=0", " 2027-06-02=0"] {
+      expect liters("dry 2027-06-0{1 + day}{report}") == 10_000
+      expect liters("wet 2027-06-0{1 + day}") == 0
+      move_clock(24h)
+    }
+
+    scene()
+  })
+}
+
+// The scene begins later that day, once the valve has reported a third 0 and both have their plans.
+fn with_stuck_valve(scene: fn()) {
+  after_three_plans(() => {
+    expect send("ASK dry 2027-06-04 2027-06-03=0")
+      == "PLAN 2027-06-04 liters=1000 pulses=1 open=600 last=600 rest=300"
+    expect liters("wet 2027-06-04") == 9_000
+    scene()
+  })
+}
+
+test "a stuck valve gets one pulse, and no more is held for it, even after a restart" {
+  with_stuck_valve(() => {
+    power_loss()
+    start([])
+    move_clock(24h)
+    expect liters("wet 2027-06-05 2027-06-04=9000") == 9_000
+    expect liters("dry 2027-06-05 2027-06-04=0") == 1_000
   })
 }
 

@@ -66,6 +66,28 @@ pub const orchard_json: Text = json_of(even_plots)
 
 pub fn orchard() -> Orchard { orchard_of(even_plots) }
 
+fn field_json(name: Str, start_percent: Int) -> Text {
+  """
+    \{
+      "name": "{name}", "crop": "plain", "start": "2027-06-01", "start_percent": {start_percent},
+      "area_m2": 1000, "wetted_m2": 1000,
+      "flow_liters_per_hour": 6000, "max_pulse_mm": 1, "intake_mm_per_hour": 6,
+      "layers": [\{ "depth_mm": 1000, "holds_percent": 10, "roots_percent": 100 }]
+    }
+    """
+}
+
+// Two blocks that hold 100,000 liters each and never lose any. A pulse is 1,000 liters.
+pub const two_fields_json: Text = """
+  \{
+    "utc_offset_minutes": 0,
+    "usual_ration_liters": 10000,
+    "usual_evaporation_mm": [0, 0, 0, 0, 0, 0, 0, 0, 0, 0, 0, 0],
+    "crops": \{ "plain": [\{ "name": "growth", "month": 1, "day": 1, "coefficient": 1 }] },
+    "blocks": [{field_json("dry", 10)}, {field_json("wet", 60)}]
+  }
+  """
+
 pub fn date(text: Str) -> time.Date { time.Date.read(text) else panic("that isn't a date") }
 
 pub fn day(text: Str) -> Day { date(text).day_number() }
