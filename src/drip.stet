@@ -57,6 +57,14 @@ pub fn Drip.of(ratings: Ratings) -> Drip? {
   Drip { ratings, pulse, rest }
 }
 
+// The whole liters in one of the longest pulses.
+pub fn Drip.pulse_liters(self) -> Liters {
+  claim 3_600 * result <= @pulse * @ratings.flow < 3_600 * (result + 1)
+  claim 1_000 * result <= @ratings.max_pulse
+
+  @pulse * @ratings.flow / 3_600
+}
+
 // How long the valve is open if the whole window is filled with pulses and their rests.
 spec fn Drip.most_seconds(self) -> Int {
   claim result >= 1
@@ -95,6 +103,7 @@ pub fn Drip.plan(self, limit: Size) -> Plan {
   claim result.liters == @deliverable(limit)
   claim result.open_seconds() * @ratings.flow > 3_600 * (result.liters - 1)
 
+  claim if limit <= @pulse_liters() { result.pulses <= 1 }
   claim if result.pulses > 0 {
     result.last >= 1 and result.open <= 30 * 60 and result.rest >= 5 * 60
   }

@@ -4,6 +4,7 @@ import ./orchard { Block, Orchard }
 import ./ration { Thirst }
 import ./state { keeps_soil_and_room, State }
 import ./units { Day, Liters, Name }
+import ./valve { is_stuck }
 
 // A block whose valve has died gets drier and drier, and would come to hold back the whole ration.
 // So none is held for a valve that has missed this many days on which others asked.
@@ -21,9 +22,15 @@ pub spec fn dryness(state: State, block: Block, today: Day) -> Int {
   10_000 * (1_000 * room_left(state, block, today)) / state.soil_on(block, today).capacity()
 }
 
-// What the block would get if there were no ration.
+// What the block would get if there were no ration. A stuck valve needs only a trial of one pulse.
 pub spec fn need(state: State, block: Block, today: Day) -> Int {
-  block.drip.deliverable(room_left(state, block, today))
+  // No more than its need is held back for a block, so this protects those that wake before it.
+  claim if is_stuck(state, block, today) { result <= block.drip.pulse_liters() }
+
+  room = room_left(state, block, today)
+  block.drip.deliverable(
+    if is_stuck(state, block, today) { min(room, block.drip.pulse_liters()) } else { room }
+  )
 }
 
 // Since its block started and it last asked, there have been three days on which other valves did.

@@ -6,6 +6,7 @@ import ./refusal { Refusal }
 import ./state { State }
 import ./thirst { drier_need, fair_share, keeps_drier_need, need, room_left, room_today }
 import ./units { Day, Liters, Name }
+import ./valve { is_stuck }
 
 // All that a valve has delivered on one day.
 pub data Delivery { day: Day, liters: Liters }
@@ -100,10 +101,17 @@ pub spec fn keeps_to_itself(
   }
 }
 
-// The liters that a valve which has asked has still to deliver today.
+// The liters that a valve which has asked has still to deliver today. If it has turned out to be
+// stuck since it got its allowance, that's only the rest of a trial.
 pub spec fn owed(state: State, block: Block, today: Day) -> Size {
-  unspent = state.page(today).allowance(block.name) - spent(state, block, today)
-  min(max(unspent, 0), room_left(state, block, today))
+  allowance = state.page(today).allowance(block.name)
+  most = if is_stuck(state, block, today) {
+    min(allowance, block.drip.pulse_liters())
+  } else {
+    allowance
+  }
+
+  min(max(most - spent(state, block, today), 0), room_left(state, block, today))
 }
 
 // Takes in the valve's deliveries, and tells it what to deliver from now on.
@@ -147,7 +155,13 @@ pub fn ask(
       and spent(state, block, today) == 0
   }
 
-  // Within those two limits it gets all that its own drippers can deliver.
+  // **A stuck valve** is told to open once at most, and takes no more than that from the ration.
+  claim if succeeds and is_stuck(state, block, today) { result.pulses <= 1 }
+  claim if succeeds and old state.is_fresh() and is_stuck(state, block, today) {
+    state.page(today).planned() <= (old state).page(today).planned() + block.drip.pulse_liters()
+  }
+
+  // Within those limits it gets all that its own drippers can deliver.
   claim if succeeds and old state.is_fresh() {
     result == block.drip.plan(owed(state, block, today))
   }

@@ -12,6 +12,15 @@ type SmallRevision = Int where 1 <= it <= 3
 type WholeMillimeters = Int where 0 <= it <= 12
 type Hundreds = Int where 0 <= it <= 40
 
+// How much of a plan a valve delivers.
+table Part   | percent: Int {
+  nothing    | 0
+  trickle    | 2
+  just_under | 9
+  tenth      | 10
+  whole      | 100
+}
+
 type Step =
   | next_day
   | clock_set_back
@@ -19,6 +28,7 @@ type Step =
   | ration(Hundreds)
   | ask(Valve)
   | ask_and_report(Valve, DaysAgo, Hundreds)
+  | ask_and_report_part(Valve, DaysAgo, Part)
 
 type Scale = Int where 1 <= it <= 9
 type Pace = Int where 0 <= it < 5
@@ -80,9 +90,12 @@ fn Model.reported(self, valve: Valve, day: Int) -> Int {
   @reports.filter(it => it.valve == valve and it.day == day).map(it => it.liters).max() else 0
 }
 
+fn Model.is_final(self, valve: Valve, day: Int) -> Bool {
+  @reports.any(it => it.valve == valve and it.day == day and it.made_on > day)
+}
+
 fn Model.watered(self, valve: Valve, day: Int) -> Int {
-  is_final = @reports.any(it => it.valve == valve and it.day == day and it.made_on > day)
-  max(@reported(valve, day), if is_final { 0 } else { @expected(valve, day) })
+  max(@reported(valve, day), if @is_final(valve, day) { 0 } else { @expected(valve, day) })
 }
 
 fn Model.rain_liters(self, valve: Valve, day: Int) -> Int {
@@ -119,10 +132,14 @@ fn Model.room(self, valve: Valve) -> Int {
 
 fn Model.dryness(self, valve: Valve) -> Int { 10_000 * @room(valve) / @full_liters(valve) }
 
+fn Plot.pulse_seconds(self) -> Int { min(2 * @wetted * 3_600 / @flow, 1_800) }
+
+fn Plot.pulse_liters(self) -> Int { @pulse_seconds() * @flow / 3_600 }
+
 // Runs pulses until the liters or the hours are used up, and returns the liters that took.
 fn Model.deliverable(self, valve: Valve, liters: Int) -> Int {
   plot = @plots[valve]
-  pulse = min(2 * plot.wetted * 3_600 / plot.flow, 1_800)
+  pulse = plot.pulse_seconds()
   cycle = max((pulse * plot.flow).ceil_div(4 * plot.wetted), pulse + 300)
   var open = 0, clock = 0
   while clock + cycle <= 3_600 * (plot.hours else 12) {
@@ -141,12 +158,23 @@ fn Model.is_dead(self, valve: Valve) -> Bool {
   days.size >= 3 and days.last_items(3).all(day => @promised(valve, day) is none)
 }
 
+fn Model.is_stuck(self, valve: Valve) -> Bool {
+  recent = @promises.filter(it => it.valve == valve and @today - 14 <= it.day < @today)
+  counted = recent.filter(it => it.liters > 0 and @is_final(valve, it.day)).sorted_by(it => it.day)
+  counted.size >= 3 and counted.last_items(3).all(it => 10 * @reported(valve, it.day) < it.liters)
+}
+
+// Cuts liters down to a trial if the valve is stuck.
+fn Model.trusted_with(self, valve: Valve, liters: Int) -> Int {
+  if @is_stuck(valve) { min(liters, @plots[valve].pulse_liters()) } else { liters }
+}
+
 // Deals the ration out from the driest block to the wettest, and the asker wins a tie.
 fn Model.share(self, asker: Valve) -> Int {
   valves: List<Valve> = [0, 1, 2]
   var left = (@rations.get(@today) else 10_000) - @planned()
   for valve in valves.sorted_by(valve => (-@dryness(valve), valve != asker)) {
-    portion = min(@deliverable(valve, @room(valve)), left)
+    portion = min(@deliverable(valve, @trusted_with(valve, @room(valve))), left)
     if valve == asker { return @deliverable(valve, portion) }
     if @has_started(valve) and @promised(valve, @today) is none and not @is_dead(valve) {
       left -= portion
@@ -162,7 +190,10 @@ fn Model.ask(edit self, valve: Valve) -> Int {
     @promises.push(Promise { valve, day: @today, liters: @share(valve), on_top_of: so_far })
   }
 
-  @deliverable(valve, (@expected(valve, @today) - so_far).clamp(0, @room(valve)))
+  promise =
+    @promises.first_where(it => it.valve == valve and it.day == @today) else panic("it has asked")
+  total = promise.on_top_of + @trusted_with(valve, promise.liters)
+  @deliverable(valve, (total - so_far).clamp(0, @room(valve)))
 }
 
 fn reading(
@@ -176,6 +207,21 @@ fn reading(
   }
 
   Reading { revision, weather }
+}
+
+fn compare_report(
+  edit state: State,
+  edit model: Model,
+  orchard: Orchard,
+  valve: Valve,
+  ago: DaysAgo,
+  liters: Liters,
+) {
+  today = samples.day("2027-06-28") + model.today
+  model.reports.push(Report { valve, day: model.today - ago, liters, made_on: model.today })
+  deliveries = [Delivery { day: today - ago, liters }]
+  plan = ask(edit state, orchard, orchard.blocks[valve], today, deliveries)
+  expect plan.liters == model.ask(valve)
 }
 
 fn take_step(edit state: State, edit model: Model, orchard: Orchard, step: Step) {
@@ -196,16 +242,16 @@ fn take_step(edit state: State, edit model: Model, orchard: Orchard, step: Step)
       state.set_ration(today, revision, 100 * hundreds) catch _ {}
       if 100 * hundreds >= model.planned() { model.rations[model.today] = 100 * hundreds }
     }
-    :ask(valve) | :ask_and_report(valve, _, _) if not model.has_started(valve) =>
-      expect orchard.block(orchard.blocks[valve].name, today) fails :not_started
+    :ask(valve) | :ask_and_report(valve, _, _) | :ask_and_report_part(valve, _, _)
+      if not model.has_started(valve) =>
+        expect orchard.block(orchard.blocks[valve].name, today) fails :not_started
     :ask(valve) =>
       expect ask(edit state, orchard, orchard.blocks[valve], today, []).liters == model.ask(valve)
-    :ask_and_report(valve, ago, hundreds) => {
-      liters = 100 * hundreds
-      model.reports.push(Report { valve, day: model.today - ago, liters, made_on: model.today })
-      deliveries = [Delivery { day: today - ago, liters }]
-      plan = ask(edit state, orchard, orchard.blocks[valve], today, deliveries)
-      expect plan.liters == model.ask(valve)
+    :ask_and_report(valve, ago, hundreds) =>
+      compare_report(edit state, edit model, orchard, valve, ago, 100 * hundreds)
+    :ask_and_report_part(valve, ago, part) => {
+      planned = model.promised(valve, model.today - ago) else 0
+      compare_report(edit state, edit model, orchard, valve, ago, planned * part.percent / 100)
     }
   }
 }
@@ -232,6 +278,56 @@ test "plans and balances match the model's" (days: List<List<Step>>) {
 
 test "an uneven orchard matches the model too" (shapes: [Shape; 3], days: List<List<Step>>) {
   compare_with_model(plots_of(shapes), days)
+}
+
+// Steps that are drawn freely seldom make a valve stuck. On these days, after one such step, every
+// valve reports what it did with yesterday's plan.
+data BusyDay { step: Step, first: Valve, parts: [Part; 3] }
+
+fn steps_of(day: BusyDay) -> List<Step> {
+  valves = List.filled_by(3, turn => (day.first + turn) % 3)
+  [day.step] + valves.map(valve => Step.ask_and_report_part(valve, 1, day.parts[valve]))
+}
+
+test "valves that stick and are repaired match the model" (
+  shapes: [Shape; 3],
+  days: [BusyDay; 20],
+) {
+  compare_with_model(plots_of(shapes), days.map(day => steps_of(day)))
+}
+
+type UnderATenth = Int where 0 <= it <= 9
+data CloggedDay { percent: UnderATenth, wakes_first: Bool }
+
+// The measure is what the other block would get if it were alone, with a ration of one pulse less.
+test "after three wasted plans, a clogged valve costs another block at most a pulse a day" (
+  shapes: [Shape; 3],
+  hundreds: Hundreds,
+  days: [CloggedDay; 15],
+) {
+  plots = plots_of(shapes).map(plot => Plot { ..plot, first_day: 0 })
+  orchard = Orchard { ..samples.orchard_of(plots[..2]), usual_ration: 100 * hundreds }
+  (clogged, other) = (orchard.blocks[0], orchard.blocks[1])
+  rest_of_ration = max(orchard.usual_ration - plots[0].pulse_liters(), 0)
+  alone = Orchard { ..orchard, usual_ration: rest_of_ration, blocks: [other] }
+
+  var state = State.new(), planned = 0, wasted_plans = 0
+  for index, day in days {
+    today = clogged.start + index
+    var apart = copy state
+    least = ask(edit apart, alone, other, today, []).liters
+
+    for is_clogged in [day.wakes_first, not day.wakes_first] {
+      if is_clogged {
+        if planned > 0 { wasted_plans += 1 }
+        report = Delivery { day: today - 1, liters: planned * day.percent / 100 }
+        planned = ask(edit state, orchard, clogged, today, [report]).liters
+      } else {
+        liters = ask(edit state, orchard, other, today, []).liters
+        expect wasted_plans < 3 or liters >= least
+      }
+    }
+  }
 }
 
 data FieldDay {
