@@ -349,6 +349,94 @@ test "a stuck valve gets one pulse, and no more is held for it, even after a res
   })
 }
 
+test "one good day ends a valve's trials" {
+  with_stuck_valve(() => {
+    move_clock(24h)
+    expect liters("dry 2027-06-05 2027-06-04=1000") == 10_000
+    expect liters("wet 2027-06-05") == 0
+  })
+}
+
+test "a day has failed if its total is under a tenth of its plan" {
+  (total, expected) = each((999, 1_000), (1_000, 10_000))
+  after_three_plans(() => {
+    expect liters("dry 2027-06-04 2027-06-03={total}") == expected
+  })
+}
+
+test "a late, higher total clears a valve, though not the trial that it has had today" {
+  with_stuck_valve(() => {
+    expect liters("dry 2027-06-04 2027-06-02=10000") == 1_000
+    move_clock(24h)
+    expect liters("dry 2027-06-05 2027-06-04=0") == 10_000
+  })
+}
+
+test "water is held for a valve until it has reported its third failed day" {
+  after_three_plans(() => {
+    expect liters("wet 2027-06-04") == 0
+    expect liters("dry 2027-06-04 2027-06-03=0") == 1_000
+  })
+}
+
+test "only the last 14 days count against a valve" {
+  (day, expected) = each((15, 1_000), (16, 10_000))
+  after_three_plans(() => {
+    move_clock(24h * (day - 4))
+    expect liters("dry 2027-06-{day} 2027-06-03=0") == expected
+  })
+}
+
+test "days from before a block's start don't count against its valve" {
+  with_stuck_valve(() => {
+    send_sigterm()
+    scenarios.write_file("orchard.json", samples.two_fields_json.replace("06-01", "06-03"))
+    start([])
+    move_clock(24h)
+    expect liters("dry 2027-06-05 2027-06-04=0") == 10_000
+  })
+}
+
+test "a trial is limited by the ration" {
+  after_three_plans(() => {
+    expect send("RATION 2027-06-04 1 400") == "OK"
+    expect send("ASK dry 2027-06-04 2027-06-03=0")
+      == "PLAN 2027-06-04 liters=400 pulses=1 open=240 last=240 rest=300"
+    expect liters("wet 2027-06-04") == 0
+  })
+}
+
+test "a failed day counts once however often it's reported, and not until it's over" {
+  after_three_plans(() => {
+    for _ in 0..3 {
+      expect liters("dry 2027-06-04 2027-06-02=0 2027-06-02=0 2027-06-04=0") == 10_000
+    }
+
+    move_clock(24h)
+    expect liters("dry 2027-06-05") == 10_000
+  })
+}
+
+test "a valve that turns out to be stuck after its first plan is told only the rest of a trial" {
+  after_three_plans(() => {
+    expect liters("dry 2027-06-04") == 10_000
+    expect liters("dry 2027-06-04 2027-06-03=0") == 1_000
+    expect liters("dry 2027-06-04 2027-06-04=300") == 700
+
+    // It may have acted on the first reply, so those liters aren't passed on.
+    expect liters("wet 2027-06-04") == 0
+  })
+}
+
+test "a stuck valve and another that ask at once share the ration" {
+  with_stuck_valve(() => {
+    move_clock(24h)
+    requests = ["wet 2027-06-05", "dry 2027-06-05 2027-06-04=0", "dry 2027-06-05 2027-06-04=0"]
+    plans = simulate(only: [], () => tasks.map_index(3, i => liters(requests[i], "valve-{i}")))
+    expect plans == [9_000, 1_000, 1_000]
+  })
+}
+
 test "a weather reading can be repeated or corrected, but an old one doesn't come back" {
   with_server(() => {
     expect send("WEATHER 2027-06-30 1 0 5.2") == "OK"

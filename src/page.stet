@@ -9,6 +9,9 @@ pub data Reading { revision: Revision, weather: Weather }
 // What a valve has reported for the day. A report is final if it was made on a later day.
 pub data Meter { liters: Liters, is_final: Bool }
 
+// A block's first plan of the day, and the total that its valve reported afterward.
+pub data Outcome { planned: Liters, total: Liters }
+
 // The most that may be planned for the whole orchard. The orchard file's figure has no revision.
 pub data Ration { revision: Revision?, liters: Liters }
 
@@ -111,6 +114,12 @@ pub fn Page.record_delivery(edit self, block: Name, report: Meter) {
 pub fn Page.allowance(self, block: Name) -> Liters { @allowances.get(block) else 0 }
 
 pub fn Page.head_start(self, block: Name) -> Liters { @head_starts.get(block) else 0 }
+
+// Returns none unless the block was given some water, and its valve has made a final report.
+pub fn Page.outcome(self, block: Name) -> Outcome? {
+  if @allowance(block) == 0 or not @is_final(block) { return none }
+  Outcome { planned: @allowance(block), total: @metered(block) }
+}
 
 pub fn Page.planned(self) -> Liters { @allowances.values().sum() }
 

@@ -3,7 +3,7 @@ import server/saved_state
 import server/store
 import ./balance { Facts }
 import ./orchard { Block }
-import ./page { Meter, Page, Ration, Reading, Weather }
+import ./page { Meter, Outcome, Page, Ration, Reading, Weather }
 import ./soil { Soil }
 import ./units { Day, Irrigation, Liters, Name, Revision }
 
@@ -247,6 +247,12 @@ pub fn State.has_asked(self, day: Day, block: Name) -> Bool {
   claim result == @page(day).allowances.has(block)
 
   @pages.read(day, page => page.allowances.has(block)) else false
+}
+
+pub fn State.outcome(self, day: Day, block: Name) -> Outcome? {
+  claim result == @page(day).outcome(block)
+
+  try @pages.read(day, page => page.outcome(block))
 }
 
 pub spec fn State.has_plans(self, day: Day) -> Bool { not @page(day).allowances.is_empty() }

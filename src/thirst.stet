@@ -166,7 +166,7 @@ fn thirst(edit state: State, block: Block, today: Day) -> Thirst {
   room = room_today(edit state, block, today)
   Thirst {
     dryness: 10_000 * 1_000 * room / block.soil_at_start.capacity(),
-    liters: block.drip.plan(room).liters,
+    liters: block.drip.plan(valve.trusted_with(state, block, today, room)).liters,
   }
 }
 

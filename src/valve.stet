@@ -3,6 +3,11 @@ import ./orchard { Block }
 import ./state { State }
 import ./units { Day }
 
+const days_looked_at = 14
+const failed_days_limit = 3
+
+// ## The rule, in terms of the diary
+
 // A recent day counts if the block was given some water, and its valve has since said what it did.
 spec fn counts(state: State, block: Block, today: Day, day: Day) -> Bool {
   today - 14 <= day < today
@@ -24,4 +29,26 @@ pub spec fn is_stuck(state: State, block: Block, today: Day) -> Bool {
         }
       }
   }
+}
+
+// ## Working it out
+
+// Nothing is remembered, so the answer can't depend on a restart or on how often a total was sent.
+pub fn has_stuck(state: State, block: Block, today: Day) -> Bool {
+  claim result == is_stuck(state, block, today)
+
+  var failed_days = 0
+  for day in reverse max(block.start, today - days_looked_at)..today {
+    outcome = state.outcome(day, block.name) else continue
+    if 10 * outcome.total >= outcome.planned { return false }
+    failed_days += 1
+    if failed_days == failed_days_limit { return true }
+  }
+
+  false
+}
+
+// Cuts `liters` down to a trial if the valve is stuck, which is enough to show a repair.
+pub fn trusted_with(state: State, block: Block, today: Day, liters: Size) -> Size {
+  if has_stuck(state, block, today) { min(liters, block.drip.pulse_liters()) } else { liters }
 }

@@ -172,10 +172,11 @@ pub fn ask(
   }
 
   // A valve may ask again because a reply was lost, or because it restarted partway through its
-  // plan.
+  // plan. By then it may have turned out to be stuck.
   room = room_today(edit state, block, today)
   page = state.page(today)
-  unspent = page.head_start(block.name) + page.allowance(block.name) - page.metered(block.name)
+  most = valve.trusted_with(state, block, today, page.allowance(block.name))
+  unspent = page.head_start(block.name) + most - page.metered(block.name)
   block.drip.plan(min(max(unspent, 0), room))
 }
 

@@ -337,9 +337,11 @@ data FieldDay {
   delay: u8,
 }
 
+data Ending { layers: List<Int>, liters: Liters, is_stuck: Bool }
+
 // Each day the valve reports yesterday's water. Each reading arrives `delay` days late, followed by
-// a wrong one that it has replaced. Returns the last plan, once everything has arrived.
-fn season(days: [FieldDay]) -> (Liters, List<Int>) {
+// a wrong one that it has replaced. Returns the last day's figures, once everything has arrived.
+fn season(days: [FieldDay]) -> Ending {
   orchard = samples.orchard()
   block = orchard.blocks[2]
   var state = State.new(), liters: Liters = 0
@@ -355,11 +357,36 @@ fn season(days: [FieldDay]) -> (Liters, List<Int>) {
     liters = ask(edit state, orchard, block, today, [delivery]).liters
   }
 
-  (liters, morning(state, block, block.start + days.size))
+  last_day = block.start + days.size
+  Ending {
+    layers: morning(state, block, last_day),
+    liters,
+    is_stuck: valve.has_stuck(state, block, last_day),
+  }
 }
+
+fn on_time(days: [FieldDay]) -> List<FieldDay> { days.map(day => FieldDay { ..day, delay: 0 }) }
 
 test "late weather gives the same balance and plan as weather that's on time" (
   days: List<FieldDay>,
 ) {
-  expect season(days) == season(days.map(day => FieldDay { ..day, delay: 0 }))
+  (late, prompt) = (season(days), season(on_time(days)))
+  expect late.layers == prompt.layers
+
+  // The earlier plans may have differed, so the same totals can leave just one of the valves stuck.
+  match (late.is_stuck, prompt.is_stuck) {
+    (true, false) => expect late.liters == min(prompt.liters, 100)
+    (false, true) => expect prompt.liters == min(late.liters, 100)
+    else => expect late.liters == prompt.liters
+  }
+}
+
+test "a valve is judged by the plan that it was sent, whatever weather turns up later" {
+  idle = FieldDay { rain: 0, evaporation: 0, delivered: 0, delay: 0 }
+  days = [FieldDay { ..idle, delay: 1 }, FieldDay { ..idle, delivered: 1 }, idle, idle]
+
+  // Its 100 liters are under a tenth of the 1,200 planned without a reading, but not of 1,000.
+  layers: List<Int> = [2_500_000, 1_600_000]
+  expect season(days) == Ending { layers, liters: 100, is_stuck: true }
+  expect season(on_time(days)) == Ending { layers, liters: 900, is_stuck: false }
 }
