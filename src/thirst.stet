@@ -89,6 +89,7 @@ pub proof fn keeps_drier_need(
   claim need(after, block, today) == need(before, block, today)
 
   keeps_soil_and_room(before, after, today)
+  valve.goes_by_other_days(before, after, today)
   prove every other: Block {
     is_dead(after, other, today) == is_dead(before, other, today)
   }
@@ -133,6 +134,7 @@ pub fn fair_share(edit state: State, orchard: Orchard, block: Block, today: Day)
           0
         }
 
+    proof valve.goes_by_other_days(old state, state, today)
     prove need(state, other, today) == need(old state, other, today)
       and dryness(state, other, today) == dryness(old state, other, today)
     if other.name != block.name and is_expected(state, other, today, recent) {
@@ -140,6 +142,7 @@ pub fn fair_share(edit state: State, orchard: Orchard, block: Block, today: Day)
     }
   }
 
+  proof valve.goes_by_other_days(old state, state, today)
   block.drip.plan(ration.share(page.unplanned(), thirst(edit state, block, today), waiting)).liters
 }
 
@@ -164,6 +167,7 @@ fn thirst(edit state: State, block: Block, today: Day) -> Thirst {
   claim state.only_remembers_more_than(old state)
 
   room = room_today(edit state, block, today)
+  proof valve.goes_by_other_days(old state, state, today)
   Thirst {
     dryness: 10_000 * 1_000 * room / block.soil_at_start.capacity(),
     liters: block.drip.plan(valve.trusted_with(state, block, today, room)).liters,

@@ -16,18 +16,36 @@ spec fn counts(state: State, block: Block, today: Day, day: Day) -> Bool {
     and state.is_final(day, block.name)
 }
 
-// At least three days count, and the latest three each had under a tenth of their plan.
+// The day's total is under a tenth of its first plan.
+spec fn has_failed(state: State, block: Block, day: Day) -> Bool {
+  10 * state.metered(day, block.name) < state.page(day).allowance(block.name)
+}
+
+// At least three days count, and each of the latest three has failed.
 pub spec fn is_stuck(state: State, block: Block, today: Day) -> Bool {
+  opaque
+
   any first: Day, second: Day, third: Day {
     first < second < third
       and counts(state, block, today, first)
       and counts(state, block, today, second)
       and counts(state, block, today, third)
       and every day: Day {
-        if first <= day and counts(state, block, today, day) {
-          10 * state.metered(day, block.name) < state.page(day).allowance(block.name)
-        }
+        if first <= day and counts(state, block, today, day) { has_failed(state, block, day) }
       }
+  }
+}
+
+// Nothing on today's page has any bearing on it.
+pub proof fn goes_by_other_days(before: State, after: State, today: Day) {
+  require after.differs_only_on(before, today)
+
+  claim every block: Block {
+    is_stuck(after, block, today) == is_stuck(before, block, today)
+  }
+
+  prove every block: Block, day: Day {
+    counts(after, block, today, day) == counts(before, block, today, day)
   }
 }
 
@@ -37,12 +55,22 @@ pub spec fn is_stuck(state: State, block: Block, today: Day) -> Bool {
 pub fn has_stuck(state: State, block: Block, today: Day) -> Bool {
   claim result == is_stuck(state, block, today)
 
-  var failed_days = 0
+  var failed_days = List<Day>()
   for day in reverse max(block.start, today - days_looked_at)..today {
+    invariant failed_days.size < failed_days_limit
+    invariant every i in 1..failed_days.size { failed_days[i] < failed_days[i - 1] }
+    invariant every later in failed_days {
+      day <= later and counts(state, block, today, later) and has_failed(state, block, later)
+    }
+
+    invariant every later: Day {
+      if day <= later and counts(state, block, today, later) { failed_days.has(later) }
+    }
+
     outcome = state.outcome(day, block.name) else continue
     if 10 * outcome.total >= outcome.planned { return false }
-    failed_days += 1
-    if failed_days == failed_days_limit { return true }
+    failed_days.push(day)
+    if failed_days.size == failed_days_limit { return true }
   }
 
   false
@@ -50,5 +78,8 @@ pub fn has_stuck(state: State, block: Block, today: Day) -> Bool {
 
 // Cuts `liters` down to a trial if the valve is stuck, which is enough to show a repair.
 pub fn trusted_with(state: State, block: Block, today: Day, liters: Size) -> Size {
+  claim result
+    == if is_stuck(state, block, today) { min(liters, block.drip.pulse_liters()) } else { liters }
+
   if has_stuck(state, block, today) { min(liters, block.drip.pulse_liters()) } else { liters }
 }

@@ -173,7 +173,10 @@ pub fn ask(
 
   // A valve may ask again because a reply was lost, or because it restarted partway through its
   // plan. By then it may have turned out to be stuck.
+  spec allowed = state
   room = room_today(edit state, block, today)
+  proof keeps_drier_need(allowed, state, orchard.blocks, block, today)
+  proof valve.goes_by_other_days(allowed, state, today)
   page = state.page(today)
   most = valve.trusted_with(state, block, today, page.allowance(block.name))
   unspent = page.head_start(block.name) + most - page.metered(block.name)
@@ -187,6 +190,9 @@ fn allow_share(edit state: State, orchard: Orchard, block: Block, today: Day) {
   claim if old state.is_fresh() and state.page(today).allowance(block.name) > 0 {
     has_enough_for_drier(state, orchard, block, today)
   }
+
+  claim state.page(today).planned()
+    == (old state).page(today).planned() + state.page(today).allowance(block.name)
 
   // None of it is spent, and the valve can deliver it all.
   claim spent(state, block, today) == 0
