@@ -349,11 +349,32 @@ test "a stuck valve gets one pulse, and no more is held for it, even after a res
   })
 }
 
+test "the office is told of a stuck valve, until its failed days are too old" {
+  with_stuck_valve(() => {
+    for _ in 0..2 {
+      expect send("STATUS dry")
+        == "BLOCK 2027-06-04 stage=growth water=10000 room=90000 layers=10 missing=3 first_missing=2027-06-01 valve=stuck"
+      expect send("STATUS wet").ends_with(" first_missing=2027-06-01")
+      power_loss()
+      start([])
+    }
+
+    for day in 1..=3 { expect send("WEATHER 2027-06-0{day} 1 0 0") == "OK" }
+    expect send("STATUS dry").ends_with(" missing=0 valve=stuck")
+    move_clock(24h * 11)
+    expect send("STATUS dry").ends_with(" valve=stuck")
+    move_clock(24h)
+    expect send("STATUS dry").ends_with(" first_missing=2027-06-04")
+  })
+}
+
 test "one good day ends a valve's trials" {
   with_stuck_valve(() => {
     move_clock(24h)
     expect liters("dry 2027-06-05 2027-06-04=1000") == 10_000
     expect liters("wet 2027-06-05") == 0
+    expect send("STATUS dry")
+      == "BLOCK 2027-06-05 stage=growth water=11000 room=89000 layers=11 missing=4 first_missing=2027-06-01"
   })
 }
 
@@ -367,6 +388,7 @@ test "a day has failed if its total is under a tenth of its plan" {
 test "a late, higher total clears a valve, though not the trial that it has had today" {
   with_stuck_valve(() => {
     expect liters("dry 2027-06-04 2027-06-02=10000") == 1_000
+    expect send("STATUS dry").ends_with(" first_missing=2027-06-01")
     move_clock(24h)
     expect liters("dry 2027-06-05 2027-06-04=0") == 10_000
   })

@@ -4,8 +4,10 @@ import ./crop
 import ./orchard { Block }
 import ./state { State }
 import ./units { date_of, Day }
+import ./valve
 
-// Shows the balance as it stood this morning, and which days' weather it still has to guess.
+// Shows the balance as it stood this morning, which days' weather it still has to guess, and
+// whether the valve needs repair.
 pub fn describe(state: State, block: Block, today: Day) -> Text {
   history = state.history(block, today)
   soil = balance.replay(block, history)
@@ -19,5 +21,6 @@ pub fn describe(state: State, block: Block, today: Day) -> Text {
     line.add(" first_missing={date_of(block.start + days_since_start)}")
   }
 
+  if valve.has_stuck(state, block, today) { line.add(" valve=stuck") }
   line
 }
