@@ -428,6 +428,29 @@ test "a trial is limited by the ration" {
   })
 }
 
+test "a day without a plan or a report is skipped, and doesn't clear a valve" {
+  with_stuck_valve(() => {
+    expect send("RATION 2027-06-05 1 0") == "OK"
+    move_clock(24h)
+    expect liters("dry 2027-06-05") == 0
+    move_clock(24h)
+    expect liters("dry 2027-06-06 2027-06-05=0") == 1_000
+  })
+}
+
+test "a trial of under a second is no water, until the failed days are too old" {
+  // The longest pulse is one second, which is 19.4 liters.
+  plot = Plot { name: "fast", start_percent: 0, area: 10, wetted: 10, flow: 70_000 }
+  with_orchard([plot], () => {
+    for day in 1..=16 {
+      report: Text = if day == 1 { "" } else { " 2027-07-{(day - 1).zero_pad(2)}=0" }
+      expected = if 4 <= day <= 15 { 0 } else { 467 }
+      expect liters("fast 2027-07-{day.zero_pad(2)}{report}") == expected
+      move_clock(24h)
+    }
+  })
+}
+
 test "a failed day counts once however often it's reported, and not until it's over" {
   after_three_plans(() => {
     for _ in 0..3 {
