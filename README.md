@@ -33,12 +33,12 @@ A datagram is a tag, a space and a line, in at most 1,200 bytes. Any request is 
 | `ASK block today date=liters …` | a valve | `PLAN today liters= pulses= open= last= rest=` |
 | `WEATHER date revision rain evaporation` | the office | `OK` |
 | `RATION date revision liters` | the office | `OK` |
-| `STATUS block` | the office | `BLOCK today stage= water= room= layers= missing= first_missing=` |
+| `STATUS block` | the office | `BLOCK today stage= water= room= layers= missing= first_missing= valve=stuck` |
 
 - **ASK** lists the valve's total for each recent day. A week is plenty, and a day on which it didn't open should be listed as 0. Water counts under the date of its plan. A valve that restarts partway through should list today too, and rest before it goes on.
 - **PLAN** says to open `pulses` times, for `open` seconds each but `last` the final time, and to stay shut for `rest` seconds after each.
 - **WEATHER** gives a day's rain and reference evapotranspiration (ET0), in millimeters, for today or any earlier day. **RATION** replaces the usual ration for today or one later day. For both, revisions start at 1, and a correction needs a higher one.
-- **BLOCK** has this morning's water and room in liters, how full each layer is in percent, and how many days have no weather yet, with the first if there are any.
+- **BLOCK** has this morning's water and room in liters, how full each layer is in percent, and how many days have no weather yet, with the first if there are any. It ends with `valve=stuck` only while the valve is stuck.
 
 A refused request changes nothing, and gets `ERR` and one of these:
 
@@ -53,6 +53,18 @@ A refused request changes nothing, and gets `ERR` and one of these:
 `ERR down` means that the server couldn't save the request, or can't tell whether it did. Send it again.
 
 **Tags** are HMAC-SHA-256 in hex. A request's is over its line, and a reply's is over the request's tag, a space and the reply's line. The office's key is WATER_KEY. A valve's key is the lower-case hex text of the office's tag for `valve BLOCK`, so a stolen valve can only speak for its own block. A wrong tag or an unknown command gets no reply. Nothing is encrypted.
+
+## Stuck valves
+A valve that asks for water and doesn't deliver it would leave its block the driest, and take a short ration from the others every day. So it's given less until it works again.
+
+- A day **counts** for a block if it's one of the 14 before today, isn't before the block's start, its first plan had some water, and the valve has reported its total on a later day. Other days are skipped.
+- A valve is **stuck** if at least three days count, and on each of the latest three its total was under a tenth of that day's first plan. That goes by what's known at the moment, including the request in hand. One good day ends it, and so can a late, higher total.
+- A stuck valve gets only a **trial**. Its block keeps its place by dryness, but needs no more than the whole liters in one of its longest pulses, and no more is held back for it. The room, the ration and the drier blocks limit a trial as they do any plan.
+
+The server only knows what it planned and what the valve reports, which has its limits:
+- A meter that reads 0 looks the same as a stuck valve.
+- A plan that rain cut short after the first reply can look like a failed day.
+- A valve that has had no water to try, or hasn't reported, stops being called stuck once fewer than three days count, whether or not it has been repaired.
 
 ## The orchard file
 [example/orchard.json](example/orchard.json) is a whole one. It's read at startup.
@@ -70,6 +82,8 @@ A refused request changes nothing, and gets `ERR` and one of these:
 | `watering_hours` | The longest that a plan may take, which is 12 unless it's given. |
 | `layers` | The root zone from the top down: each layer's depth, the percent of its volume that holds water for the crop, and its percent of the roots. |
 
+A plan has only as many of the block's longest pulses as fit in its hours, so **on slow soil a smaller `max_pulse_mm` can deliver more.** With an intake of 1 mm an hour and 5 hours, a `max_pulse_mm` of 3 gives 3 mm a day, and one of 2.5 gives 5.
+
 Each day, rain and irrigation fill the layers from the top, and what doesn't fit drains away. The crop then draws ET0 × coefficient × area from the layers by their roots, and gets less from any that's under half full.
 
 There may be 500 blocks of 16 layers. With that many, 27 years of balance and three of deliveries, the server took 70 MB, and a second to recalculate everything. It does that at the first ASK of a day, and at the first after new weather.
@@ -79,8 +93,9 @@ The proofs begin with a request that has been parsed, an orchard that has been r
 
 - **Requests.** A WEATHER or RATION is accepted just when its date and revision allow, and for a ration, when it covers what's been planned. It's then on its own day's page as you gave it, and nothing else in the diary has changed. An ASK is answered just when it's for today, names a block that has started and reports no future day. It changes no weather, no ration that's been set and nothing of another block's. A repeat of a saved WEATHER or RATION changes nothing. Which `ERR` a refusal gets, and that it changes nothing, is only tested.
 - **Ration.** A day's plans never add up to more than its ration, and no reply exceeds what's left of its block's allowance. A block's first plan of the day takes just its own liters from the ration.
-- **Room.** A plan that has any water, added to what its valve has reported for today, never exceeds the room in the calculated root zone after today's reported rain. Within that room and its allowance, it has all that whole seconds can deliver, up to as many of the block's longest pulses as fit in the watering hours. Shorter pulses could sometimes deliver more.
-- **Driest first.** At its first ASK of a day, a block is allowed the room that's left after what it has reported for today, as far as its drippers and the rest of the ration go once every drier block that's waiting is provided for. That covers which blocks are waiting, how dry they are and what they need, by the diary at that moment. How a whole day comes out when valves wake in different orders is only tested.
+- **Room.** A plan that has any water, added to what its valve has reported for today, never exceeds the room in the calculated root zone after today's reported rain. Within that room, its allowance and a stuck valve's trial, it has all that whole seconds can deliver, up to as many of the block's longest pulses as fit in the watering hours. Shorter pulses could sometimes deliver more.
+- **Driest first.** At its first ASK of a day, a block is allowed the room that's left after what it has reported for today, as far as its drippers, a stuck valve's trial and the rest of the ration go once every drier block that's waiting is provided for. That covers which blocks are waiting, how dry they are and what they need, by the diary at that moment. How a whole day comes out when valves wake in different orders is only tested.
+- **Stuck valves.** A valve is taken to be stuck just when the diary meets the rule above, with the request's own totals in it, and nothing else has a say. It's then told to open once at most, its request takes no more than a pulse's whole liters from the ration, and no more than that is held back for it. That STATUS shows it is only tested.
 - **Counted once.** When a valve mentions a past day since its block's start, the balance gains the highest total ever reported for that day, in place of the plan. Its other past days gain what they did before.
 - **Late weather.** The moisture that a plan starts from is always what a replay of the diary gives. Two diaries with the same weather and the same water for a block give it the same soil, in whatever order they were filled in. (A plan that was made before a reading came may have delivered different water.) That STATUS shows the same replay is only tested.
 - **The balance.** Each day the soil gains that day's rain and irrigation, and loses only what didn't fit and what the crop used. The crop uses no more than ET0 × area × the coefficient of its stage on that date. It uses all of that, to within a milliliter a layer, if every layer is at least half full and holds its part. How much less a drier layer gives, and that layers fill from the top, is only tested.
@@ -94,7 +109,7 @@ The rest is only tested: the orchard file and its units, the protocol's text, an
 ## Where things are in src/
 - **main**, **talk**, **signing** and **protocol** get a request in and its reply out.
 - **entries** says what each request does to the diary, and **status** answers the grower.
-- **watering** answers a valve. **thirst** and **ration** find its share, and **drip** its pulses.
+- **watering** answers a valve. **thirst** and **ration** find its share, **valve** whether it's stuck, and **drip** its pulses.
 - **state** is the diary, and **page** is one day of it.
 - **balance** replays a block's days through its **soil** and **crop**.
 - **orchard_file** reads the **orchard**.
