@@ -95,7 +95,7 @@ The proofs begin with a request that has been parsed, an orchard that has been r
 - **Ration.** A day's plans never add up to more than its ration, and no reply exceeds what's left of its block's allowance. A block's first plan of the day takes just its own liters from the ration.
 - **Room.** A plan that has any water, added to what its valve has reported for today, never exceeds the room in the calculated root zone after today's reported rain. Within that room, its allowance and a stuck valve's trial, it has all that whole seconds can deliver, up to as many of the block's longest pulses as fit in the watering hours. Shorter pulses could sometimes deliver more.
 - **Driest first.** At its first ASK of a day, a block is allowed the room that's left after what it has reported for today, as far as its drippers, a stuck valve's trial and the rest of the ration go once every drier block that's waiting is provided for. That covers which blocks are waiting, how dry they are and what they need, by the diary at that moment. How a whole day comes out when valves wake in different orders is only tested.
-- **Stuck valves.** A valve is taken to be stuck just when the diary meets the rule above, with the request's own totals in it, and nothing else has a say. It's then told to open once at most, its request takes no more than a pulse's whole liters from the ration, and no more than that is held back for it. That STATUS shows it is only tested.
+- **Stuck valves.** A valve is taken to be stuck just when the diary meets the rule above, with the request's own totals in it. That goes by each day's highest total, however often it was sent, and by nothing that a restart forgets. A stuck valve is told to open once at most, its request takes no more than a pulse's whole liters from the ration, and no more than that is held back for it. That STATUS shows it is only tested.
 - **Counted once.** When a valve mentions a past day since its block's start, the balance gains the highest total ever reported for that day, in place of the plan. Its other past days gain what they did before.
 - **Late weather.** The moisture that a plan starts from is always what a replay of the diary gives. Two diaries with the same weather and the same water for a block give it the same soil, in whatever order they were filled in. (A plan that was made before a reading came may have delivered different water.) That STATUS shows the same replay is only tested.
 - **The balance.** Each day the soil gains that day's rain and irrigation, and loses only what didn't fit and what the crop used. The crop uses no more than ET0 × area × the coefficient of its stage on that date. It uses all of that, to within a milliliter a layer, if every layer is at least half full and holds its part. How much less a drier layer gives, and that layers fill from the top, is only tested.

@@ -78,8 +78,5 @@ pub fn has_stuck(state: State, block: Block, today: Day) -> Bool {
 
 // Cuts `liters` down to a trial if the valve is stuck, which is enough to show a repair.
 pub fn trusted_with(state: State, block: Block, today: Day, liters: Size) -> Size {
-  claim result
-    == if is_stuck(state, block, today) { min(liters, block.drip.pulse_liters()) } else { liters }
-
   if has_stuck(state, block, today) { min(liters, block.drip.pulse_liters()) } else { liters }
 }

@@ -26,6 +26,7 @@ spec fn highest(deliveries: [Delivery], day: Day) -> Liters? {
 
 // **A delivery is counted once.** For a past day that's mentioned, the block's balance gains the
 // highest total ever reported, in place of the plan. Its other past days gain what they did before.
+// That mention, and nothing else, makes the total final, so that its day can count for the valve.
 pub spec fn counts_once(
   before: State,
   after: State,
@@ -44,6 +45,9 @@ pub spec fn counts_once(
 
       after.metered(day, block.name) == total
         and if day < today { after.watered(day, block.name) == gained }
+        and after.is_final(day, block.name)
+          == (before.is_final(day, block.name)
+            or (day < today and highest(deliveries, day) is not none))
     }
   }
 }
