@@ -1,13 +1,26 @@
 // A crop's stages of growth, which repeat every year.
 import time
-import ./units { Name }
+import ./levels { Levels }
+import ./units { Name, Percent }
 
 // The crop's use of water, as a multiple of the reference evaporation.
 pub type Coefficient = Decimal(2) where 0 <= it <= 2
 
 // A stage begins on this day of this month, and lasts until the next one does.
-pub data Stage { name: Name, month: time.Month, day: time.Day, coefficient: Coefficient }
-  where time.Date.of(2000, month, day) is not none, "has to begin on a day of the calendar"
+pub data Stage {
+  name: Name,
+  month: time.Month,
+  day: time.Day,
+  coefficient: Coefficient,
+  begin_percent: Percent? = none,
+  fill_percent: Percent = 100,
+}
+  where time.Date.of(2000, month, day) is not none, "has to begin on a day of the calendar",
+    (begin_percent else fill_percent) <= fill_percent, "has begin_percent over fill_percent"
+
+pub fn Stage.levels(self) -> Levels {
+  Levels { begin: @begin_percent else @fill_percent, fill: @fill_percent }
+}
 
 pub type Crop = List<Stage> where is_in_order(it), "needs a stage or more, in the calendar's order"
 

@@ -36,6 +36,35 @@ test "a mistake in the file is named" {
   }
 }
 
+// Gives the sample's first stage these fields too.
+fn bloom_with(fields: Str) -> Text { `"coefficient": 0.5` + fields }
+
+test "fill is 100 unless it's given, and begin is the same as fill unless it's given" {
+  for (fields, begin, fill) in [
+    ("", 100, 100),
+    (`, "fill_percent": 55`, 55, 55),
+    (`, "begin_percent": 60`, 60, 100),
+    (`, "begin_percent": 60, "fill_percent": 80`, 60, 80),
+    (`, "begin_percent": 0, "fill_percent": 0`, 0, 0),
+  ] {
+    orchard = parse(samples.orchard_json.replace(bloom_with(""), bloom_with(fields)))
+    levels = orchard.blocks[0].crop[0].levels()
+    expect levels.begin == begin and levels.fill == fill
+  }
+}
+
+test "wrong levels are named" {
+  for (fields, words) in [
+    (`, "begin_percent": 81, "fill_percent": 80`, "begin_percent over fill_percent"),
+    (`, "begin_percent": 101`, "begin_percent"),
+    (`, "begin_percent": -1`, "begin_percent"),
+    (`, "fill_percent": 101`, "fill_percent"),
+    (`, "fill_percent": 79.5`, "fill_percent"),
+  ] {
+    expect complaint(bloom_with(""), bloom_with(fields)).contains(words)
+  }
+}
+
 test "slow soil with few watering hours gets a shorter pulse" {
   file = samples.json_of([samples.Plot { name: "clay", start_percent: 50, hours: 1 }])
   orchard = parse(file.replace(`"intake_mm_per_hour": 4`, `"intake_mm_per_hour": 1.5`))
