@@ -1,6 +1,7 @@
 // The daily soil water balance. It's never saved, but is worked out from a block's history, so it
 // can't depend on when a fact arrived.
 import ./crop
+import ./levels { Gauge, Levels }
 import ./orchard { Block }
 import ./page { Weather }
 import ./soil { Soil }
@@ -9,16 +10,28 @@ import ./units { date_of, Day, Irrigation, Milliliters, Rain }
 // What happened to one block on one day.
 pub data Facts { weather: Weather?, irrigation: Irrigation }
 
-// Returns the soil on the morning after the history, which begins on the block's first day.
-pub fn replay(block: Block, history: [Facts]) -> Soil {
-  claim result == replayed(block, history)
+// All that a block's past hands on to a day.
+pub data Morning { soil: Soil, follows_unfinished: Bool }
 
-  var soil = block.soil_at_start
+// Returns the morning after the history, which begins on the block's first day.
+pub fn replay(block: Block, history: [Facts]) -> Morning {
+  claim result.soil == replayed(block, history)
+  claim result.follows_unfinished == ends_unfinished(block, history)
+
+  var soil = block.soil_at_start, follows_unfinished = false
   for days_since_start, facts in history {
-    soil = next_morning(block, soil, block.start + days_since_start, facts)
+    day: Day = block.start + days_since_start
+    follows_unfinished = gauge(
+      block,
+      soil,
+      follows_unfinished,
+      facts.weather,
+      levels_on(block, day),
+    ).is_unfinished(facts.irrigation, block.drip.pulse_liters())
+    soil = next_morning(block, soil, day, facts)
   }
 
-  soil
+  Morning { soil, follows_unfinished }
 }
 
 // Each day of the history is lived once, in order, and under its own date.
@@ -33,6 +46,18 @@ pub spec fn replayed(block: Block, history: [Facts]) -> Soil {
   // No diary runs past the end of the calendar, but a spec needs a value for every input.
   day = Day.of(block.start + earlier.size) else return block.soil_at_start
   next_morning(block, replayed(block, earlier), day, facts)
+}
+
+// Whether the history's last day was unfinished.
+pub spec fn ends_unfinished(block: Block, history: [Facts]) -> Bool {
+  opaque
+
+  facts = history.last() else return false
+  earlier = history[..history.size - 1]
+  day = Day.of(block.start + earlier.size) else return false
+  follows_unfinished = ends_unfinished(block, earlier)
+  gauge(block, replayed(block, earlier), follows_unfinished, facts.weather, levels_on(block, day))
+    .is_unfinished(facts.irrigation, block.drip.pulse_liters())
 }
 
 // **A day adds up.** The soil gains its rain and irrigation, and loses what didn't fit and what the
@@ -70,6 +95,21 @@ pub fn room(block: Block, morning: Soil, weather: Weather?) -> Size {
   claim rain + 1_000 * (result + 1) > morning.room()
 
   max(morning.room() - rainfall(block, weather), 0) / 1_000
+}
+
+pub fn levels_on(block: Block, day: Day) -> Levels {
+  crop.stage_on(block.crop, date_of(day)).levels()
+}
+
+pub fn gauge(
+  block: Block,
+  morning: Soil,
+  follows_unfinished: Bool,
+  weather: Weather?,
+  levels: Levels,
+) -> Gauge {
+  water = morning.water() + rainfall(block, weather)
+  Gauge { levels, capacity: morning.capacity(), water, follows_unfinished }
 }
 
 // A day without a reading is taken to be dry.

@@ -1,5 +1,32 @@
 // The two levels that a block is watered between, in percent of all that its root zone holds.
-import ./units { Percent }
+import ./units { Irrigation, Liters, Percent }
 
 // Watering begins under one level, and stops at the other.
 pub data Levels { begin: Percent, fill: Percent } where begin <= fill
+
+// A block's water on one day, measured against that day's levels.
+pub data Gauge {
+  levels: Levels,
+  capacity: Int,             // In milliliters.
+  water: Int,                // The morning's and the day's rain, in milliliters.
+  follows_unfinished: Bool,  // The day before was unfinished.
+}
+
+// How far the water is under a level. It's in hundredths of a milliliter, so nothing is rounded.
+fn Gauge.under(self, level: Percent) -> Int { level * @capacity - 100 * @water }
+
+const liter = 100 * 1_000
+
+pub fn Gauge.is_filling(self) -> Bool {
+  @under(@levels.begin) > 0 or (@follows_unfinished and @under(@levels.fill) > 0)
+}
+
+// The whole liters that bring a filling block to its fill level. Any other block needs none.
+pub fn Gauge.shortfall(self) -> Size {
+  if @is_filling() { @under(@levels.fill) / liter } else { 0 }
+}
+
+// A day may end up to a pulse short, so that rounding or a low meter doesn't keep a block filling.
+pub fn Gauge.is_unfinished(self, irrigation: Irrigation, pulse: Liters) -> Bool {
+  @is_filling() and @under(@levels.fill) > liter * (irrigation + pulse)
+}

@@ -482,6 +482,102 @@ test "a stuck valve and another that ask at once share the ration" {
   })
 }
 
+// The scene begins on 1 June, with east at 55% and west at 60%.
+fn with_levels(scene: fn()) {
+  with_file(office_key, samples.levels_json, "2027-06-01", scene)
+}
+
+test "a block is filled once it's under its stage's begin level, and then left to dry" {
+  with_levels(() => {
+    expect liters("west 2027-06-01") == 0
+    expect send("ASK east 2027-06-01")
+      == "PLAN 2027-06-01 liters=25000 pulses=25 open=600 last=600 rest=300"
+    for day in 2..=7 {
+      move_clock(24h)
+      expect liters("east 2027-06-0{day}") == if day == 7 { 5_000 } else { 0 }
+    }
+  })
+}
+
+test "a block that the ration left short goes on filling, in its turn by dryness" {
+  with_levels(() => {
+    expect send("RATION 2027-06-01 1 20000") == "OK" and send("RATION 2027-06-02 1 30000") == "OK"
+    expect liters("east 2027-06-01") == 20_000
+    move_clock(24h)
+    expect liters("east 2027-06-02") == 5_000
+    expect liters("west 2027-06-02") == 25_000
+    move_clock(24h)
+    power_loss()
+    start([])
+    expect liters("east 2027-06-03") == 10_000
+    expect liters("west 2027-06-03") == 0
+  })
+}
+
+test "a day is unfinished if it ends more than a pulse short of its fill level" {
+  (total, expected) = each((24_000, 0), (23_999, 6_000))
+  with_levels(() => {
+    expect liters("east 2027-06-01") == 25_000
+    move_clock(24h)
+    expect liters("east 2027-06-02 2027-06-01={total}") == expected
+  })
+}
+
+test "a late total can finish a day that seemed unfinished" {
+  with_levels(() => {
+    expect liters("east 2027-06-01") == 25_000
+    move_clock(24h)
+    expect liters("east 2027-06-02 2027-06-01=20000") == 10_000
+    expect liters("east 2027-06-02 2027-06-01=24000") == 0
+  })
+}
+
+test "late rain can show that a block was never filling" {
+  with_levels(() => {
+    expect send("RATION 2027-06-01 1 10000") == "OK"
+    expect liters("east 2027-06-01") == 10_000
+    move_clock(24h)
+    expect send("WEATHER 2027-06-01 1 5 5") == "OK"
+    expect liters("east 2027-06-02") == 0
+  })
+}
+
+test "today's rain counts toward the begin level, to the last drop" {
+  (rain, expected) = each(("5", 0), ("4.999", 20_000))
+  with_levels(() => {
+    expect send("WEATHER 2027-06-01 1 {rain} 5") == "OK"
+    expect liters("east 2027-06-01") == expected
+  })
+}
+
+test "water that's reported for today comes off the need, but doesn't stop the filling" {
+  with_levels(() => { expect liters("east 2027-06-01 2027-06-01=10000") == 15_000 })
+}
+
+test "a stuck valve's block that's filling gets a trial" {
+  with_levels(() => {
+    expect liters("east 2027-06-01") == 25_000
+    for days_past, expected in [30_000, 35_000, 1_000] {
+      move_clock(24h)
+      expect liters("east 2027-06-0{2 + days_past} 2027-06-0{1 + days_past}=0") == expected
+    }
+  })
+}
+
+test "the server doesn't start if a stage's begin level is over its fill level" {
+  file = samples.levels_json.replace(`"begin_percent": 60`, `"begin_percent": 81`)
+  scenarios.run(
+    main,
+    autostart: false,
+    settings: ["WATER_KEY={office_key}"],
+    files: [("orchard.json", file)],
+    () => {
+      outcome = scenarios.run_command(command_line)
+      expect outcome.exit_code == 2 and outcome.stderr.contains("begin_percent over fill_percent")
+    },
+  )
+}
+
 test "a weather reading can be repeated or corrected, but an old one doesn't come back" {
   with_server(() => {
     expect send("WEATHER 2027-06-30 1 0 5.2") == "OK"

@@ -88,6 +88,26 @@ pub const two_fields_json: Text = """
   }
   """
 
+// Two such blocks that use 5,000 liters a day while they're at least half full. They're kept
+// between 60% and 80% until 5 June, and at 55% after that.
+pub const levels_json: Text = """
+  \{
+    "utc_offset_minutes": 0,
+    "usual_ration_liters": 40000,
+    "usual_evaporation_mm": [5, 5, 5, 5, 5, 5, 5, 5, 5, 5, 5, 5],
+    "crops": \{
+      "plain": [
+        \{
+          "name": "growth", "month": 3, "day": 1, "coefficient": 1,
+          "begin_percent": 60, "fill_percent": 80
+        },
+        \{ "name": "ripening", "month": 6, "day": 6, "coefficient": 1, "fill_percent": 55 }
+      ]
+    },
+    "blocks": [{field_json("east", 55)}, {field_json("west", 60)}]
+  }
+  """
+
 pub fn date(text: Str) -> time.Date { time.Date.read(text) else panic("that isn't a date") }
 
 pub fn day(text: Str) -> Day { date(text).day_number() }

@@ -1,26 +1,26 @@
 // The stored data, which is a diary with a page for each day.
 import server/saved_state
 import server/store
-import ./balance { Facts }
+import ./balance { Facts, Morning }
+import ./levels { Gauge }
 import ./orchard { Block }
 import ./page { Meter, Outcome, Page, Ration, Reading, Weather }
 import ./soil { Soil }
 import ./units { Day, Irrigation, Liters, Name, Revision }
 
-// A block's soil on one morning, remembered so that every request needn't replay every block.
-data Morning { block: Block, day: Day, soil: Soil }
+// One of a block's mornings, remembered so that every request needn't replay every block.
+data Remembered { block: Block, day: Day, morning: Morning }
 
 pub type State {
   pages: store.Table<Day, Page> = store.Table(),
-  mornings: store.Table<Name, Morning, store.Unsaved> = store.Table(),
+  mornings: store.Table<Name, Remembered, store.Unsaved> = store.Table(),
 }
 
 // No remembered morning has outlived a change to the history that it came from.
 pub spec fn State.is_fresh(self) -> Bool {
   every name: Name {
     if @mornings.row(name) is some(known) {
-      known.block.name == name
-        and known.soil == balance.replayed(known.block, history_in(@pages, known.block, known.day))
+      known.block.name == name and @is_morning_of(known.morning, known.block, known.day)
     }
   }
 }
@@ -297,6 +297,15 @@ pub spec fn State.soil_on(self, block: Block, day: Day) -> Soil {
   balance.replayed(block, history_in(@pages, block, day))
 }
 
+pub spec fn State.follows_unfinished(self, block: Block, day: Day) -> Bool {
+  balance.ends_unfinished(block, history_in(@pages, block, day))
+}
+
+pub spec fn State.is_morning_of(self, morning: Morning, block: Block, day: Day) -> Bool {
+  morning.soil == @soil_on(block, day)
+    and morning.follows_unfinished == @follows_unfinished(block, day)
+}
+
 // From one morning to the next, the balance takes in that day's reading and its water, once each.
 pub proof fn each_page_adds_up(state: State, block: Block, day: Day, next_day: Day) {
   require block.start <= day, next_day == day + 1
@@ -320,6 +329,11 @@ pub proof fn each_page_adds_up(state: State, block: Block, day: Day, next_day: D
 
 pub spec fn State.room_on(self, block: Block, day: Day) -> Size {
   balance.room(block, @soil_on(block, day), @weather(day))
+}
+
+pub spec fn State.gauge_on(self, block: Block, day: Day) -> Gauge {
+  (soil, levels) = (@soil_on(block, day), balance.levels_on(block, day))
+  balance.gauge(block, soil, @follows_unfinished(block, day), @weather(day), levels)
 }
 
 // Of a day's own page, only the reading has any bearing on that day's room.
@@ -352,20 +366,28 @@ pub proof fn arrival_is_ignored(on_time: State, late: State, block: Block, today
   claim late.soil_on(block, today) == on_time.soil_on(block, today)
 }
 
-// Returns the block's soil at the start of a day.
-pub fn State.morning(edit self, block: Block, day: Day) -> Soil {
+// Returns how the block stands at the start of a day.
+pub fn State.morning(edit self, block: Block, day: Day) -> Morning {
   // **Late weather.** It's what the diary now gives, however and whenever that was filled in.
-  claim if old @is_fresh() { result == @soil_on(block, day) }
+  claim if old @is_fresh() { @is_morning_of(result, block, day) }
   claim if old @is_fresh() { @is_fresh() }
   claim identical(@pages, old @pages)
 
   if @mornings.get(block.name) is some(known) and known.day == day and known.block == block {
-    return known.soil
+    return known.morning
   }
 
-  soil = balance.replay(block, @history(block, day))
-  @mornings.put(block.name, Morning { block, day, soil })
-  soil
+  morning = balance.replay(block, @history(block, day))
+  @mornings.put(block.name, Remembered { block, day, morning })
+  morning
+}
+
+// Measures a day's morning and its rain against its levels.
+pub fn State.gauge(self, block: Block, day: Day, morning: Morning) -> Gauge {
+  claim if @is_morning_of(morning, block, day) { result == @gauge_on(block, day) }
+
+  levels = balance.levels_on(block, day)
+  balance.gauge(block, morning.soil, morning.follows_unfinished, @weather(day), levels)
 }
 
 // Returns what happened to the block on each of its days before this one.

@@ -10,7 +10,7 @@ import ./valve
 // whether the valve needs repair.
 pub fn describe(state: State, block: Block, today: Day) -> Text {
   history = state.history(block, today)
-  soil = balance.replay(block, history)
+  soil = balance.replay(block, history).soil
   stage = crop.stage_on(block.crop, date_of(today))
   layers = soil.layers.map(layer => "{100 * layer.water / layer.capacity}").join(",")
 

@@ -17,6 +17,11 @@ pub spec fn room_left(state: State, block: Block, today: Day) -> Size {
   max(state.room_on(block, today) - state.metered(today, block.name), 0)
 }
 
+// What a filling block still lacks of its fill level, after the same. Any other lacks nothing.
+pub spec fn shortfall_left(state: State, block: Block, today: Day) -> Size {
+  max(state.gauge_on(block, today).shortfall() - state.metered(today, block.name), 0)
+}
+
 // The fraction of the root zone that's empty, in ten-thousandths.
 pub spec fn dryness(state: State, block: Block, today: Day) -> Int {
   10_000 * (1_000 * room_left(state, block, today)) / state.soil_on(block, today).capacity()
@@ -27,9 +32,9 @@ pub spec fn need(state: State, block: Block, today: Day) -> Int {
   // No more than its need is held back for a block, so this protects those that wake before it.
   claim if is_stuck(state, block, today) { result <= block.drip.pulse_liters() }
 
-  room = room_left(state, block, today)
+  liters = shortfall_left(state, block, today)
   block.drip.deliverable(
-    if is_stuck(state, block, today) { min(room, block.drip.pulse_liters()) } else { room }
+    if is_stuck(state, block, today) { min(liters, block.drip.pulse_liters()) } else { liters }
   )
 }
 
@@ -166,18 +171,29 @@ fn thirst(edit state: State, block: Block, today: Day) -> Thirst {
 
   claim state.only_remembers_more_than(old state)
 
-  room = room_today(edit state, block, today)
+  Deficit { room, shortfall } = deficit_today(edit state, block, today)
   proof valve.goes_by_other_days(old state, state, today)
   Thirst {
     dryness: 10_000 * 1_000 * room / block.soil_at_start.capacity(),
-    liters: block.drip.plan(valve.trusted_with(state, block, today, room)).liters,
+    liters: block.drip.plan(valve.trusted_with(state, block, today, shortfall)).liters,
   }
 }
 
-pub fn room_today(edit state: State, block: Block, today: Day) -> Size {
-  claim if old state.is_fresh() { result == room_left(old state, block, today) }
+// A block is ranked by its room, and watered by its shortfall. Both are in whole liters.
+pub data Deficit { room: Size, shortfall: Size }
+
+pub fn deficit_today(edit state: State, block: Block, today: Day) -> Deficit {
+  claim if old state.is_fresh() {
+    result.room == room_left(old state, block, today)
+      and result.shortfall == shortfall_left(old state, block, today)
+  }
+
   claim state.only_remembers_more_than(old state)
 
   morning = state.morning(block, today)
-  max(balance.room(block, morning, state.weather(today)) - state.reported(today, block.name), 0)
+  reported = state.reported(today, block.name)
+  Deficit {
+    room: max(balance.room(block, morning.soil, state.weather(today)) - reported, 0),
+    shortfall: max(state.gauge(block, today, morning).shortfall() - reported, 0),
+  }
 }

@@ -4,7 +4,7 @@ import ./orchard { Block, Orchard }
 import ./page { Meter, Ration }
 import ./refusal { Refusal }
 import ./state { State }
-import ./thirst { drier_need, fair_share, keeps_drier_need, need, room_left, room_today }
+import ./thirst { deficit_today, drier_need, fair_share, keeps_drier_need, need, shortfall_left }
 import ./units { Day, Liters, Name }
 import ./valve { is_stuck }
 
@@ -115,7 +115,7 @@ pub spec fn owed(state: State, block: Block, today: Day) -> Size {
     allowance
   }
 
-  min(max(most - spent(state, block, today), 0), room_left(state, block, today))
+  min(max(most - spent(state, block, today), 0), shortfall_left(state, block, today))
 }
 
 // Takes in the valve's deliveries, and tells it what to deliver from now on.
@@ -178,13 +178,13 @@ pub fn ask(
   // A valve may ask again because a reply was lost, or because it restarted partway through its
   // plan. By then it may have turned out to be stuck.
   spec allowed = state
-  room = room_today(edit state, block, today)
+  shortfall = deficit_today(edit state, block, today).shortfall
   proof keeps_drier_need(allowed, state, orchard.blocks, block, today)
   proof valve.goes_by_other_days(allowed, state, today)
   page = state.page(today)
   most = valve.trusted_with(state, block, today, page.allowance(block.name))
   unspent = page.head_start(block.name) + most - page.metered(block.name)
-  block.drip.plan(min(max(unspent, 0), room))
+  block.drip.plan(min(max(unspent, 0), shortfall))
 }
 
 fn allow_share(edit state: State, orchard: Orchard, block: Block, today: Day) {
@@ -202,7 +202,7 @@ fn allow_share(edit state: State, orchard: Orchard, block: Block, today: Day) {
   claim spent(state, block, today) == 0
   claim if old state.is_fresh() {
     liters = state.page(today).allowance(block.name)
-    block.drip.deliverable(liters) == liters and liters <= room_left(state, block, today)
+    block.drip.deliverable(liters) == liters and liters <= shortfall_left(state, block, today)
   }
 
   claim keeps_to_itself(old state, state, orchard, block.name, today)

@@ -257,7 +257,7 @@ fn take_step(edit state: State, edit model: Model, orchard: Orchard, step: Step)
 }
 
 fn morning(state: State, block: Block, day: Day) -> List<Int> {
-  balance.replay(block, state.history(block, day)).layers.map(layer => layer.water)
+  balance.replay(block, state.history(block, day)).soil.layers.map(layer => layer.water)
 }
 
 fn compare_with_model(plots: [Plot], days: [List<Step>]) {
@@ -267,7 +267,7 @@ fn compare_with_model(plots: [Plot], days: [List<Step>]) {
     for step in steps + [:next_day] { take_step(edit state, edit model, orchard, step) }
     today = samples.day("2027-06-28") + model.today
     for valve, block in orchard.blocks {
-      expect state.morning(block, today).water() == model.morning_water(valve)
+      expect state.morning(block, today).soil.water() == model.morning_water(valve)
     }
   }
 }
