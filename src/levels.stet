@@ -4,6 +4,9 @@ import ./units { Irrigation, Liters, Percent }
 // Watering begins under one level, and stops at the other.
 pub data Levels { begin: Percent, fill: Percent } where begin <= fill
 
+// With these, a block is refilled to the brim every day.
+pub const brim = Levels { begin: 100, fill: 100 }
+
 // A block's water on one day, measured against that day's levels.
 pub data Gauge {
   levels: Levels,

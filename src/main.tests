@@ -492,8 +492,14 @@ test "a block is filled once it's under its stage's begin level, and then left t
     expect liters("west 2027-06-01") == 0
     expect send("ASK east 2027-06-01")
       == "PLAN 2027-06-01 liters=25000 pulses=25 open=600 last=600 rest=300"
+    expect send("STATUS east")
+      == "BLOCK 2027-06-01 stage=growth water=55000 room=45000 layers=55 missing=0 begin=60 fill=80 filling=yes"
     for day in 2..=7 {
       move_clock(24h)
+      if day == 6 {
+        expect send("STATUS east").ends_with(" begin=55 fill=55 filling=no")
+      }
+
       expect liters("east 2027-06-0{day}") == if day == 7 { 5_000 } else { 0 }
     }
   })
@@ -537,15 +543,19 @@ test "late rain can show that a block was never filling" {
     expect send("RATION 2027-06-01 1 10000") == "OK"
     expect liters("east 2027-06-01") == 10_000
     move_clock(24h)
+    expect send("STATUS east").ends_with(" filling=yes")
     expect send("WEATHER 2027-06-01 1 5 5") == "OK"
+    expect send("STATUS east")
+      == "BLOCK 2027-06-02 stage=growth water=65000 room=35000 layers=65 missing=0 begin=60 fill=80 filling=no"
     expect liters("east 2027-06-02") == 0
   })
 }
 
 test "today's rain counts toward the begin level, to the last drop" {
-  (rain, expected) = each(("5", 0), ("4.999", 20_000))
+  (rain, filling, expected) = each(("5", "no", 0), ("4.999", "yes", 20_000))
   with_levels(() => {
     expect send("WEATHER 2027-06-01 1 {rain} 5") == "OK"
+    expect send("STATUS east").ends_with(" filling={filling}")
     expect liters("east 2027-06-01") == expected
   })
 }
@@ -561,6 +571,8 @@ test "a stuck valve's block that's filling gets a trial" {
       move_clock(24h)
       expect liters("east 2027-06-0{2 + days_past} 2027-06-0{1 + days_past}=0") == expected
     }
+
+    expect send("STATUS east").ends_with(" begin=60 fill=80 filling=yes valve=stuck")
   })
 }
 
