@@ -4,6 +4,7 @@ import ./crop
 import ./levels { Gauge, Levels }
 import ./orchard { Block }
 import ./page { Weather }
+import ./schedule { Schedule }
 import ./soil { Soil }
 import ./units { date_of, Day, Irrigation, Milliliters, Rain }
 
@@ -14,20 +15,16 @@ pub data Facts { weather: Weather?, irrigation: Irrigation }
 pub data Morning { soil: Soil, follows_unfinished: Bool }
 
 // Returns the morning after the history, which begins on the block's first day.
-pub fn replay(block: Block, history: [Facts]) -> Morning {
+pub fn replay(block: Block, schedule: Schedule, history: [Facts]) -> Morning {
   claim result.soil == replayed(block, history)
-  claim result.follows_unfinished == ends_unfinished(block, history)
+  claim result.follows_unfinished == ends_unfinished(block, schedule, history)
 
   var soil = block.soil_at_start, follows_unfinished = false
   for days_since_start, facts in history {
     day: Day = block.start + days_since_start
-    follows_unfinished = gauge(
-      block,
-      soil,
-      follows_unfinished,
-      facts.weather,
-      levels_on(block, day),
-    ).is_unfinished(facts.irrigation, block.drip.pulse_liters())
+    levels = levels_on(block, schedule, day)
+    measured = gauge(block, soil, follows_unfinished, facts.weather, levels)
+    follows_unfinished = measured.is_unfinished(facts.irrigation, block.drip.pulse_liters())
     soil = next_morning(block, soil, day, facts)
   }
 
@@ -49,15 +46,16 @@ pub spec fn replayed(block: Block, history: [Facts]) -> Soil {
 }
 
 // Whether the history's last day was unfinished.
-pub spec fn ends_unfinished(block: Block, history: [Facts]) -> Bool {
+pub spec fn ends_unfinished(block: Block, schedule: Schedule, history: [Facts]) -> Bool {
   opaque
 
   facts = history.last() else return false
   earlier = history[..history.size - 1]
   day = Day.of(block.start + earlier.size) else return false
-  follows_unfinished = ends_unfinished(block, earlier)
-  gauge(block, replayed(block, earlier), follows_unfinished, facts.weather, levels_on(block, day))
-    .is_unfinished(facts.irrigation, block.drip.pulse_liters())
+  follows_unfinished = ends_unfinished(block, schedule, earlier)
+  levels = levels_on(block, schedule, day)
+  measured = gauge(block, replayed(block, earlier), follows_unfinished, facts.weather, levels)
+  measured.is_unfinished(facts.irrigation, block.drip.pulse_liters())
 }
 
 // **A day adds up.** The soil gains its rain and irrigation, and loses what didn't fit and what the
@@ -97,8 +95,9 @@ pub fn room(block: Block, morning: Soil, weather: Weather?) -> Size {
   max(morning.room() - rainfall(block, weather), 0) / 1_000
 }
 
-pub fn levels_on(block: Block, day: Day) -> Levels {
-  crop.stage_on(block.crop, date_of(day)).levels()
+// The office's levels overrule the crop's.
+pub fn levels_on(block: Block, schedule: Schedule, day: Day) -> Levels {
+  schedule.on(day)?.levels else crop.stage_on(block.crop, date_of(day)).levels()
 }
 
 pub fn gauge(

@@ -8,7 +8,7 @@ fn measured(rain: Rain, evaporation: Evaporation, irrigation: Irrigation = 0) ->
 
 // The block starts with 4,000 of its 5,000 liters, on the last day of bloom.
 fn liters_after(history: [Facts]) -> Int {
-  replay(samples.orchard().blocks[2], history).soil.water() / 1_000
+  replay(samples.orchard().blocks[2], Schedule(), history).soil.water() / 1_000
 }
 
 test "the crop's use follows its stage of growth" {

@@ -11,6 +11,7 @@ spec fn is_saved(state: State, entry: Entry) -> Bool {
   match entry {
     :weather(day, reading) => state.page(day).reading == reading
     :ration(day, revision, liters) => state.page(day).ration == Ration { revision, liters }
+    :levels(name, setting) => state.schedule(name).settings.has(setting)
     :ask(_, _, _) => false
   }
 }
@@ -69,6 +70,12 @@ pub fn apply(edit state: State, orchard: Orchard, today: Day, entry: Entry) -> T
     :ration(day, revision, liters) => {
       if day < today { fail :past }
       state.set_ration(day, revision, liters)
+      "OK"
+    }
+    :levels(name, setting) => {
+      block = orchard.named(name)
+      if setting.day < today { fail :past }
+      state.set_levels(block.name, setting)
       "OK"
     }
   }

@@ -564,7 +564,7 @@ test "water that's reported for today comes off the need, but doesn't stop the f
   with_levels(() => { expect liters("east 2027-06-01 2027-06-01=10000") == 15_000 })
 }
 
-test "a stuck valve's block that's filling gets a trial" {
+test "a stuck valve gets a trial only while its block is filling" {
   with_levels(() => {
     expect liters("east 2027-06-01") == 25_000
     for days_past, expected in [30_000, 35_000, 1_000] {
@@ -573,6 +573,108 @@ test "a stuck valve's block that's filling gets a trial" {
     }
 
     expect send("STATUS east").ends_with(" begin=60 fill=80 filling=yes valve=stuck")
+    expect send("LEVELS east 2027-06-05 1 0 0") == "OK"
+    move_clock(24h)
+    expect liters("east 2027-06-05 2027-06-04=0") == 0
+    expect send("STATUS east").ends_with(" begin=0 fill=0 filling=no valve=stuck")
+  })
+}
+
+test "new levels can shrink today's later replies, but never take them past the first" {
+  with_levels(() => {
+    request = "east 2027-06-01 2027-06-01=10000"
+    expect liters("east 2027-06-01") == 25_000
+    expect liters(request) == 15_000
+    expect send("LEVELS east 2027-06-01 1 60 70") == "OK"
+    expect liters(request) == 5_000
+
+    // The liters that were saved are still charged to the ration.
+    expect send("RATION 2027-06-01 1 0") == "ERR planned 25000"
+    expect send("LEVELS east 2027-06-01 2 100 100") == "OK"
+    expect liters(request) == 15_000
+    expect send("STATUS east").ends_with(" missing=0")
+  })
+}
+
+test "no water is held for a paused block, and its levels go by their dates, even after a restart" {
+  with_levels(() => {
+    expect send("LEVELS east 2027-06-03 1 crop") == "OK"
+    expect send("LEVELS east 2027-06-01 1 0 0") == "OK"
+    expect send("RATION 2027-06-02 1 25000") == "OK"
+    power_loss()
+    start([])
+    move_clock(24h)
+    expect liters("west 2027-06-02") == 25_000
+    expect liters("east 2027-06-02") == 0
+    move_clock(24h)
+    expect liters("east 2027-06-03") == 35_000
+  })
+}
+
+test "levels hold through a change of stage, and from before the block's start" {
+  with_levels(() => {
+    move_clock(-24h * 3)
+    expect send("LEVELS east 2027-05-30 1 20 100") == "OK"
+    move_clock(24h * 3)
+    expect liters("east 2027-06-01") == 0
+    move_clock(24h * 5)
+    expect send("STATUS east").ends_with(" begin=20 fill=100 filling=no")
+    expect send("STATUS west").ends_with(" begin=55 fill=55 filling=yes")
+  })
+}
+
+test "a pause ends a filling, and other levels carry it on to their own fill level" {
+  (levels, expected) = each(("0 0", 0), ("0 75", 10_000))
+  with_levels(() => {
+    expect send("RATION 2027-06-01 1 20000") == "OK" and send("RATION 2027-06-02 1 0") == "OK"
+    expect send("LEVELS east 2027-06-02 1 {levels}") == "OK"
+    expect send("LEVELS east 2027-06-03 1 0 75") == "OK"
+    expect liters("east 2027-06-01") == 20_000
+    move_clock(24h * 2)
+    expect liters("east 2027-06-03") == expected
+  })
+}
+
+test "levels can be repeated or corrected, for each block and date" {
+  with_levels(() => {
+    move_clock(24h)
+    for _ in 0..2 { expect send("LEVELS east 2027-06-02 2 50 70") == "OK" }
+    for (arguments, reply) in [
+      ("east 2027-06-02 2 crop", "ERR stale 2"),
+      ("east 2027-06-02 1 50 70", "ERR stale 2"),
+      ("west 2027-06-02 1 crop", "OK"),
+      ("east 2027-06-03 1 crop", "OK"),
+      ("east 2027-06-01 1 0 0", "ERR past"),
+      ("east 2027-06-03 1 80 60", "ERR malformed"),
+      ("south 2027-06-03 1 0 0", "ERR unknown_block"),
+    ] {
+      expect send("LEVELS {arguments}") == reply
+    }
+
+    expect send("STATUS east").ends_with(" begin=50 fill=70 filling=yes")
+
+    // Each of these has two faults, and is refused for the first.
+    move_clock(24h)
+    expect send("LEVELS south 2027-06-01 1 80 60") == "ERR malformed"
+    expect send("LEVELS south 2027-06-01 1 0 0") == "ERR unknown_block"
+    expect send("LEVELS east 2027-06-02 1 0 0") == "ERR past"
+  })
+}
+
+test "levels are two whole percents, or the word crop" {
+  with_levels(() => {
+    for levels in ["", "60", "0 101", "-1 50", "60 70.5", "60 70 80", "crop 70", "Crop"] {
+      expect send("LEVELS east 2027-06-01 1 {levels}") == "ERR malformed"
+    }
+
+    for arguments in [
+      "",
+      "East 2027-06-01 1 crop",
+      "east 2027-06-31 1 crop",
+      "east 2027-06-01 0 crop",
+    ] {
+      expect send("LEVELS {arguments}") == "ERR malformed"
+    }
   })
 }
 
@@ -674,6 +776,7 @@ test "a repeat of a saved request needs nothing written" {
     request = each(
       "WEATHER 2027-06-30 1 0 5",
       "RATION 2027-07-01 1 9000",
+      "LEVELS dry 2027-07-01 1 60 80",
       "ASK dry 2027-07-01 2027-06-30=300",
     )
     reply = send(request)
@@ -793,6 +896,7 @@ test "no command is carried out with a missing or a wrong tag" {
       "ASK wet 2027-07-01 2027-06-30=900",
       "WEATHER 2027-06-30 1 90 0",
       "RATION 2027-07-01 1 0",
+      "LEVELS wet 2027-07-01 1 0 0",
       "STATUS wet",
     )
     expect exchange(line) == "" and exchange("{tag_for("another key", line)} {line}") == ""
@@ -805,6 +909,7 @@ test "a valve's key is good for no other command or block, however the line is s
     for line in [
       "STATUS wet",
       "RATION 2027-07-01 1 0",
+      "LEVELS wet 2027-07-01 1 0 0",
       "ASK",
       " ASK dry 2027-07-01",
       "ASK  dry 2027-07-01",

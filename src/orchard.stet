@@ -24,9 +24,13 @@ pub data Orchard { utc_offset: UtcOffset, usual_ration: Liters, blocks: List<Blo
 
 pub fn Orchard.day_at(self, now: Moment) -> Day { time.date(now + 1m * @utc_offset).day_number() }
 
+pub fn Orchard.named(self, name: Name) -> read Block fails Refusal {
+  @blocks.first_where(block => block.name == name) else fail :unknown_block
+}
+
 // Finds a block whose balance has begun.
 pub fn Orchard.block(self, name: Name, today: Day) -> read Block fails Refusal {
-  block = @blocks.first_where(block => block.name == name) else fail :unknown_block
+  block = @named(name)
   if today < block.start { fail :not_started }
   block
 }

@@ -1,9 +1,11 @@
 // Reads requests and writes replies. README.md describes them.
 import time
 import ./drip { Plan }
+import ./levels { Levels }
 import ./page { Reading, Weather }
 import ./refusal { Refusal }
-import ./units { date_of, Day, Evaporation, Liters, Millimeters, Name, Rain, Revision }
+import ./schedule { Setting }
+import ./units { date_of, Day, Evaporation, Liters, Millimeters, Name, Percent, Rain, Revision }
 import ./watering { Delivery }
 
 // A request that writes in the diary.
@@ -11,6 +13,7 @@ pub type Entry =
   | ask(block: Name, day: Day, deliveries: List<Delivery>)
   | weather(day: Day, reading: Reading)
   | ration(day: Day, revision: Revision, liters: Liters)
+  | levels(block: Name, setting: Setting)
 
 pub type Request = entry(Entry) | status(block: Name)
 
@@ -32,8 +35,13 @@ pub fn parse(line: Str) -> Request? fails Refusal {
     }
     ["RATION", date, revision, liters] =>
       :entry(:ration(parse_day(date), parse_revision(revision), parse_liters(liters)))
+    ["LEVELS", block, date, revision, ..] => {
+      levels = parse_levels(words[4..])
+      setting = Setting { day: parse_day(date), revision: parse_revision(revision), levels }
+      :entry(:levels(parse_name(block), setting))
+    }
     ["STATUS", block] => :status(parse_name(block))
-    ["ASK" | "WEATHER" | "RATION" | "STATUS", ..] => fail :malformed
+    ["ASK" | "WEATHER" | "RATION" | "LEVELS" | "STATUS", ..] => fail :malformed
     else => none
   }
 }
@@ -41,6 +49,15 @@ pub fn parse(line: Str) -> Request? fails Refusal {
 fn parse_delivery(word: Str) -> Delivery fails Refusal {
   (date, liters) = word.cut('=')
   Delivery { day: parse_day(date), liters: parse_liters(liters else fail :malformed) }
+}
+
+// Returns none for the crop's own levels.
+fn parse_levels(words: [Str]) -> Levels? fails Refusal {
+  if words is ["crop"] { return none }
+  [first, second] = words else fail :malformed
+  (begin, fill) = (parse_percent(first), parse_percent(second))
+  if begin > fill { fail :malformed }
+  Levels { begin, fill }
 }
 
 fn parse_name(word: Str) -> Name fails Refusal { Name.of(word) else fail :malformed }
@@ -54,6 +71,10 @@ fn parse_number(word: Str) -> Int fails Refusal { word.parse_digits(10) else fai
 
 fn parse_liters(word: Str) -> Liters fails Refusal {
   Liters.of(parse_number(word)) else fail :malformed
+}
+
+fn parse_percent(word: Str) -> Percent fails Refusal {
+  Percent.of(parse_number(word)) else fail :malformed
 }
 
 fn parse_revision(word: Str) -> Revision fails Refusal {

@@ -1,10 +1,11 @@
-// The stored data, which is a diary with a page for each day.
+// The stored data, which is a diary with a page for each day, and each block's schedule of levels.
 import server/saved_state
 import server/store
 import ./balance { Facts, Morning }
 import ./levels { Gauge }
 import ./orchard { Block }
 import ./page { Meter, Outcome, Page, Ration, Reading, Weather }
+import ./schedule { Schedule, Setting }
 import ./soil { Soil }
 import ./units { Day, Irrigation, Liters, Name, Revision }
 
@@ -13,6 +14,7 @@ data Remembered { block: Block, day: Day, morning: Morning }
 
 pub type State {
   pages: store.Table<Day, Page> = store.Table(),
+  schedules: store.Table<Name, Schedule> = store.Table(),
   mornings: store.Table<Name, Remembered, store.Unsaved> = store.Table(),
 }
 
@@ -87,6 +89,8 @@ pub const database = saved_state.Database<State>.new()
 pub fn State.new() -> State { State {} }
 
 pub fn State.page(self, day: Day) -> Page { @pages.get(day) else Page() }
+
+pub fn State.schedule(self, block: Name) -> Schedule { @schedules.get(block) else Schedule() }
 
 pub spec fn State.differs_only_on(self, before: State, day: Day) -> Bool {
   every other: Day { other == day or identical(@page(other), before.page(other)) }
@@ -207,6 +211,17 @@ pub fn State.set_ration(edit self, day: Day, revision: Revision, liters: Liters)
   }
 }
 
+pub fn State.set_levels(edit self, block: Name, setting: Setting) {
+  claim if old @is_fresh() { @is_fresh() }
+
+  var schedule = @schedule(block)
+  schedule.set(setting)
+  if schedule != @schedule(block) {
+    @schedules.put(block, schedule)
+    @mornings.remove(block)
+  }
+}
+
 pub fn State.default_ration(edit self, day: Day, liters: Liters) {
   spec ration = old @page(day).ration else Ration { revision: none, liters }
 
@@ -298,7 +313,7 @@ pub spec fn State.soil_on(self, block: Block, day: Day) -> Soil {
 }
 
 pub spec fn State.follows_unfinished(self, block: Block, day: Day) -> Bool {
-  balance.ends_unfinished(block, history_in(@pages, block, day))
+  balance.ends_unfinished(block, @schedule(block.name), history_in(@pages, block, day))
 }
 
 pub spec fn State.is_morning_of(self, morning: Morning, block: Block, day: Day) -> Bool {
@@ -332,7 +347,7 @@ pub spec fn State.room_on(self, block: Block, day: Day) -> Size {
 }
 
 pub spec fn State.gauge_on(self, block: Block, day: Day) -> Gauge {
-  (soil, levels) = (@soil_on(block, day), balance.levels_on(block, day))
+  (soil, levels) = (@soil_on(block, day), balance.levels_on(block, @schedule(block.name), day))
   balance.gauge(block, soil, @follows_unfinished(block, day), @weather(day), levels)
 }
 
@@ -377,7 +392,7 @@ pub fn State.morning(edit self, block: Block, day: Day) -> Morning {
     return known.morning
   }
 
-  morning = balance.replay(block, @history(block, day))
+  morning = balance.replay(block, @schedule(block.name), @history(block, day))
   @mornings.put(block.name, Remembered { block, day, morning })
   morning
 }
@@ -386,7 +401,9 @@ pub fn State.morning(edit self, block: Block, day: Day) -> Morning {
 pub fn State.gauge(self, block: Block, day: Day, morning: Morning) -> Gauge {
   claim if @is_morning_of(morning, block, day) { result == @gauge_on(block, day) }
 
-  levels = balance.levels_on(block, day)
+  // This is done for every waiting block at each first ASK, so the schedule isn't copied.
+  levels = @schedules.read(block.name, schedule => balance.levels_on(block, schedule, day))
+    else balance.levels_on(block, Schedule(), day)
   balance.gauge(block, morning.soil, morning.follows_unfinished, @weather(day), levels)
 }
 

@@ -11,7 +11,7 @@ import ./valve
 // levels, and whether the valve needs repair.
 pub fn describe(state: State, block: Block, today: Day) -> Text {
   history = state.history(block, today)
-  morning = balance.replay(block, history)
+  morning = balance.replay(block, state.schedule(block.name), history)
   soil = morning.soil
   stage = crop.stage_on(block.crop, date_of(today))
   layers = soil.layers.map(layer => "{100 * layer.water / layer.capacity}").join(",")

@@ -257,7 +257,8 @@ fn take_step(edit state: State, edit model: Model, orchard: Orchard, step: Step)
 }
 
 fn morning(state: State, block: Block, day: Day) -> List<Int> {
-  balance.replay(block, state.history(block, day)).soil.layers.map(layer => layer.water)
+  soil = balance.replay(block, state.schedule(block.name), state.history(block, day)).soil
+  soil.layers.map(layer => layer.water)
 }
 
 fn compare_with_model(plots: [Plot], days: [List<Step>]) {
