@@ -611,6 +611,32 @@ test "no water is held for a paused block, and its levels go by their dates, eve
   })
 }
 
+test "only its need is held for a drier block, whichever wakes first" {
+  with_levels(() => {
+    expect send("LEVELS east 2027-06-01 1 56 58") == "OK"
+    expect send("LEVELS west 2027-06-01 1 100 100") == "OK"
+    names = each(["east", "west"], ["west", "east"])
+    plans = names.map(name => (name, liters("{name} 2027-06-01")))
+    expect plans.sorted() == [("east", 3_000), ("west", 37_000)]
+  })
+}
+
+test "a valve that's told 0 has still asked, so water is held for it once its block is filling" {
+  with_levels(() => {
+    expect send("LEVELS east 2027-06-01 1 0 0") == "OK"
+    expect send("LEVELS east 2027-06-05 1 crop") == "OK"
+    expect send("LEVELS west 2027-06-05 1 100 100") == "OK"
+    for day in 1..=4 {
+      expect liters("east 2027-06-0{day}") == 0
+      _ = liters("west 2027-06-0{day}")
+      move_clock(24h)
+    }
+
+    expect liters("west 2027-06-05") == 0
+    expect liters("east 2027-06-05") == 40_000
+  })
+}
+
 test "levels hold through a change of stage, and from before the block's start" {
   with_levels(() => {
     move_clock(-24h * 3)
@@ -846,6 +872,37 @@ test "whatever fails, a confirmed ration is kept to" {
     power_loss()
     start([])
     expect liters("wet 2027-07-01") == if was_saved { 0 } else { 1_000 }
+  })
+}
+
+test "whatever fails, confirmed levels are kept, and the next plan follows them" {
+  with_levels(() => {
+    // This makes the server remember every block's morning.
+    expect liters("west 2027-06-01") == 0
+    reply = send_under_faults("LEVELS east 2027-06-01 1 60 70", "office")
+
+    was_saved = send("STATUS east").contains(" fill=70 ")
+    expect was_saved or reply != "OK"
+    expect liters("east 2027-06-01") == if was_saved { 15_000 } else { 25_000 }
+    power_loss()
+    start([])
+    expect send("STATUS east").contains(" fill=70 ") == was_saved
+  })
+}
+
+test "levels that arrive together end the same, and a plan among them follows one or the other" {
+  with_levels(() => {
+    requests = [
+      "ASK east 2027-06-01",
+      "LEVELS east 2027-06-01 1 0 0",
+      "LEVELS east 2027-06-01 2 60 70",
+    ]
+    replies = simulate(only: [], () => tasks.map_index(3, i => send(requests[i], "caller-{i}")))
+    outcome = "{replies[0].words().list()[2]}, {replies[1]}, {replies[2]}"
+    expect outcome[..] is "liters=25000, OK, OK" | "liters=25000, ERR stale 2, OK"
+      | "liters=15000, OK, OK" | "liters=15000, ERR stale 2, OK" | "liters=0, OK, OK"
+    expect send("STATUS east").ends_with(" begin=60 fill=70 filling=yes")
+    expect liters("east 2027-06-01") == if outcome.starts_with("liters=0") { 0 } else { 15_000 }
   })
 }
 

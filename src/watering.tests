@@ -1,10 +1,13 @@
 // Compares the server with a slow model of a sample orchard. The model only keeps lists of the
 // messages that it accepted, and works everything out from those and the plots' figures.
 import ./drip { Hours }
+import ./levels { Levels }
 import ./page { Reading, Weather }
 import ./samples { Plot }
+import ./schedule { Setting }
 import ./units { Evaporation, Millimeters, Percent, Rain }
 import ./balance
+import ./orchard_file
 
 type Valve = Int where 0 <= it < 3
 type DaysAgo = Int where 0 <= it <= 4
@@ -59,13 +62,17 @@ fn plots_of(shapes: [Shape; 3]) -> List<Plot> {
 data Observed { day: Int, revision: Int, rain: Int, evaporation: Int }
 data Report { valve: Valve, day: Int, liters: Int, made_on: Int }
 data Promise { valve: Valve, day: Int, liters: Int, on_top_of: Int }
+data Order { valve: Valve, day: Int, revision: Int, levels: Levels? }
 
 type Model {
   plots: List<Plot>,
+  bloom: Levels = Levels { begin: 100, fill: 100 },
+  fruit: Levels = Levels { begin: 100, fill: 100 },
   today: Int = 0,
   readings: List<Observed> = [],
   reports: List<Report> = [],
   promises: List<Promise> = [],
+  orders: List<Order> = [],
   rations: Map<Int, Int> = Map(),
 }
 
@@ -105,11 +112,11 @@ fn Model.rain_liters(self, valve: Valve, day: Int) -> Int {
 fn Model.full_liters(self, valve: Valve) -> Int { 100 * @plots[valve].wetted }
 
 // In milliliters.
-fn Model.morning_water(self, valve: Valve) -> Int {
+fn Model.morning_water(self, valve: Valve, until: Int) -> Int {
   plot = @plots[valve]
   capacities = [60_000 * plot.wetted, 40_000 * plot.wetted]
   var layers = capacities.map(capacity => capacity * plot.start_percent / 100)
-  for day in plot.first_day..@today {
+  for day in plot.first_day..until {
     usual = if day < 3 { 4 } else { 5 }
     demand = (@reading(day)?.evaporation else usual) * plot.area
       * if day == 0 { 500 } else { 1_000 }
@@ -126,7 +133,7 @@ fn Model.morning_water(self, valve: Valve) -> Int {
 }
 
 fn Model.room(self, valve: Valve) -> Int {
-  held = @morning_water(valve).ceil_div(1_000) + @rain_liters(valve, @today)
+  held = @morning_water(valve, @today).ceil_div(1_000) + @rain_liters(valve, @today)
   max(@full_liters(valve) - held - @reported(valve, @today), 0)
 }
 
@@ -135,6 +142,37 @@ fn Model.dryness(self, valve: Valve) -> Int { 10_000 * @room(valve) / @full_lite
 fn Plot.pulse_seconds(self) -> Int { min(2 * @wetted * 3_600 / @flow, 1_800) }
 
 fn Plot.pulse_liters(self) -> Int { @pulse_seconds() * @flow / 3_600 }
+
+fn Model.levels(self, valve: Valve, day: Int) -> Levels {
+  orders = @orders.filter(it => it.valve == valve and it.day <= day)
+  orders.max_by(it => (it.day, it.revision))?.levels else if day == 0 { @bloom } else { @fruit }
+}
+
+// In milliliters.
+fn Model.level(self, valve: Valve, percent: Int) -> Int { 10 * percent * @full_liters(valve) }
+
+fn Model.water_with_rain(self, valve: Valve, day: Int) -> Int {
+  @morning_water(valve, day) + 1_000 * @rain_liters(valve, day)
+}
+
+fn Model.is_filling(self, valve: Valve, day: Int) -> Bool {
+  (water, levels) = (@water_with_rain(valve, day), @levels(valve, day))
+  water < @level(valve, levels.begin)
+    or (water < @level(valve, levels.fill) and @was_unfinished(valve, day - 1))
+}
+
+fn Model.was_unfinished(self, valve: Valve, day: Int) -> Bool {
+  if day < @plots[valve].first_day { return false }
+  reached = @water_with_rain(valve, day) + 1_000 * @watered(valve, day)
+  short = @level(valve, @levels(valve, day).fill) - reached
+  short > 1_000 * @plots[valve].pulse_liters() and @is_filling(valve, day)
+}
+
+fn Model.need(self, valve: Valve) -> Int {
+  if not @is_filling(valve, @today) { return 0 }
+  short = @level(valve, @levels(valve, @today).fill) - @water_with_rain(valve, @today)
+  max(short / 1_000 - @reported(valve, @today), 0)
+}
 
 // Runs pulses until the liters or the hours are used up, and returns the liters that took.
 fn Model.deliverable(self, valve: Valve, liters: Int) -> Int {
@@ -174,7 +212,7 @@ fn Model.share(self, asker: Valve) -> Int {
   valves: List<Valve> = [0, 1, 2]
   var left = (@rations.get(@today) else 10_000) - @planned()
   for valve in valves.sorted_by(valve => (-@dryness(valve), valve != asker)) {
-    portion = min(@deliverable(valve, @trusted_with(valve, @room(valve))), left)
+    portion = min(@deliverable(valve, @trusted_with(valve, @need(valve))), left)
     if valve == asker { return @deliverable(valve, portion) }
     if @has_started(valve) and @promised(valve, @today) is none and not @is_dead(valve) {
       left -= portion
@@ -193,7 +231,7 @@ fn Model.ask(edit self, valve: Valve) -> Int {
   promise =
     @promises.first_where(it => it.valve == valve and it.day == @today) else panic("it has asked")
   total = promise.on_top_of + @trusted_with(valve, promise.liters)
-  @deliverable(valve, (total - so_far).clamp(0, @room(valve)))
+  @deliverable(valve, (total - so_far).clamp(0, @need(valve)))
 }
 
 fn reading(
@@ -268,7 +306,7 @@ fn compare_with_model(plots: [Plot], days: [List<Step>]) {
     for step in steps + [:next_day] { take_step(edit state, edit model, orchard, step) }
     today = samples.day("2027-06-28") + model.today
     for valve, block in orchard.blocks {
-      expect state.morning(block, today).soil.water() == model.morning_water(valve)
+      expect state.morning(block, today).soil.water() == model.morning_water(valve, model.today)
     }
   }
 }
@@ -295,6 +333,65 @@ test "valves that stick and are repaired match the model" (
   days: [BusyDay; 20],
 ) {
   compare_with_model(plots_of(shapes), days.map(day => steps_of(day)))
+}
+
+type DaysAhead = Int where 0 <= it <= 3
+type Tenths = Int where 0 <= it <= 10
+
+// Two levels in either order, in tens of percent, which often makes water land just on one.
+data Band { one: Tenths, other: Tenths }
+
+fn Band.levels(self) -> Levels {
+  Levels { begin: 10 * min(@one, @other), fill: 10 * max(@one, @other) }
+}
+
+data Overrule { valve: Valve, ahead: DaysAhead, revision: SmallRevision, band: Band? }
+
+fn overrule(edit state: State, edit model: Model, order: Overrule) {
+  Overrule { valve, ahead, revision, band } = order
+  (day, levels) = (model.today + ahead, band?.levels())
+  setting = Setting { day: samples.day("2027-06-28") + day, revision, levels }
+  state.set_levels(model.plots[valve].name, setting) catch _ {}
+  if not model.orders.any(it => it.valve == valve and it.day == day and it.revision >= revision) {
+    model.orders.push(Order { valve, day, revision, levels })
+  }
+}
+
+fn stage_json(coefficient: Str, levels: Levels) -> Text {
+  "\"coefficient\": {coefficient}, \"begin_percent\": {levels.begin}, \"fill_percent\": {levels.fill} }"
+}
+
+// The office may set levels before the valves wake, and again before one more step.
+data LevelsDay { early: Overrule?, busy: BusyDay, late: Overrule?, step: Step }
+
+test "blocks that are watered between levels match the model" (
+  shapes: [Shape; 3],
+  bloom: Band,
+  fruit: Band,
+  days: [LevelsDay; 12],
+) {
+  var state = State.new()
+  var model = Model { plots: plots_of(shapes), bloom: bloom.levels(), fruit: fruit.levels() }
+  file = samples.json_of(model.plots)
+    .replace(`"coefficient": 0.5 }`, stage_json("0.5", model.bloom))
+    .replace(`"coefficient": 1 }`, stage_json("1", model.fruit))
+  orchard = orchard_file.parse(file)
+  for day in days {
+    if day.early is some(order) { overrule(edit state, edit model, order) }
+    for step in steps_of(day.busy) { take_step(edit state, edit model, orchard, step) }
+    if day.late is some(order) { overrule(edit state, edit model, order) }
+    take_step(edit state, edit model, orchard, day.step)
+
+    today = samples.day("2027-06-28") + model.today
+    for valve, block in orchard.blocks {
+      if not model.has_started(valve) { continue }
+      gauge = state.gauge(block, today, state.morning(block, today))
+      expect gauge.levels == model.levels(valve, model.today)
+      expect gauge.is_filling() == model.is_filling(valve, model.today)
+    }
+
+    take_step(edit state, edit model, orchard, :next_day)
+  }
 }
 
 type UnderATenth = Int where 0 <= it <= 9
