@@ -73,6 +73,12 @@ def ask(number):
     return send(f"ASK {number:032} {today} {deliveries}")
 
 
+def set_levels(number):
+    for ahead in range(10, 0, -1):
+        assert send(f"LEVELS {number:032} {days_ago(-ahead)} 1 60 80") == "OK"
+    assert send(f"LEVELS {number:032} {today} 1 {'crop' if number % 2 else '0 0'}") == "OK"
+
+
 def ask_all():
     began = time.monotonic()
     with concurrent.futures.ThreadPoolExecutor(50) as pool:
@@ -104,6 +110,13 @@ try:
     server.wait()
     server = start()
     assert ask_all() == plans
+
+    # Every block gets levels for each of the next ten days, and the even ones are paused today.
+    with concurrent.futures.ThreadPoolExecutor(50) as pool:
+        list(pool.map(set_levels, range(BLOCKS)))
+    assert send(f"STATUS {0:032}").endswith(" begin=0 fill=0 filling=no")
+    for number, plan in enumerate(ask_all()):
+        assert field(plan, "liters") == (field(plans[number], "liters") if number % 2 else 0), plan
 
     server.terminate()
     assert server.wait(10) == 0
