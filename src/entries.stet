@@ -33,6 +33,13 @@ pub fn apply(edit state: State, orchard: Orchard, today: Day, entry: Entry) -> T
       and if succeeds { state.only_sets(old state, day, page.reading, ration) }
   }
 
+  // **Levels** are set for the block and the day that were given, whether or not it has started.
+  claim if entry is :levels(name, setting) {
+    is_known = orchard.blocks.any(it => it.name == name)
+    succeeds == (is_known and setting.day >= today and (old state).schedule(name).takes(setting))
+      and if succeeds { state.only_sets_levels(old state, name, setting) }
+  }
+
   // A valve's request is answered if it's for today, and by the rules, for the block that it names.
   claim if entry is :ask(name, day, deliveries) {
     if orchard.blocks.first_where(it => it.name == name) is some(block) {

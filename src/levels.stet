@@ -1,4 +1,7 @@
 // The two levels that a block is watered between, in percent of all that its root zone holds.
+must not panic
+
+import ./soil { max_layers }
 import ./units { Irrigation, Liters, Percent }
 
 // Watering begins under one level, and stops at the other.
@@ -7,11 +10,14 @@ pub data Levels { begin: Percent, fill: Percent } where begin <= fill
 // With these, a block is refilled to the brim every day.
 pub const brim = Levels { begin: 100, fill: 100 }
 
+// The milliliters in all of a root zone's layers, with a day's rain on top.
+type Volume = Int where 0 <= it <= (max_layers + 1) * 10_000_000_000_000
+
 // A block's water on one day, measured against that day's levels.
 pub data Gauge {
   levels: Levels,
-  capacity: Int,             // In milliliters.
-  water: Int,                // The morning's and the day's rain, in milliliters.
+  capacity: Volume,
+  water: Volume,             // The morning's water and the day's rain.
   follows_unfinished: Bool,  // The day before was unfinished.
 }
 

@@ -29,7 +29,13 @@ pub spec fn State.is_fresh(self) -> Bool {
 
 // The diary is as it was, and nothing wrong has been remembered.
 pub spec fn State.only_remembers_more_than(self, before: State) -> Bool {
-  identical(@pages, before.pages) and if before.is_fresh() { @is_fresh() }
+  identical(@pages, before.pages)
+    and @has_schedules_of(before)
+    and if before.is_fresh() { @is_fresh() }
+}
+
+pub spec fn State.has_schedules_of(self, before: State) -> Bool {
+  identical(@schedules, before.schedules)
 }
 
 // Mornings aren't saved, so the server starts with none, whatever is in the diary.
@@ -41,7 +47,7 @@ pub proof fn starts_fresh(state: State) {
 
 // After an edit of a page, it's enough to forget the mornings of the blocks whose facts changed.
 proof fn stays_fresh(before: State, after: State, day: Day) {
-  require after.pages.differs_only_at(before.pages, day)
+  require after.pages.differs_only_at(before.pages, day), after.has_schedules_of(before)
   require every name: Name {
     after.mornings.row(name) is none
       or (identical(after.mornings.row(name), before.mornings.row(name))
@@ -73,6 +79,7 @@ spec fn history_in(pages: store.Table<Day, Page>, block: Block, until: Day) -> [
 
 pub spec fn State.keeps_all_of(self, before: State) -> Bool {
   every day: Day { @page(day).keeps_all_of(before.page(day)) }
+    and every block: Name { @schedule(block).keeps_all_of(before.schedule(block)) }
 }
 
 pub State is store.Tables
@@ -93,7 +100,8 @@ pub fn State.page(self, day: Day) -> Page { @pages.get(day) else Page() }
 pub fn State.schedule(self, block: Name) -> Schedule { @schedules.get(block) else Schedule() }
 
 pub spec fn State.differs_only_on(self, before: State, day: Day) -> Bool {
-  every other: Day { other == day or identical(@page(other), before.page(other)) }
+  @has_schedules_of(before)
+    and every other: Day { other == day or identical(@page(other), before.page(other)) }
 }
 
 // That day's page has this reading and this ration, and all else in the diary is as it was.
@@ -110,6 +118,13 @@ pub spec fn State.only_sets(
     and identical(@page(day).allowances, before.page(day).allowances)
     and identical(@page(day).head_starts, before.page(day).head_starts)
     and @differs_only_on(before, day)
+}
+
+// That block's schedule has this setting, and all else in the diary is as it was.
+pub spec fn State.only_sets_levels(self, before: State, block: Name, setting: Setting) -> Bool {
+  @schedule(block).only_sets(before.schedule(block), setting)
+    and identical(@pages, before.pages)
+    and every other: Name { other == block or @schedule(other) == before.schedule(other) }
 }
 
 pub spec fn State.metered(self, day: Day, block: Name) -> Int {
@@ -136,7 +151,7 @@ pub spec fn State.watered(self, day: Day, block: Name) -> Irrigation {
 }
 
 pub spec fn State.differs_only_in_meters(self, before: State, block: Name) -> Bool {
-  every day: Day {
+  @has_schedules_of(before) and every day: Day {
     (page, was) = (@page(day), before.page(day))
     page.reading == was.reading
       and page.ration == was.ration
@@ -212,6 +227,12 @@ pub fn State.set_ration(edit self, day: Day, revision: Revision, liters: Liters)
 }
 
 pub fn State.set_levels(edit self, block: Name, setting: Setting) {
+  claim succeeds == old @schedule(block).takes(setting)
+  claim if succeeds {
+    @only_sets_levels(old self, block, setting) and @keeps_all_of(old self)
+  }
+
+  claim if old @schedule(block).settings.has(setting) { identical(self, old self) }
   claim if old @is_fresh() { @is_fresh() }
 
   var schedule = @schedule(block)
@@ -351,13 +372,14 @@ pub spec fn State.gauge_on(self, block: Block, day: Day) -> Gauge {
   balance.gauge(block, soil, @follows_unfinished(block, day), @weather(day), levels)
 }
 
-// Of a day's own page, only the reading has any bearing on that day's room.
+// Of a day's own page, only the reading has any bearing on that day's room and gauge.
 pub proof fn keeps_soil_and_room(before: State, after: State, day: Day) {
   require after.differs_only_on(before, day), after.page(day).reading == before.page(day).reading
 
   claim every block: Block {
     after.soil_on(block, day) == before.soil_on(block, day)
       and after.room_on(block, day) == before.room_on(block, day)
+      and after.gauge_on(block, day) == before.gauge_on(block, day)
   }
 
   prove every block: Block {
@@ -385,8 +407,7 @@ pub proof fn arrival_is_ignored(on_time: State, late: State, block: Block, today
 pub fn State.morning(edit self, block: Block, day: Day) -> Morning {
   // **Late weather.** It's what the diary now gives, however and whenever that was filled in.
   claim if old @is_fresh() { @is_morning_of(result, block, day) }
-  claim if old @is_fresh() { @is_fresh() }
-  claim identical(@pages, old @pages)
+  claim @only_remembers_more_than(old self)
 
   if @mornings.get(block.name) is some(known) and known.day == day and known.block == block {
     return known.morning

@@ -80,7 +80,8 @@ spec fn has_enough_for_drier(state: State, orchard: Orchard, block: Block, today
     <= (page.ration?.liters else 0)
 }
 
-// A valve's request changes no reading, no ration that's been set and nothing of another block's.
+// A valve's request changes no reading, no levels, no ration that's been set and nothing of another
+// block's.
 pub spec fn keeps_to_itself(
   before: State,
   after: State,
@@ -89,7 +90,7 @@ pub spec fn keeps_to_itself(
   today: Day,
 ) -> Bool {
   usual = Ration { revision: none, liters: orchard.usual_ration }
-  every day: Day {
+  after.has_schedules_of(before) and every day: Day {
     (page, was) = (after.page(day), before.page(day))
     is_first = day == today and not was.allowances.has(block)
     page.reading == was.reading
