@@ -97,6 +97,14 @@ pub fn room(block: Block, morning: Soil, weather: Weather?) -> Size {
 
 // The office's levels overrule the crop's.
 pub fn levels_on(block: Block, schedule: Schedule, day: Day) -> Levels {
+  spec stage = crop.stage_on(block.crop, date_of(day))
+
+  claim if schedule.on(day) is some(setting) and setting.levels is some(levels) {
+    result == levels
+  } else {
+    result.fill == stage.fill_percent and result.begin == (stage.begin_percent else result.fill)
+  }
+
   schedule.on(day)?.levels else crop.stage_on(block.crop, date_of(day)).levels()
 }
 

@@ -372,6 +372,20 @@ pub spec fn State.gauge_on(self, block: Block, day: Day) -> Gauge {
   balance.gauge(block, soil, @follows_unfinished(block, day), @weather(day), levels)
 }
 
+// A morning follows an unfinished day just when the gauge of the day before says so.
+pub proof fn carries_over(state: State, block: Block, day: Day) {
+  claim state.follows_unfinished(block, day)
+    == (block.start < day
+      and state.gauge_on(block, day - 1)
+        .is_unfinished(state.watered(day - 1, block.name), block.drip.pulse_liters()))
+
+  if block.start < day {
+    spec history = history_in(state.pages, block, day - 1)
+    prove history_in(state.pages, block, day)
+      == history + [facts_in(state.pages, block.name, day - 1)]
+  }
+}
+
 // Of a day's own page, only the reading has any bearing on that day's room and gauge.
 pub proof fn keeps_soil_and_room(before: State, after: State, day: Day) {
   require after.differs_only_on(before, day), after.page(day).reading == before.page(day).reading

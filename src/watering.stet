@@ -1,5 +1,6 @@
 // Answers a valve that has woken up.
 import ./drip { Plan }
+import ./filling
 import ./orchard { Block, Orchard }
 import ./page { Meter, Ration }
 import ./refusal { Refusal }
@@ -148,6 +149,12 @@ pub fn ask(
     state.page(today).metered(block.name) + result.liters <= state.room_on(block, today)
   }
 
+  // **The levels.** Nor does it pass today's fill level, or open unless its block is filling.
+  claim if succeeds and old state.is_fresh() and (result.liters > 0 or result.pulses > 0) {
+    filling.is_filling(state, block, today)
+      and filling.fits(state, block, today, state.metered(today, block.name) + result.liters)
+  }
+
   // **The ration.** Nor does it get more than has been taken from the ration for it.
   claim if succeeds and result.liters > 0 {
     spent(state, block, today) >= 0
@@ -182,6 +189,7 @@ pub fn ask(
   shortfall = deficit_today(edit state, block, today).shortfall
   proof keeps_drier_need(allowed, state, orchard.blocks, block, today)
   proof valve.goes_by_other_days(allowed, state, today)
+  proof filling.shortfall_is_exact(state, block, today)
   page = state.page(today)
   most = valve.trusted_with(state, block, today, page.allowance(block.name))
   unspent = page.head_start(block.name) + most - page.metered(block.name)
