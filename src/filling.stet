@@ -82,9 +82,12 @@ pub proof fn order_is_ignored(one: State, other: State, block: Block, today: Day
     if day <= today {
       one.page(day).reading?.weather == other.page(day).reading?.weather
     }
-      and if day < today {
-        one.watered(day, block.name) == other.watered(day, block.name)
-      }
+  }
+
+  require every day: Day {
+    if day < today {
+      one.watered(day, block.name) == other.watered(day, block.name)
+    }
   }
 
   require every setting: Setting {

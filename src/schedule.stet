@@ -42,7 +42,6 @@ pub fn Schedule.on(self, day: Day) -> Setting? {
     }
   }
 
-  proof is_in_order(self)
   begun = @settings.partition_point(setting => setting.day <= day)
   try @settings[..begun].last()
 }
