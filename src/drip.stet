@@ -9,6 +9,7 @@ const shortest_rest = 300
 pub type Flow = Int where 1 <= it <= 10_000_000  // In liters an hour.
 pub type Hours = Int where 1 <= it <= 23         // A plan ends before the valve's next day begins.
 pub type Seconds = Int where 0 <= it <= 23 * 3_600
+pub type MinOpen = Int where 1 <= it <= 300  // In seconds.
 
 // What's known of a block's drippers, and of the ground under them.
 pub data Ratings {
@@ -16,10 +17,11 @@ pub data Ratings {
   max_pulse: Milliliters,  // The most that the surface takes at once, without running off.
   intake: Milliliters,     // How much soaks in each hour.
   window: Hours,           // How long the valve has for its pulses and their rests.
+  min_open: MinOpen = 1,   // How long the line takes to come up to pressure.
 } where intake > 0
 
 pub type Drip { pub readonly ratings: Ratings, pulse: Seconds, rest: Seconds }
-  claim 1 <= @pulse <= longest_pulse and @pulse + @rest <= 3_600 * @ratings.window
+  claim @ratings.min_open <= @pulse <= longest_pulse and @pulse + @rest <= 3_600 * @ratings.window
   claim @ratings.can_absorb(@pulse, @rest)
 
   // The pulse is as long as it may be, and the rest as short.
@@ -45,13 +47,14 @@ pub spec fn Plan.open_seconds(self) -> Int {
 pub fn Drip.of(ratings: Ratings) -> Drip? {
   claim if result is some(drip) { drip.ratings == ratings }
 
-  // Only ground that can't take even a one-second pulse is refused.
-  claim (result is not none) == ratings.can_absorb(1, 3_600 * ratings.window - 1)
+  // Only ground that can't take even the shortest pulse is refused.
+  claim (result is not none)
+    == ratings.can_absorb(ratings.min_open, 3_600 * ratings.window - ratings.min_open)
 
   hourly = 1_000 * ratings.flow
   largest = min(ratings.max_pulse, ratings.intake * ratings.window)
   pulse = min(3_600 * largest / hourly, longest_pulse)
-  if pulse == 0 { return none }
+  if pulse < ratings.min_open { return none }
 
   rest = max((pulse * hourly).ceil_div(ratings.intake) - pulse, shortest_rest)
   Drip { ratings, pulse, rest }

@@ -28,6 +28,13 @@ test "drippers that the soil can't keep up with are refused" {
   expect Drip.of(Ratings { ..sample, intake: 13 }) is none
 }
 
+test "so are those whose longest pulse is under their shortest" {
+  // Either way, the longest is 100 seconds.
+  ratings = each(Ratings { ..sample, max_pulse: 16_667 }, Ratings { ..sample, intake: 1_389 })
+  expect Drip.of(Ratings { ..ratings, min_open: 100 }) is not none
+  expect Drip.of(Ratings { ..ratings, min_open: 101 }) is none
+}
+
 test "a pulse is no more than soaks in within the window" {
   expect plan(Ratings { ..sample, intake: 8_000 }, 500)
     == Plan { liters: 96, pulses: 1, open: 576, last: 576, rest: 42_624 }

@@ -718,6 +718,27 @@ test "the server doesn't start if a stage's begin level is over its fill level" 
   )
 }
 
+test "the server starts with a shortest pulse of 1 to 300 seconds, up to the block's longest" {
+  (seconds, max_pulse_mm) = each(("1", "3"), ("300", "3"), ("100", "0.1"))
+  with_file(office_key, samples.min_pulse_json(seconds, max_pulse_mm), "2027-06-01", () => {
+    expect send("STATUS east").starts_with("BLOCK 2027-06-01 ")
+  })
+}
+
+test "the server doesn't start with any other shortest pulse" {
+  (seconds, max_pulse_mm) = each(("0", "3"), ("301", "3"), ("90.5", "3"), ("101", "0.1"))
+  scenarios.run(
+    main,
+    autostart: false,
+    settings: ["WATER_KEY={office_key}"],
+    files: [("orchard.json", samples.min_pulse_json(seconds, max_pulse_mm))],
+    () => {
+      outcome = scenarios.run_command(command_line)
+      expect outcome.exit_code == 2 and outcome.stderr.contains("min_pulse_seconds")
+    },
+  )
+}
+
 test "a weather reading can be repeated or corrected, but an old one doesn't come back" {
   with_server(() => {
     expect send("WEATHER 2027-06-30 1 0 5.2") == "OK"

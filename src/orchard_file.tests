@@ -74,6 +74,10 @@ test "slow soil with few watering hours gets a shorter pulse" {
     == drip.Plan { liters: 75, pulses: 1, open: 450, last: 450, rest: 3_150 }
 }
 
+test "the shortest pulse is a second unless it's given" {
+  expect parse(samples.min_pulse_json()).blocks.map(it => it.drip.ratings.min_open) == [120, 1]
+}
+
 test "an orchard may have 500 blocks of 16 layers, and no more" {
   plots = List.filled_by(501, number => samples.Plot { name: "{number}", start_percent: 50 })
   expect parse(samples.json_of(plots[..500])).blocks.size == 500

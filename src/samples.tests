@@ -108,6 +108,33 @@ pub const levels_json: Text = """
   }
   """
 
+// Two blocks that hold 100,000 liters each, and get a liter a second in pulses of half an hour.
+// Only east has a shortest pulse.
+pub fn min_pulse_json(
+  min_pulse_seconds: Str = "120",
+  max_pulse_mm: Str = "3",
+  intake_mm_per_hour: Str = "6",
+) -> Text {
+  field = """
+    "crop": "plain", "start": "2027-06-01", "area_m2": 1000, "wetted_m2": 1000,
+    "flow_liters_per_hour": 3600,
+    "max_pulse_mm": {max_pulse_mm}, "intake_mm_per_hour": {intake_mm_per_hour},
+    "layers": [\{ "depth_mm": 1000, "holds_percent": 10, "roots_percent": 100 }]
+    """
+  """
+    \{
+      "utc_offset_minutes": 0,
+      "usual_ration_liters": 40000,
+      "usual_evaporation_mm": [5, 5, 5, 5, 5, 5, 5, 5, 5, 5, 5, 5],
+      "crops": \{ "plain": [\{ "name": "growth", "month": 1, "day": 1, "coefficient": 1 }] },
+      "blocks": [
+        \{ "name": "east", "start_percent": 55, "min_pulse_seconds": {min_pulse_seconds}, {field} },
+        \{ "name": "west", "start_percent": 60, {field} }
+      ]
+    }
+    """
+}
+
 pub fn date(text: Str) -> time.Date { time.Date.read(text) else panic("that isn't a date") }
 
 pub fn day(text: Str) -> Day { date(text).day_number() }
