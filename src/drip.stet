@@ -34,6 +34,8 @@ pub type Drip { pub readonly ratings: Ratings, pulse: Seconds, rest: Seconds }
 // time but the last.
 pub data Plan { liters: Liters, pulses: Seconds, open: Seconds, last: Seconds, rest: Seconds }
 
+const no_water = Plan { liters: 0, pulses: 0, open: 0, last: 0, rest: 0 }
+
 // The pulse isn't too much at once, and it has soaked in by the time the next one starts.
 spec fn Ratings.can_absorb(self, open: Int, rest: Int) -> Bool {
   1_000 * @flow * open <= 3_600 * @max_pulse and 1_000 * @flow * open <= @intake * (open + rest)
@@ -51,13 +53,16 @@ pub fn Drip.of(ratings: Ratings) -> Drip? {
   claim (result is not none)
     == ratings.can_absorb(ratings.min_open, 3_600 * ratings.window - ratings.min_open)
 
-  hourly = 1_000 * ratings.flow
   largest = min(ratings.max_pulse, ratings.intake * ratings.window)
-  pulse = min(3_600 * largest / hourly, longest_pulse)
+  pulse = min(3_600 * largest / (1_000 * ratings.flow), longest_pulse)
   if pulse < ratings.min_open { return none }
 
-  rest = max((pulse * hourly).ceil_div(ratings.intake) - pulse, shortest_rest)
-  Drip { ratings, pulse, rest }
+  Drip { ratings, pulse, rest: ratings.rest_after(pulse) }
+}
+
+// The shortest rest that lets a pulse soak in.
+fn Ratings.rest_after(self, open: Seconds) -> Int {
+  max((1_000 * @flow * open).ceil_div(@intake) - open, shortest_rest)
 }
 
 // The whole liters in one of the longest pulses.
@@ -89,8 +94,27 @@ pub proof fn is_cut_once(drip: Drip, limit: Int) {
   claim drip.deliverable(drip.deliverable(limit)) == drip.deliverable(limit)
 }
 
-// Delivers as much of `limit` as whole seconds allow, up to a window of full pulses.
+// Delivers as much of `limit` as it can without a pulse that's too short to reach every tree.
 pub fn Drip.plan(self, limit: Size) -> Plan {
+  draft = @draft(limit)
+  if draft.last >= @ratings.min_open { return draft }
+  if draft.pulses <= 1 { return no_water }
+
+  // The short pulse is added to the one before, if the ground can take that.
+  pulses = draft.pulses - 1
+  last = @pulse + draft.last
+  rest = @ratings.rest_after(last)
+  if 1_000 * @ratings.flow * last <= 3_600 * @ratings.max_pulse
+      and pulses * @pulse + draft.last + pulses * rest <= 3_600 * @ratings.window {
+    return Plan { ..draft, pulses, open: if pulses == 1 { last } else { @pulse }, last, rest }
+  }
+
+  // Otherwise its water waits for another day.
+  Plan { ..draft, liters: (pulses * @pulse * @ratings.flow).ceil_div(3_600), pulses, last: @pulse }
+}
+
+// Delivers as much of `limit` as whole seconds allow, up to a window of full pulses.
+fn Drip.draft(self, limit: Size) -> Plan {
   // What really flows is no more than the plan says, and that's no more than the limit.
   claim result.open_seconds() * @ratings.flow <= 3_600 * result.liters and result.liters <= limit
 
@@ -113,9 +137,7 @@ pub fn Drip.plan(self, limit: Size) -> Plan {
 
   max_pulses = 3_600 * @ratings.window / (@pulse + @rest)
   seconds = Int(min(i128(limit) * 3_600 / @ratings.flow, i128(max_pulses * @pulse)))
-  if seconds == 0 {
-    return Plan { liters: 0, pulses: 0, open: 0, last: 0, rest: 0 }
-  }
+  if seconds == 0 { return no_water }
 
   pulses = seconds.ceil_div(@pulse)
   Plan {

@@ -46,3 +46,41 @@ test "planning a plan's own liters gives the same plan" (flow: Flow, limit: u16)
   first = plan(ratings, limit)
   expect plan(ratings, first.liters) == first
 }
+
+// A liter flows every second. The surface takes 3,000 at once, and 6,000 soak in each hour.
+const loam: Ratings = Ratings {
+  flow: 3_600,
+  max_pulse: 3_000_000,
+  intake: 6_000_000,
+  window: 12,
+  min_open: 120,
+}
+
+test "a short last pulse is left out if the surface can't take it on top of the one before" {
+  crusted = Ratings { ..loam, max_pulse: 1_850_000 }
+  expect plan(crusted, 3_650)
+    == Plan { liters: 3_650, pulses: 2, open: 1_800, last: 1_850, rest: 300 }
+  expect plan(crusted, 3_651)
+    == Plan { liters: 3_600, pulses: 2, open: 1_800, last: 1_800, rest: 300 }
+  expect plan(Ratings { ..sample, min_open: 120 }, 101)
+    == Plan { liters: 100, pulses: 1, open: 600, last: 600, rest: 1_200 }
+}
+
+test "on slow soil the rests grow with the last pulse, so long as they fit in the window" {
+  clay = Ratings { ..loam, intake: 1_800_000, window: 23, min_open: 300 }
+  expect plan(clay, 3_650)
+    == Plan { liters: 3_650, pulses: 2, open: 1_800, last: 1_850, rest: 1_850 }
+
+  // 22 pulses and their rests leave an hour, and each second that's added takes 23 of that.
+  expect plan(clay, 39_756)
+    == Plan { liters: 39_756, pulses: 22, open: 1_800, last: 1_956, rest: 1_956 }
+  expect plan(clay, 39_757)
+    == Plan { liters: 39_600, pulses: 22, open: 1_800, last: 1_800, rest: 1_800 }
+}
+
+test "a full window has no short pulse, and a long plan on quick soil can take one in" {
+  expect plan(loam, 36_050)
+    == Plan { liters: 36_000, pulses: 20, open: 1_800, last: 1_800, rest: 300 }
+  expect plan(Ratings { ..loam, min_open: 300 }, 34_499)
+    == Plan { liters: 34_499, pulses: 19, open: 1_800, last: 2_099, rest: 300 }
+}

@@ -718,6 +718,110 @@ test "the server doesn't start if a stage's begin level is over its fill level" 
   )
 }
 
+// The scene begins on 1 June, which has this ration. East's shortest pulse is 120 seconds.
+fn with_min_pulse(ration: Int, scene: fn()) {
+  with_file(office_key, samples.min_pulse_json(), "2027-06-01", () => {
+    expect send("RATION 2027-06-01 1 {ration}") == "OK"
+    scene()
+  })
+}
+
+test "a last pulse that's too short is added to the one before" {
+  (ration, pulses) = each(
+    (3_650, "pulses=2 open=1800 last=1850"),
+    (3_719, "pulses=2 open=1800 last=1919"),
+    (3_720, "pulses=3 open=1800 last=120"),
+    (1_801, "pulses=1 open=1801 last=1801"),
+    (1_800, "pulses=1 open=1800 last=1800"),
+    (120, "pulses=1 open=120 last=120"),
+  )
+  with_min_pulse(ration, () => {
+    expect send("ASK east 2027-06-01") == "PLAN 2027-06-01 liters={ration} {pulses} rest=300"
+  })
+}
+
+test "an only pulse that's too short is no water, and takes none of the ration" {
+  with_min_pulse(119, () => {
+    expect send("ASK east 2027-06-01") == "PLAN 2027-06-01 liters=0 pulses=0 open=0 last=0 rest=0"
+    expect send("RATION 2027-06-01 2 0") == "OK"
+
+    // It has still asked, so nothing more is held for it, and its most for the day is fixed.
+    expect send("RATION 2027-06-01 3 5000") == "OK"
+    expect liters("west 2027-06-01") == 5_000
+    expect send("RATION 2027-06-01 4 9000") == "OK"
+    expect liters("east 2027-06-01") == 0
+  })
+}
+
+test "a valve that asks again gets no short pulse either" {
+  with_min_pulse(5_000, () => {
+    expect send("ASK east 2027-06-01")
+      == "PLAN 2027-06-01 liters=5000 pulses=3 open=1800 last=1400 rest=300"
+    expect send("ASK east 2027-06-01 2027-06-01=3150")
+      == "PLAN 2027-06-01 liters=1850 pulses=1 open=1850 last=1850 rest=300"
+    expect send("ASK east 2027-06-01 2027-06-01=4900")
+      == "PLAN 2027-06-01 liters=0 pulses=0 open=0 last=0 rest=0"
+  })
+}
+
+test "nothing is held for a block that needs less than its shortest pulse" {
+  with_min_pulse(5_000, () => {
+    expect send("LEVELS east 2027-06-01 1 56 56") == "OK"
+    expect send("WEATHER 2027-06-01 1 0.9 5") == "OK"
+    expect liters("west 2027-06-01") == 5_000
+    expect liters("east 2027-06-01") == 0
+    move_clock(24h)
+    expect liters("east 2027-06-02") == 5_100
+  })
+}
+
+test "a block that gives no shortest pulse keeps its short ones" {
+  with_min_pulse(3_650, () => {
+    expect send("LEVELS east 2027-06-01 1 0 0") == "OK"
+    expect send("ASK west 2027-06-01")
+      == "PLAN 2027-06-01 liters=3650 pulses=3 open=1800 last=50 rest=300"
+  })
+}
+
+test "a short pulse that the ground can't take is neither held for its block nor charged" {
+  with_file(office_key, samples.min_pulse_json(max_pulse_mm: "1"), "2027-06-01", () => {
+    // East is 2,100 liters under its fill level, and takes 1,000 at once.
+    expect send("LEVELS east 2027-06-01 1 58 58") == "OK"
+    expect send("WEATHER 2027-06-01 1 0.9 5") == "OK"
+    expect send("RATION 2027-06-01 1 5000") == "OK"
+    names = each(["east", "west"], ["west", "east"])
+    expect names.map(name => send("ASK {name} 2027-06-01")).sorted() == [
+      "PLAN 2027-06-01 liters=2000 pulses=2 open=1000 last=1000 rest=300",
+      "PLAN 2027-06-01 liters=3000 pulses=3 open=1000 last=1000 rest=300",
+    ]
+  })
+}
+
+test "a trial is still one longest pulse, and is no water if it's cut too short" {
+  (ration, trial) = each((1_850, 1_800), (120, 120), (119, 0))
+  with_min_pulse(5_000, () => {
+    for day, report in ["", " 2027-06-01=0", " 2027-06-02=0"] {
+      expect liters("east 2027-06-0{1 + day}{report}") >= 5_000
+      move_clock(24h)
+    }
+
+    expect send("RATION 2027-06-04 1 {ration}") == "OK"
+    expect liters("east 2027-06-04 2027-06-03=0") == trial
+    expect send("STATUS east").ends_with(" valve=stuck")
+  })
+}
+
+test "a shortest pulse that's added partway through a day holds for what was already planned" {
+  with_file(office_key, samples.min_pulse_json("1"), "2027-06-01", () => {
+    expect send("RATION 2027-06-01 1 3650") == "OK"
+    expect send("ASK east 2027-06-01").ends_with(" pulses=3 open=1800 last=50 rest=300")
+    send_sigterm()
+    scenarios.write_file("orchard.json", samples.min_pulse_json())
+    start([])
+    expect send("ASK east 2027-06-01").ends_with(" pulses=2 open=1800 last=1850 rest=300")
+  })
+}
+
 test "the server starts with a shortest pulse of 1 to 300 seconds, up to the block's longest" {
   (seconds, max_pulse_mm) = each(("1", "3"), ("300", "3"), ("100", "0.1"))
   with_file(office_key, samples.min_pulse_json(seconds, max_pulse_mm), "2027-06-01", () => {
