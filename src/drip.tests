@@ -84,3 +84,61 @@ test "a full window has no short pulse, and a long plan on quick soil can take o
   expect plan(Ratings { ..loam, min_open: 300 }, 34_499)
     == Plan { liters: 34_499, pulses: 19, open: 1_800, last: 2_099, rest: 300 }
 }
+
+// A slow model, which lists the seconds of each pulse and tries rests until one is long enough.
+fn model_plan(ratings: Ratings, limit: Size) -> Plan {
+  Ratings { flow, max_pulse, intake, window, min_open } = ratings
+  full = plan(Ratings { ..ratings, min_open: 1 }, 1_000_000_000)
+  var opens = List<Int>(), left = limit * 3_600 / flow
+  while left > 0 and opens.size < full.pulses {
+    opens.push(min(left, full.open))
+    left -= full.open
+  }
+
+  var rest = full.rest
+  if opens.last() is some(short) and short < min_open {
+    _ = opens.pop()
+    if opens.last() is some(before) {
+      var longer = rest
+      while 1_000 * flow * (before + short) > intake * (before + short + longer) { longer += 1 }
+      if 1_000 * flow * (before + short) <= 3_600 * max_pulse
+          and opens.sum() + short + opens.size * longer <= 3_600 * window {
+        opens[opens.size - 1] += short
+        rest = longer
+      }
+    }
+  }
+
+  last = opens.last() else return Plan { liters: 0, pulses: 0, open: 0, last: 0, rest: 0 }
+  liters = (opens.sum() * flow).ceil_div(3_600)
+  Plan { liters, pulses: opens.size, open: opens[0], last, rest }
+}
+
+type SmallFlow = Int where 100 <= it <= 20_000
+type SurfaceSeconds = Int where 301 <= it <= 3_600
+type IntakePercent = Int where 10 <= it <= 150
+type FullPulses = Int where 0 <= it <= 40
+type ExtraSeconds = Int where 0 <= it <= 320
+
+// The ground is measured by the flow, and the limit is a little over some full pulses.
+data Case {
+  flow: SmallFlow,
+  surface: SurfaceSeconds,
+  intake: IntakePercent,
+  window: Hours,
+  min_open: MinOpen,
+  pulses: FullPulses,
+  extra: ExtraSeconds,
+}
+
+test "plans with a shortest pulse match the model's" (cases: List<Case>) {
+  for Case { flow, surface, intake, window, min_open, pulses, extra } in cases {
+    max_pulse = 1_000 * flow * surface / 3_600
+    ratings = Ratings { flow, max_pulse, intake: 10 * flow * intake, window, min_open }
+    full = plan(ratings, 1_000_000_000)
+    limit = (pulses % (full.pulses + 1) * full.open + extra) * flow / 3_600
+    first = plan(ratings, limit)
+    expect first == model_plan(ratings, limit)
+    expect plan(ratings, first.liters).liters == first.liters
+  }
+}

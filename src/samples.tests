@@ -14,16 +14,23 @@ pub data Plot {
   wetted: Int = 50,
   flow: Int = 600,
   hours: Int? = none,
+  min_pulse: Int? = none,
 }
 
 fn block_json(plot: Plot) -> Text {
   start = time.Date.from_day_number(day("2027-06-28") + plot.first_day)
   hours: Text = if plot.hours is some(given) { "\"watering_hours\": {given}," } else { "" }
+  min_pulse: Text = if plot.min_pulse is some(given) {
+    "\"min_pulse_seconds\": {given},"
+  } else {
+    ""
+  }
+
   """
     \{
       "name": "{plot.name}", "crop": "pear",
       "start": "{start}", "start_percent": {plot.start_percent},
-      "area_m2": {plot.area}, "wetted_m2": {plot.wetted}, {hours}
+      "area_m2": {plot.area}, "wetted_m2": {plot.wetted}, {hours} {min_pulse}
       "flow_liters_per_hour": {plot.flow}, "max_pulse_mm": 2, "intake_mm_per_hour": 4,
       "layers": [
         \{ "depth_mm": 300, "holds_percent": 20, "roots_percent": 60 },

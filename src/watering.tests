@@ -1,6 +1,6 @@
 // Compares the server with a slow model of a sample orchard. The model only keeps lists of the
 // messages that it accepted, and works everything out from those and the plots' figures.
-import ./drip { Hours }
+import ./drip { Hours, MinOpen }
 import ./levels { Levels }
 import ./page { Reading, Weather }
 import ./samples { Plot }
@@ -185,6 +185,11 @@ fn Model.deliverable(self, valve: Valve, liters: Int) -> Int {
     clock += cycle
   }
 
+  // A short last pulse is left out, unless there's one before it that the surface can take it with.
+  // Only half-hour pulses ever can, and these plots soak those in as fast as they flow.
+  last = open % pulse
+  can_join = open > pulse and (pulse + last) * plot.flow <= 2 * plot.wetted * 3_600
+  if last < (plot.min_pulse else 1) and not can_join { open -= last }
   (open * plot.flow).ceil_div(3_600)
 }
 
@@ -333,6 +338,16 @@ test "valves that stick and are repaired match the model" (
   days: [BusyDay; 20],
 ) {
   compare_with_model(plots_of(shapes), days.map(day => steps_of(day)))
+}
+
+test "blocks with a shortest pulse match the model" (
+  shapes: [Shape; 3],
+  seconds: [MinOpen; 3],
+  days: [BusyDay; 20],
+) {
+  var plots = plots_of(shapes)
+  for valve, edit plot in plots { plot.min_pulse = min(seconds[valve], plot.pulse_seconds()) }
+  compare_with_model(plots, days.map(day => steps_of(day)))
 }
 
 type DaysAhead = Int where 0 <= it <= 3

@@ -56,6 +56,7 @@ def block(number):
         "max_pulse_mm": 1000,
         "intake_mm_per_hour": 1000,
         "watering_hours": 23,
+        "min_pulse_seconds": 300,
         "layers": [{"depth_mm": 5000, "holds_percent": 100, "roots_percent": share} for share in [6] * 15 + [10]],
     }
 
@@ -104,6 +105,7 @@ try:
     plans = ask_all()
     planned = sum(field(plan, "liters") for plan in plans)
     assert 0 < planned <= RATION, planned
+    assert all(field(plan, "pulses") == 0 or min(field(plan, "open"), field(plan, "last")) >= 300 for plan in plans)
     assert send(f"RATION {today} 1 0") == f"ERR planned {planned}"
 
     server.kill()
