@@ -62,6 +62,9 @@ pub fn Drip.of(ratings: Ratings) -> Drip? {
 
 // The shortest rest that lets a pulse soak in.
 fn Ratings.rest_after(self, open: Seconds) -> Int {
+  claim result >= shortest_rest and 1_000 * @flow * open <= @intake * (open + result)
+  claim result == shortest_rest or 1_000 * @flow * open > @intake * (open + result - 1)
+
   max((1_000 * @flow * open).ceil_div(@intake) - open, shortest_rest)
 }
 
@@ -80,13 +83,32 @@ spec fn Drip.most_seconds(self) -> Int {
   3_600 * @ratings.window / (@pulse + @rest) * @pulse
 }
 
-// The liters of `limit` that whole seconds and a window of full pulses allow.
+// The whole seconds of flow in `limit`, up to a window of full pulses.
+spec fn Drip.draft_seconds(self, limit: Int) -> Int {
+  min(3_600 * max(limit, 0) / @ratings.flow, @most_seconds())
+}
+
+// There's a full pulse, and the ground can take the odd seconds on top of it, with rests that are
+// as long as the window allows.
+spec fn Drip.can_join(self, seconds: Int) -> Bool {
+  pulses = seconds / @pulse
+  pulses >= 1
+    and @ratings.can_absorb(@pulse + seconds % @pulse, (3_600 * @ratings.window - seconds) / pulses)
+}
+
+// The odd seconds are left out only if they're too few for a pulse, and can't be joined to one.
+spec fn Drip.kept_seconds(self, seconds: Int) -> Int {
+  odd = seconds % @pulse
+  if odd >= @ratings.min_open or @can_join(seconds) { seconds } else { seconds - odd }
+}
+
+// The liters of `limit` that whole seconds, the window and the shortest pulse allow.
 pub spec fn Drip.deliverable(self, limit: Int) -> Int {
   opaque
 
   claim 0 <= result <= max(limit, 0)
 
-  (min(3_600 * max(limit, 0) / @ratings.flow, @most_seconds()) * @ratings.flow).ceil_div(3_600)
+  (@kept_seconds(@draft_seconds(limit)) * @ratings.flow).ceil_div(3_600)
 }
 
 // So a valve whose allowance is deliverable is told to deliver all of it.
@@ -96,7 +118,49 @@ pub proof fn is_cut_once(drip: Drip, limit: Int) {
 
 // Delivers as much of `limit` as it can without a pulse that's too short to reach every tree.
 pub fn Drip.plan(self, limit: Size) -> Plan {
+  spec drafted = @draft(limit)
+
+  // What really flows is no more than the plan says, and that's no more than the limit.
+  claim result.open_seconds() * @ratings.flow <= 3_600 * result.liters and result.liters <= limit
+
+  // It has all the liters that can be delivered, and what flows is within a liter of that.
+  claim result.liters == @deliverable(limit)
+  claim result.open_seconds() * @ratings.flow > 3_600 * (result.liters - 1)
+
+  // **No pulse is too short,** or too much for the ground, and they all fit in the window.
+  claim if result.pulses > 0 {
+    result.open >= @ratings.min_open and result.last >= @ratings.min_open and result.rest >= 5 * 60
+  }
+
+  claim @ratings.can_absorb(result.open, result.rest)
+    and @ratings.can_absorb(result.last, result.rest)
+  claim result.open_seconds() + result.pulses * result.rest <= 3_600 * @ratings.window
+
+  // Only the last pulse can pass half an hour, and by less than the shortest one.
+  claim result.last < 30 * 60 + @ratings.min_open
+  claim if result.pulses > 1 { result.open <= 30 * 60 } else { result.open == result.last }
+  claim if limit <= @pulse_liters() { result.pulses <= 1 and result.last <= @pulse }
+
+  // Nothing changes without a shortest pulse, or if the last one is long enough.
+  claim if @ratings.min_open == 1 or drafted.last >= @ratings.min_open { result == drafted }
+
+  // A short one is joined to the one before whenever it can be, and otherwise only it is left out.
+  claim if 0 < drafted.last < @ratings.min_open {
+    result.pulses == drafted.pulses - 1
+      and (result.pulses <= 1 or result.open == drafted.open)
+      and if @can_join(drafted.open_seconds()) {
+        result.liters == drafted.liters and result.last == drafted.open + drafted.last
+      } else {
+        result.open_seconds() == drafted.open_seconds() - drafted.last
+      }
+  }
+
+  // A rest is no longer than the longest pulse needs.
+  claim result.rest <= 5 * 60 or not @ratings.can_absorb(max(@pulse, result.last), result.rest - 1)
+
   draft = @draft(limit)
+  spec seconds = @draft_seconds(limit)
+  prove if draft.last < @pulse { seconds % @pulse == draft.last } else { seconds % @pulse == 0 }
   if draft.last >= @ratings.min_open { return draft }
   if draft.pulses <= 1 { return no_water }
 
@@ -104,6 +168,8 @@ pub fn Drip.plan(self, limit: Size) -> Plan {
   pulses = draft.pulses - 1
   last = @pulse + draft.last
   rest = @ratings.rest_after(last)
+  prove seconds == pulses * @pulse + draft.last and seconds / @pulse == pulses
+  proof joins_if_rests_fit(self, seconds, pulses, last, rest)
   if 1_000 * @ratings.flow * last <= 3_600 * @ratings.max_pulse
       and pulses * @pulse + draft.last + pulses * rest <= 3_600 * @ratings.window {
     return Plan { ..draft, pulses, open: if pulses == 1 { last } else { @pulse }, last, rest }
@@ -111,6 +177,21 @@ pub fn Drip.plan(self, limit: Size) -> Plan {
 
   // Otherwise its water waits for another day.
   Plan { ..draft, liters: (pulses * @pulse * @ratings.flow).ceil_div(3_600), pulses, last: @pulse }
+}
+
+// If any rests let the joined pulse soak in within the window, the shortest do.
+proof fn joins_if_rests_fit(drip: Drip, seconds: Int, pulses: Int, last: Seconds, rest: Int) {
+  require pulses == seconds / drip.pulse, pulses >= 1, last == drip.pulse + seconds % drip.pulse
+  require seconds <= drip.most_seconds(), rest == drip.ratings.rest_after(last)
+
+  claim drip.can_join(seconds)
+    == (drip.ratings.can_absorb(last, rest)
+      and seconds + pulses * rest <= 3_600 * drip.ratings.window)
+
+  spec longest = (3_600 * drip.ratings.window - seconds) / pulses
+  prove seconds + pulses * drip.rest <= 3_600 * drip.ratings.window
+  prove longest >= drip.rest
+  prove (rest <= longest) == (seconds + pulses * rest <= 3_600 * drip.ratings.window)
 }
 
 // Delivers as much of `limit` as whole seconds allow, up to a window of full pulses.
@@ -127,7 +208,7 @@ fn Drip.draft(self, limit: Size) -> Plan {
     or (result.pulses + 1) * (result.open + result.rest) > 3_600 * @ratings.window
 
   // It has all the liters that can be delivered, and what flows is within a liter of that.
-  claim result.liters == @deliverable(limit)
+  claim result.open_seconds() == @draft_seconds(limit)
   claim result.open_seconds() * @ratings.flow > 3_600 * (result.liters - 1)
 
   claim if limit <= @pulse_liters() { result.pulses <= 1 }

@@ -173,6 +173,11 @@ pub fn ask(
     state.page(today).planned() <= (old state).page(today).planned() + block.drip.pulse_liters()
   }
 
+  // **No valve is told to open for less than its block's shortest pulse.**
+  claim if succeeds and result.pulses > 0 {
+    min(result.open, result.last) >= block.drip.ratings.min_open
+  }
+
   // Within those limits it gets all that its own drippers can deliver.
   claim if succeeds and old state.is_fresh() {
     result == block.drip.plan(owed(state, block, today))
@@ -233,10 +238,10 @@ fn allow_share(edit state: State, orchard: Orchard, block: Block, today: Day) {
   spec was = (old state).page(today)
   spec left = (was.ration?.liters else orchard.usual_ration) - was.allowances.values().sum()
   prove unshared.page(today).unplanned() == left
-  prove if old state.is_fresh() {
-    spare = max(left - drier_need(state, orchard.blocks, block, today), 0)
-    allowance == block.drip.deliverable(min(need(state, block, today), spare))
-  }
+  spec spare = max(left - drier_need(state, orchard.blocks, block, today), 0)
+  spec share = min(need(state, block, today), spare)
+  prove if old state.is_fresh() { allowance == block.drip.deliverable(share) }
+  proof drip.is_cut_once(block.drip, share)
 }
 
 fn record_deliveries(edit state: State, block: Block, today: Day, deliveries: [Delivery]) {
