@@ -188,10 +188,7 @@ proof fn joins_if_rests_fit(drip: Drip, seconds: Int, pulses: Int, last: Seconds
     == (drip.ratings.can_absorb(last, rest)
       and seconds + pulses * rest <= 3_600 * drip.ratings.window)
 
-  spec longest = (3_600 * drip.ratings.window - seconds) / pulses
   prove seconds + pulses * drip.rest <= 3_600 * drip.ratings.window
-  prove longest >= drip.rest
-  prove (rest <= longest) == (seconds + pulses * rest <= 3_600 * drip.ratings.window)
 }
 
 // Delivers as much of `limit` as whole seconds allow, up to a window of full pulses.
