@@ -38,7 +38,7 @@ A datagram is a tag, a space and a line, in at most 1,200 bytes. Any request is 
 | `STATUS block` | the office | `BLOCK today stage= water= room= layers= missing= first_missing= begin= fill= filling= valve=stuck` |
 
 - **ASK** lists the valve's total for each recent day. A week is plenty, and a day on which it didn't open should be listed as 0. Water counts under the date of its plan. A valve that restarts partway through should list today too, and rest before it goes on.
-- **PLAN** says to open `pulses` times, for `open` seconds each but `last` the final time, and to stay shut for `rest` seconds after each.
+- **PLAN** says to open `pulses` times, for `open` seconds each but `last` the final time, and to stay shut for `rest` seconds after each. `last` can be more than `open`, if the block has a `min_pulse_seconds`.
 - **WEATHER** gives a day's rain and reference evapotranspiration (ET0), in millimeters, for today or any earlier day. **RATION** replaces the usual ration for today or one later day. For both, revisions start at 1, and a correction needs a higher one.
 - **LEVELS** overrules a block's crop from today or a later day, until that block's next LEVELS by date. `0 0` pauses the block, and `crop` returns it to its crop's levels. The block needn't have started. Revisions work as for RATION, for each block and date.
 - **BLOCK** has this morning's water and room in liters, how full each layer is in percent, and how many days have no weather yet, with the first if there are any. Unless today's levels are both 100, it has those and `filling=yes` or `no`. It ends with `valve=stuck` only while the valve is stuck.
@@ -82,6 +82,15 @@ To stop watering north for a week of picking:
 
 **Low levels stress a crop,** which can cost growth and fruit, and the server doesn't warn of it. In the balance, a layer that's under half full gives the crop less than it wants. Levels are for the whole root zone, so one layer can be that dry while the block is still above its begin level. Water fills the layers from the top, so a low fill level can leave the deepest one dry for weeks. Watch `layers` in STATUS. A pause lasts until another LEVELS ends it, however dry the block gets. The figures above are only an example, and haven't been tried on real trees.
 
+## Short pulses
+A drip line takes a minute or two to come up to pressure, so a block may give `min_pulse_seconds`. No PLAN opens its valve for less, including a trial and the reply to a valve that asks again. A plan is worked out in the block's longest pulses, and then if its last is too short:
+
+- **It's added to the pulse before,** even if that makes more than half an hour. The plan has the same liters and one pulse fewer. On slow soil the rests grow, so that the longer pulse soaks in too.
+- **It's left out if the ground can't take that,** because the two together are over `max_pulse_mm`, or the longer rests wouldn't fit in the watering hours. So pulses are only ever joined for a block whose `max_pulse_mm` allows more than half an hour. Neither of the example's does.
+- **If it's the only pulse, the valve is told 0.** It has still asked.
+
+Liters that are left out aren't held back for the block, or charged to the ration by its first plan. They stay as room in its root zone until it's next watered. The block's longest pulse, which sets a trial and an unfinished day, doesn't change.
+
 ## Stuck valves
 A valve that asks for water and doesn't deliver it would leave its block the driest, and take a short ration from the others every day. So it's given less until it works again.
 
@@ -92,7 +101,7 @@ A valve that asks for water and doesn't deliver it would leave its block the dri
 The server only knows what it planned and what the valve reports, which has its limits:
 - A meter that reads 0 looks the same as a stuck valve.
 - A plan that rain or new levels cut short after the first reply can look like a failed day. So can one that was cut to a trial, because the valve turned out to be stuck after that reply.
-- A trial isn't rounded up. If the longest pulse is under a liter, or is one second and not a whole number of liters, the valve is told 0. It can't show a repair until its failed days are too old, which takes up to 12 days.
+- A trial isn't rounded up. If the longest pulse is under a liter, or is one second and not a whole number of liters, the valve is told 0. So it is if the pulse's whole liters take less than `min_pulse_seconds`. It can't show a repair until its failed days are too old, which takes up to 12 days.
 - A valve that has had no water to try, or hasn't reported, stops being called stuck once fewer than three days count, whether or not it has been repaired. It gets no trial while its block isn't filling.
 
 ## The orchard file
@@ -110,6 +119,7 @@ The server only knows what it planned and what the valve reports, which has its 
 | `flow_liters_per_hour` | What the block's drippers deliver together. |
 | `max_pulse_mm`, `intake_mm_per_hour` | What the wetted ground takes at once, and how fast that soaks in. |
 | `watering_hours` | The longest that a plan may take, which is 12 unless it's given. |
+| `min_pulse_seconds` | The shortest that the valve may open, which is 1 unless it's given. It's a whole number from 1 to 300, and no more than the block's longest pulse. |
 | `layers` | The root zone from the top down: each layer's depth, the percent of its volume that holds water for the crop, and its percent of the roots. |
 
 A plan has only as many of the block's longest pulses as fit in its hours, so **on slow soil a smaller `max_pulse_mm` can deliver more.** With an intake of 1 mm an hour and 5 hours, a `max_pulse_mm` of 3 gives 3 mm a day, and one of 2.5 gives 5.
@@ -123,14 +133,14 @@ The proofs begin with a request that has been parsed, an orchard that has been r
 
 - **Requests.** A WEATHER or RATION is accepted just when its date and revision allow, and for a ration, when it covers what's been planned. It's then on its own day's page as you gave it, and nothing else in the diary has changed. A LEVELS is accepted just when its block is in the orchard and its date and revision allow. It's then saved for that block and date as you gave it, and nothing else has changed. An ASK is answered just when it's for today, names a block that has started and reports no future day. It changes no weather, no levels, no ration that's been set and nothing of another block's. A repeat of a saved WEATHER, RATION or LEVELS changes nothing. Which `ERR` a refusal gets, and that it changes nothing, is only tested.
 - **Ration.** A day's plans never add up to more than its ration, and no reply exceeds what's left of its block's allowance. A block's first plan of the day takes just its own liters from the ration.
-- **Room.** A plan that has any water, added to what its valve has reported for today, never exceeds the room in the calculated root zone after today's reported rain. Within what its levels call for, its allowance and a stuck valve's trial, it has all that whole seconds can deliver, up to as many of the block's longest pulses as fit in the watering hours. Shorter pulses could sometimes deliver more.
+- **Room.** A plan that has any water, added to what its valve has reported for today, never exceeds the room in the calculated root zone after today's reported rain. Within what its levels call for, its allowance and a stuck valve's trial, it has all that whole seconds can deliver, up to as many of the block's longest pulses as fit in the watering hours, apart from a short last pulse that's left out. Shorter pulses could sometimes deliver more.
 - **Levels.** A day's levels are those of the block's latest LEVELS by date, or its stage's if that says `crop` or there's none. A block is taken to be filling just when the diary meets the rule above. One that isn't is told to deliver nothing. A plan that has any water, added to what its valve has reported for today, never takes the calculated root zone above that day's fill level. Two diaries with the same weather, water and LEVELS for a block agree on whether it's filling, in whatever order they were filled in. With both levels at 100, a block needs all of its room. That STATUS shows its levels and whether it's filling is only tested.
-- **Driest first.** At its first ASK of a day, a filling block is allowed the whole liters that bring it to its fill level after what it has reported for today, as far as its drippers, a stuck valve's trial and the rest of the ration go once every drier block that's waiting is provided for. That covers which blocks are waiting, how dry they are and what they need, by the diary at that moment. How a whole day comes out when valves wake in different orders is only tested.
+- **Driest first.** At its first ASK of a day, a filling block is allowed the whole liters that bring it to its fill level after what it has reported for today, as far as its drippers, its shortest pulse, a stuck valve's trial and the rest of the ration go once every drier block that's waiting is provided for. That covers which blocks are waiting, how dry they are and what they need, by the diary at that moment. How a whole day comes out when valves wake in different orders is only tested.
 - **Stuck valves.** A valve is taken to be stuck just when the diary meets the rule above, with the request's own totals in it. That goes by each day's highest total, however often it was sent, and by nothing that a restart forgets. A stuck valve is told to open once at most, its request takes no more than a pulse's whole liters from the ration, and no more than that is held back for it. That STATUS shows it is only tested.
 - **Counted once.** When a valve mentions a past day since its block's start, the balance gains the highest total ever reported for that day, in place of the plan. Its other past days gain what they did before.
 - **Late weather.** The moisture that a plan starts from is always what a replay of the diary gives. Two diaries with the same weather and the same water for a block give it the same soil, in whatever order they were filled in. (A plan that was made before a reading came may have delivered different water.) That STATUS shows the same replay is only tested.
 - **The balance.** Each day the soil gains that day's rain and irrigation, and loses only what didn't fit and what the crop used. The crop uses no more than ET0 × area × the coefficient of its stage on that date. It uses all of that, to within a milliliter a layer, if every layer is at least half full and holds its part. How much less a drier layer gives, and that layers fill from the top, is only tested.
-- **Pulses.** They deliver the plan's liters, or under a liter less, and fit in the watering hours. None is over half an hour or more than the ground takes at once. Each rest is five minutes or more, and lets the pulse soak in. Resting between two plans is up to the valve. Drippers are refused only if the ground can't take a one-second pulse.
+- **Pulses.** They deliver the plan's liters, or under a liter less, and fit in the watering hours. None is under the block's `min_pulse_seconds`, or more than the ground takes at once. A short last pulse is added to the one before whenever the ground and the hours allow, and otherwise only its own seconds are left out. No other plan is changed, and none at all with a `min_pulse_seconds` of 1. Only a pulse that was added to can be over half an hour. Each rest is five minutes or more, and lets the pulse soak in. Resting between two plans is up to the valve. Drippers are refused just when the ground can't take their shortest pulse.
 - **The diary.** No change, including one that's added later, can lose a reading, a ration, a LEVELS, a reported total or an allowance, except that a higher revision replaces a lower one.
 - **Crashes.** `OK` or `PLAN` is sent only after the store has confirmed the change. That this survives crashes and power failures is only tested.
 - **Tags.** A line is acted on only after its tag has been checked, and there's no other way for a request to reach the diary. That the check is right is only tested. The compiler checks that only src/signing.stet exposes the key, and that the code which words a reply can't read the environment. That no key reaches a datagram, the log or the disk is only tested.
