@@ -33,8 +33,8 @@
 - Rain that's reported for today comes off today's room. That reading stands for the whole day until a revision replaces it.
 - Plans use the block's longest pulse. That lasts at most 30 minutes, and a rest at least 5. It's also no more than soaks in within the watering hours. Water that doesn't fit in those hours waits for another day.
 - A last pulse that's under `min_pulse_seconds` is added to the one before, which may then pass 30 minutes. If that needs longer to soak in, all the plan's rests are that long.
-- The short pulse is left out instead if it's the only one, if the two together are over `max_pulse_mm`, or if the longer rests wouldn't fit in the watering hours. Liters that are left out aren't held back for the block, or charged to the ration by its first plan.
-- What's held back for a block goes by its need. So if the rest of the ration is too little for its shortest pulse, that's still kept from wetter blocks until it has asked.
+- The short pulse is left out instead if it's the only one, if the two together are over `max_pulse_mm`, or if the longer rests wouldn't fit in the watering hours. Liters that a first plan leaves out aren't charged to the ration.
+- What's held back for a block goes by its need, less any short pulse that would be left out of that. So if the rest of the ration is too little for its shortest pulse, that's still kept from wetter blocks until it has asked.
 - Every datagram is signed, but one that's overheard can be sent again, to keep the server busy or to aim its replies at another address.
 - Liters are whole numbers, and millimeters have at most three decimals. A day may have up to 2,000 mm of rain and 50 of evaporation. Anything else is malformed.
 - The server trusts its clock. If that was ahead and is put back, a valve is refused for as long as it lists a day that's now in the future, and water that was planned for such a day isn't counted until then.

@@ -89,7 +89,7 @@ A drip line takes a minute or two to come up to pressure, so a block may give `m
 - **It's left out if the ground can't take that,** because the two together are over `max_pulse_mm`, or the longer rests wouldn't fit in the watering hours. So pulses are only ever joined for a block whose `max_pulse_mm` allows more than half an hour. Neither of the example's does.
 - **If it's the only pulse, the valve is told 0.** It has still asked.
 
-Liters that are left out aren't held back for the block, or charged to the ration by its first plan. They stay as room in its root zone until it's next watered. The block's longest pulse, which sets a trial and an unfinished day, doesn't change.
+Liters that a first plan leaves out aren't charged to the ration, and stay as room in the root zone until it's next watered. A block's need is cut the same way before water is held back for it. The block's longest pulse, which sets a trial and an unfinished day, doesn't change.
 
 ## Stuck valves
 A valve that asks for water and doesn't deliver it would leave its block the driest, and take a short ration from the others every day. So it's given less until it works again.
