@@ -129,23 +129,27 @@ Each day, rain and irrigation fill the layers from the top, and what doesn't fit
 There may be 500 blocks of 16 layers. With that many, 27 years of balance and three of deliveries, the server took 70 MB, and a second to recalculate everything. It does that at the first ASK of a day, and at the first after new weather.
 
 ## What's proved
-The proofs begin with a request that has been parsed, an orchard that has been read and today's date. They end with the diary and the plan's numbers. They take Stet's store at its word, and are about requests that finish.
+The proofs begin with a request that has been parsed, an orchard that has been read and today's date. They end with the diary and the plan's numbers. They take Stet's store at its word, and are about requests that finish. Water in the soil means the calculated balance, and water delivered means what the valve has reported.
 
-- **Requests.** A WEATHER or RATION is accepted just when its date and revision allow, and for a ration, when it covers what's been planned. It's then on its own day's page as you gave it, and nothing else in the diary has changed. A LEVELS is accepted just when its block is in the orchard and its date and revision allow. It's then saved for that block and date as you gave it, and nothing else has changed. An ASK is answered just when it's for today, names a block that has started and reports no future day. It changes no weather, no levels, no ration that's been set and nothing of another block's. A repeat of a saved WEATHER, RATION or LEVELS changes nothing. Which `ERR` a refusal gets, and that it changes nothing, is only tested.
-- **Ration.** A day's plans never add up to more than its ration, and no reply exceeds what's left of its block's allowance. A block's first plan of the day takes just its own liters from the ration.
-- **Room.** A plan that has any water, added to what its valve has reported for today, never exceeds the room in the calculated root zone after today's reported rain. Within what its levels call for, its allowance and a stuck valve's trial, it has all that whole seconds can deliver, up to as many of the block's longest pulses as fit in the watering hours, apart from a short last pulse that's left out. Shorter pulses could sometimes deliver more.
-- **Levels.** A day's levels are those of the block's latest LEVELS by date, or its stage's if that says `crop` or there's none. A block is taken to be filling just when the diary meets the rule above. One that isn't is told to deliver nothing. A plan that has any water, added to what its valve has reported for today, never takes the calculated root zone above that day's fill level. Two diaries with the same weather, water and LEVELS for a block agree on whether it's filling, in whatever order they were filled in. With both levels at 100, a block needs all of its room. That STATUS shows its levels and whether it's filling is only tested.
-- **Driest first.** At its first ASK of a day, a filling block is allowed the whole liters that bring it to its fill level after what it has reported for today, as far as its drippers, its shortest pulse, a stuck valve's trial and the rest of the ration go once every drier block that's waiting is provided for. That covers which blocks are waiting, how dry they are and what they need, by the diary at that moment. How a whole day comes out when valves wake in different orders is only tested.
-- **Stuck valves.** A valve is taken to be stuck just when the diary meets the rule above, with the request's own totals in it. That goes by each day's highest total, however often it was sent, and by nothing that a restart forgets. A stuck valve is told to open once at most, its request takes no more than a pulse's whole liters from the ration, and no more than that is held back for it. That STATUS shows it is only tested.
+A block's **allowance** is the liters in its first plan of the day.
+
+- **Requests.** A WEATHER, RATION or LEVELS is accepted just when its date and revision allow. A RATION also has to cover what's been planned, and a LEVELS has to name a block in the orchard. Each is saved as you gave it, and changes nothing else. Repeating it changes nothing. An ASK is answered just when it's for today, names a block that has started and reports no future day. It changes no weather, no levels, no ration that's been set and nothing of another block's. Which `ERR` a refusal gets, and that it changes nothing, is only tested.
+- **Ration.** A day's allowances never add up to more than its ration, and nothing else is charged to it. A valve that asks again is told no more than its allowance, less what it has reported delivering since. So the orchard can still draw more than the ration, if a valve delivers water that wasn't planned, or runs a plan twice.
+- **Room.** A plan never has more water than the root zone has room for, after today's reported rain and deliveries.
+- **A plan's size.** A plan has all the water that its block's levels, its allowance and a stuck valve's trial permit. That's cut only to whole seconds, to as many of the block's longest pulses as fit in its hours, and by a short last pulse that's left out.
+- **Levels.** A day's levels are those of the block's latest LEVELS by date, or its stage's if that says `crop` or there's none. A block is filling just when the rule under "Levels" says so, in whatever order its weather, water and LEVELS arrived. One that isn't filling is told to deliver nothing. No plan takes a block above that day's fill level, counting today's reported rain and deliveries. With both levels at 100, a block needs all of its room.
+- **Driest first.** At a block's first ASK of the day, water is held back for the whole need of each drier block that has yet to ask. The block is allowed what it needs of the rest, as far as its pulses can deliver that. Nothing is held for a valve that has missed the last three days on which others asked. This is proved of one request at a time, and not of a whole day. **With `min_pulse_seconds`, the order of waking can matter:** water that was held for a drier block, and is too little for a pulse, can go unused or go to the wettest block (bug 1 in REVIEWS.md).
+- **Stuck valves.** A valve is stuck just when the rule under "Stuck valves" says so, counting the totals in the request itself. Repeated totals and restarts make no difference. A reply to a stuck valve has one pulse at most, and no more than a pulse's whole liters is held back for it or charged to the ration. An allowance that it got before it was known to be stuck stays charged.
 - **Counted once.** When a valve mentions a past day since its block's start, the balance gains the highest total ever reported for that day, in place of the plan. Its other past days gain what they did before.
-- **Late weather.** The moisture that a plan starts from is always what a replay of the diary gives. Two diaries with the same weather and the same water for a block give it the same soil, in whatever order they were filled in. (A plan that was made before a reading came may have delivered different water.) That STATUS shows the same replay is only tested.
-- **The balance.** Each day the soil gains that day's rain and irrigation, and loses only what didn't fit and what the crop used. The crop uses no more than ET0 × area × the coefficient of its stage on that date. It uses all of that, to within a milliliter a layer, if every layer is at least half full and holds its part. How much less a drier layer gives, and that layers fill from the top, is only tested.
-- **Pulses.** They deliver the plan's liters, or under a liter less, and fit in the watering hours. None is under the block's `min_pulse_seconds`, or more than the ground takes at once. A short last pulse is added to the one before whenever the ground and the hours allow, and otherwise only its own seconds are left out. No other plan is changed, and none at all with a `min_pulse_seconds` of 1. Only a pulse that was added to can be over half an hour. Each rest is five minutes or more, and lets the pulse soak in. Resting between two plans is up to the valve. Drippers are refused just when the ground can't take their shortest pulse.
-- **The diary.** No change, including one that's added later, can lose a reading, a ration, a LEVELS, a reported total or an allowance, except that a higher revision replaces a lower one.
+- **Late weather.** A plan always starts from the balance that the whole diary gives. The same weather and the same water give a block the same balance, in whatever order they arrived. (A plan that was made before a reading came may have delivered different water.)
+- **The balance.** Each day the soil gains that day's rain and irrigation, and loses only what didn't fit and what the crop used. The crop uses no more than ET0 × area × the coefficient of its stage on that date. It uses all of that, to within a milliliter a layer, if every layer is at least half full and holds its roots' share of it. Which layers gain and lose the water, and how much less a drier layer gives, is only tested.
+- **Pulses.** They deliver the plan's liters, or under a liter less, and fit in the watering hours. None is under the block's `min_pulse_seconds`, or more than the ground takes at once. Each rest is five minutes or more, and lets the pulse soak in. Resting between two plans is up to the valve. Drippers are refused at startup just when the ground can't take their shortest pulse.
+- **Short pulses.** When liters are turned into pulses, a short last one is added to the one before whenever the ground and the hours allow, and otherwise only its own seconds are left out. Only a pulse that was added to can be over half an hour. Nothing changes if the last pulse is long enough, as it always is with a `min_pulse_seconds` of 1. But a block's need is cut this way before the ration is applied, so a rationed plan can lose a short pulse that could have been added (bug 2 in REVIEWS.md).
+- **The diary.** No change, including one that's added to the code later, can lose a reading, a ration, a LEVELS, a reported total or an allowance, except that a higher revision replaces a lower one.
 - **Crashes.** `OK` or `PLAN` is sent only after the store has confirmed the change. That this survives crashes and power failures is only tested.
-- **Tags.** A line is acted on only after its tag has been checked, and there's no other way for a request to reach the diary. That the check is right is only tested. The compiler checks that only src/signing.stet exposes the key, and that the code which words a reply can't read the environment. That no key reaches a datagram, the log or the disk is only tested.
+- **Tags.** A line is acted on only after its tag has been checked, and there's no other way for a request to reach the diary. The compiler checks that only src/signing.stet exposes the key, and that the code which words a reply can't read the environment. It's only tested that the tag check is right, that a valve's key works for its own block alone, and that no key reaches a datagram, the log or the disk.
 
-The rest is only tested: the orchard file and its units, the protocol's text, and where midnight falls. Random seasons in random orchards are compared with a plain model, and test/largest.py runs the largest orchard. Nothing has been compared with real soil.
+The rest is only tested: all that STATUS shows, the orchard file and its units, the protocol's text, and where midnight falls. Random seasons in random orchards are compared with a plain model, and test/largest.py runs the largest orchard. Nothing has been compared with real soil.
 
 ## Where things are in src/
 - **main**, **talk**, **signing** and **protocol** get a request in and its reply out.
