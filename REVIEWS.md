@@ -41,3 +41,45 @@ Earlier tickets settled these, so they're only a reminder. A valve that delivers
 - **Requests.** Odd numbers, dates and spacing, the 1,200-byte limit, short and wrong tags, a valve's key on STATUS, 100,000 junk datagrams, a real midnight, and 500 valves asking three times each at once, followed by a kill. A repeat of a saved RATION or LEVELS gets `ERR past` once its day is over, though the LEVELS still holds.
 - **Files.** Wrong, repeated and cut-off fields in the orchard were refused. So were a second server on the same diary, also through a link, and a damaged diary. A last record that was cut off after a kill was dropped, with a line in the log. When I swapped the diary's folder in use, one more request got `OK` and wasn't in the new folder, and 12 seconds later the answer was `ERR down`. Both of those are the store's doing.
 - **Size.** With 500 blocks of 16 layers and 27 years of weather, the day's first ASK took 1.6 s, or 3.9 s with a stage for every day of the year. Each new reading makes the next first ASK pay again, so 20 readings between 20 ASKs took 14 s.
+
+## 9 January 2027, a second review, at 10b5ee0
+There are three more bugs, all small, and each was seen in the committed build. Their numbers follow on from the two above, which are still open. I saw no panic, no lost data, and no plan over the ration or the room.
+
+### Bugs
+**3. A block that starts exactly at its begin level can be filled as if it were under it.** In example/orchard.json, give north a `start` of today, a `start_percent` of 75 and a `wetted_m2` of 1417, and make its second layer 305 mm deep. With today's date, send:
+
+    LEVELS north 2027-01-09 1 75 90
+    STATUS north
+    ASK north 2027-01-09
+
+- **The right answer:** `layers=75,75,75`, `filling=no` and a plan of 0. README.md says that a block is filling if it's *under* its begin level. The ticket on levels says "Compare exactly", and in its first case a block that starts at its begin level gets 0. With that layer at 300 mm, these are the replies that north gets.
+- **What it did:** `layers=75,74,75`, `filling=yes` and `liters=30978 pulses=11 open=1133 last=1061 rest=1266`. A begin level from the crop's stage does the same. It takes sizes that aren't round, and in dry weather it only brings the first filling forward by a day.
+
+**4. Bug 1 also happens with no `min_pulse_seconds`.** In example/orchard.json, add `low` as a copy of `ridge`. Start north, ridge and low today at 40%, 50% and 95%, with a usual ration of 17,002, and send each block's ASK with no totals.
+
+| Order of waking | north | ridge | low |
+|-|-|-|-|
+| north, ridge, low | 17,000 | 2 | 0 |
+| ridge, north, low | 17,000 | **0** | **2** |
+
+- **The right answer:** `low` gets 0 in either order, by rule 5 in NOTES.md.
+- **What it did:** `low` got the 2 liters that `ridge` was just refused. With a driest block of 72,000 liters an hour, I saw 19 liters move. That's under a second of its flow and does no harm, but a cure for bug 1 that only deals with shortest pulses won't restore rule 5. README.md, under "Driest first", names only `min_pulse_seconds` as making the order matter.
+
+**5. With a key that isn't UTF-8, the server says `ready` and then ignores rightly signed requests.** Start it with a WATER_KEY of the bytes FF FE ten times over, or of `apfelgärten-am-südhang` in Latin-1. Sign a STATUS and an ASK from those bytes, as README.md says. (example/send.py stops with an error on such a key, so I used my own sender.)
+
+- **The right answer:** a reply, since "the office's key is WATER_KEY", or else a refusal to start.
+- **What it did:** no reply to either, and nothing about it in the log. It also starts with a key of just four FF bytes, though it refuses three as not "at least 16 bytes". The hex key that README.md suggests is fine.
+
+### For the owner to decide
+The documents name each of these, and I saw each happen.
+1. **Should a dry top layer start a filling, or should layers without roots be left out of the levels?** I gave north README.md's apples and all of its roots in its top layer, and started it full on 15 August. With no rain, it was told 0 for 41 days, and ended at `layers=0,100,100` and `filling=no`. Even with the example's own roots, a year of those levels without rain took north's top layer to 23%, and left ridge's lower one under half full on 115 days.
+2. **Should a block that was told 0 get water once the cause is put right?** With a ration of 0, a block at 30% was told 0. The office raised the ration to 10,000, that block asked again and got 0, and a block at 90% got it all. A reading of 120 mm that's corrected to 1.2 costs a block its day in the same way. Earlier tickets settled that the first ASK fixes the day's most, but there's no plan here that the valve could be acting on.
+3. **Should the server warn when an edit rewrites a block's past?** Raising `area_m2` from 1,000 to 1,500 after 30 days, without moving `start`, took a block from 95% to 31%, and its valve was told 36,000 liters where it had needed 5,000. NOTES.md gives this rule, but README.md doesn't.
+4. **Should the office be able to see a LEVELS that's still to come?** A pause that was dated a year ahead got `OK`, and no request shows it until it begins.
+
+### What I tried
+- **The sharing rule, which the last model didn't check.** In 60 random orchards of four blocks, with up to six days of history, levels and stuck valves, I ran all 24 orders of waking. All 1,440 days matched simply serving the driest first. Those blocks had a liter a second and no shortest pulse, which keeps bugs 1 and 4 out. Earlier days, here and elsewhere, came from scratch builds with a wider `utc_offset_minutes`.
+- **Old diaries.** Diaries of 21 days that were written by ba77ada, 529735e and 2eeac8b opened in this build, after a kill or a clean stop, and gave the same replies.
+- **Failures.** With writes failing, new plans got `ERR down`, repeats and STATUS were still answered, and the server recovered by itself. No plan that had been sent was lost in 20 stops during or just after a burst of ASKs. Other files in the data folder were left alone.
+- **Tags and input.** Replies that were sent back to the server, as they were or rearranged, got nothing. Long keys, keys with spaces, the years 0000 and 9999, the largest revision, and 20 odd orchard files were all handled or refused cleanly.
+- **Size, with a delivery for every block on every day.** With 500 blocks and ten years, the first ASK took 0.9 s and the server up to 360 MB. With 27 years it took 3.1 s and 940 MB, and the diary was 415 MB on disk. Memory grows by about 35 MB a year, so README.md's 70 MB is only for a young diary.
