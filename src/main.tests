@@ -4,7 +4,7 @@ import sha256
 import tasks
 import time
 import server/scenarios { checkpoint, move_clock, power_loss, send_sigterm, set_disk_fault, start }
-import ./samples { Plot }
+import ./samples { Field, Plot }
 
 with scenarios
 
@@ -839,6 +839,70 @@ test "the server doesn't start with any other shortest pulse" {
     () => {
       outcome = scenarios.run_command(command_line)
       expect outcome.exit_code == 2 and outcome.stderr.contains("min_pulse_seconds")
+    },
+  )
+}
+
+const east = Field { name: "east", start_percent: 55, min_pulse: 120 }
+const west = Field { name: "west", start_percent: 60 }
+const south = Field { name: "south", start_percent: 90 }
+
+// The scene begins on 1 June, which has this ration. The driest block is followed by west and
+// south.
+fn with_driest(driest: Field, ration: Int, scene: fn()) {
+  with_file(office_key, samples.fields_json([driest, west, south]), "2027-06-01", () => {
+    expect send("RATION 2027-06-01 1 {ration}") == "OK"
+    scene()
+  })
+}
+
+const no_water = "liters=0 pulses=0 open=0 last=0 rest=0"
+
+fn one_pulse(liters: Int) -> Text {
+  "liters={liters} pulses=1 open={liters} last={liters} rest=300"
+}
+
+// In each order of waking, east and west get these plans, and south gets nothing.
+fn expect_in_any_order(for_east: Str, for_west: Str) {
+  names = each(
+    ["east", "west", "south"],
+    ["east", "south", "west"],
+    ["west", "east", "south"],
+    ["west", "south", "east"],
+    ["south", "east", "west"],
+    ["south", "west", "east"],
+  )
+  for name in names {
+    plan = match name {
+      "east" => for_east
+      "west" => for_west
+      else => no_water
+    }
+
+    expect send("ASK {name} 2027-06-01") == "PLAN 2027-06-01 {plan}"
+  }
+}
+
+test "a need that ends in a short pulse doesn't cut a smaller ration's plan" {
+  with_driest(Field { ..east, max_pulse_mm: "1.85" }, 3_650, () => {
+    expect send("LEVELS east 2027-06-01 1 59 59") == "OK"
+    expect send("WEATHER 2027-06-01 1 0.3 5") == "OK"
+    expect_in_any_order("liters=3650 pulses=2 open=1800 last=1850 rest=300", no_water)
+  })
+}
+
+test "as much of a short pulse is added to the one before as the surface takes" {
+  with_driest(Field { ..east, max_pulse_mm: "1.85" }, 3_700, () => {
+    expect_in_any_order("liters=3650 pulses=2 open=1800 last=1850 rest=300", one_pulse(50))
+  })
+}
+
+test "as much of a short pulse is added to the one before as soaks in within the hours" {
+  with_driest(
+    Field { ..east, intake_mm_per_hour: "1.8", hours: 15, min_pulse: 300 },
+    25_499,
+    () => {
+      expect_in_any_order("liters=25440 pulses=14 open=1800 last=2040 rest=2040", one_pulse(59))
     },
   )
 }

@@ -142,6 +142,43 @@ pub fn min_pulse_json(
     """
 }
 
+// A block of one layer. With the defaults it holds 100,000 liters, and gets a liter a second in
+// pulses of half an hour.
+pub data Field {
+  name: Text,
+  start_percent: Int,
+  flow: Int = 3_600,
+  max_pulse_mm: Text = "3",
+  intake_mm_per_hour: Text = "6",
+  hours: Int = 12,
+  min_pulse: Int? = none,
+}
+
+fn Field.json(self) -> Text {
+  min_pulse: Text = if @min_pulse is some(given) { "\"min_pulse_seconds\": {given}," } else { "" }
+  """
+    \{
+      "name": "{@name}", "crop": "plain", "start": "2027-06-01", "start_percent": {@start_percent},
+      "area_m2": 1000, "wetted_m2": 1000, "flow_liters_per_hour": {@flow},
+      "max_pulse_mm": {@max_pulse_mm}, "intake_mm_per_hour": {@intake_mm_per_hour},
+      "watering_hours": {@hours}, {min_pulse}
+      "layers": [\{ "depth_mm": 1000, "holds_percent": 10, "roots_percent": 100 }]
+    }
+    """
+}
+
+pub fn fields_json(fields: [Field]) -> Text {
+  """
+    \{
+      "utc_offset_minutes": 0,
+      "usual_ration_liters": 40000,
+      "usual_evaporation_mm": [5, 5, 5, 5, 5, 5, 5, 5, 5, 5, 5, 5],
+      "crops": \{ "plain": [\{ "name": "growth", "month": 1, "day": 1, "coefficient": 1 }] },
+      "blocks": [{fields.map(field => field.json()).join(", ")}]
+    }
+    """
+}
+
 pub fn date(text: Str) -> time.Date { time.Date.read(text) else panic("that isn't a date") }
 
 pub fn day(text: Str) -> Day { date(text).day_number() }
