@@ -116,6 +116,13 @@ pub proof fn is_cut_once(drip: Drip, limit: Int) {
   claim drip.deliverable(drip.deliverable(limit)) == drip.deliverable(limit)
 }
 
+// **A higher limit never gives fewer liters,** whether it's the block's need or what's left for it.
+pub proof fn more_is_never_less(drip: Drip, lower: Int, higher: Int) {
+  require lower <= higher
+
+  claim drip.deliverable(lower) <= drip.deliverable(higher)
+}
+
 // Delivers as much of `limit` as it can without a pulse that's too short to reach every tree.
 pub fn Drip.plan(self, limit: Size) -> Plan {
   spec drafted = @draft(limit)

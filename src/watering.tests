@@ -3,7 +3,7 @@
 import ./drip { Hours, MinOpen }
 import ./levels { Levels }
 import ./page { Reading, Weather }
-import ./samples { Plot }
+import ./samples { Field, Plot }
 import ./schedule { Setting }
 import ./units { Evaporation, Millimeters, Percent, Rain }
 import ./balance
@@ -440,6 +440,46 @@ test "after three wasted plans, a clogged valve costs another block at most a pu
         expect wasted_plans < 3 or liters >= least
       }
     }
+  }
+}
+
+type FullPulses = Int where 0 <= it <= 14
+type OddSeconds = Int where 0 <= it <= 300
+
+// Ground that takes a little over half an hour's flow at once, and may be slow to soak it in.
+data Ground { spare_seconds: OddSeconds, is_slow: Bool, hours: Hours, min_pulse: MinOpen }
+
+fn Ground.field(self, name: Str, start_percent: Int) -> Field {
+  Field {
+    name,
+    start_percent,
+    max_pulse_mm: "{Millimeters.units(1_800 + @spare_seconds)}",
+    intake_mm_per_hour: if @is_slow { "1.8" } else { "6" },
+    hours: @hours,
+    min_pulse: @min_pulse,
+  }
+}
+
+// Today's rain leaves the orchard's only block with this need.
+fn first_liters(orchard: Orchard, needed: Int, ration: Liters) -> Liters {
+  block = orchard.blocks[0]
+  weather = Weather { rain: Millimeters.units(100_000 - needed), evaporation: 0 }
+  var state = State.new()
+  state.record_weather(block.start, Reading { revision: 1, weather })
+  state.set_ration(block.start, 1, ration)
+  ask(edit state, orchard, block, block.start, []).liters
+}
+
+test "a block never gets fewer liters because it needs more, or because more is left for it" (
+  ground: Ground,
+  pulses: FullPulses,
+  odd: [OddSeconds; 4],
+) {
+  orchard = orchard_file.parse(samples.fields_json([ground.field("only", 0)]))
+  limits = odd.map(seconds => 1_800 * pulses + seconds).sorted() + [40_000]
+  for fixed in limits {
+    expect limits.map(needed => first_liters(orchard, needed, fixed)).is_sorted()
+    expect limits.map(ration => first_liters(orchard, fixed, ration)).is_sorted()
   }
 }
 
