@@ -1,8 +1,5 @@
 # Notes
 
-## Open questions
-- **What should become of a short last pulse that the ground can't take on top of the one before?** The ticket for `min_pulse_seconds` adds it to that pulse, "even if that makes it more than half an hour", but doesn't waive rule 6. Wherever `max_pulse_mm` sets a block's longest pulse, as it does for both blocks of the example, one more second breaks that rule. So for now the short pulse is left out, and the plan has fewer liters. Shortening the earlier pulses to lengthen the last would usually keep the liters, but not with one pulse fewer.
-
 ## Rules that must always hold
 1. A delivery is counted once, however many requests mention it, and in whatever order they arrive.
 2. The liters planned for a day never exceed that day's ration.
@@ -16,6 +13,7 @@
 10. No plan takes a block above that day's fill level, and a block that isn't filling is told to deliver nothing.
 11. Whether a block is filling depends on its weather, irrigation and levels, never on the order in which they arrived, or on a restart.
 12. No valve is told to open for less than its block's `min_pulse_seconds`.
+13. A block never gets fewer liters because it needs more, or because more is left for it.
 
 ## Other rules
 - A block's first ASK of the day fixes its most for that day. Asking again can get less, after rain, new levels or water already delivered, but never more, even if the ration or its levels are raised or its valve turns out not to be stuck. Liters that it no longer needs aren't passed to another block, since it may have acted on the first reply.
@@ -32,8 +30,7 @@
 - The total that a valve is judged by is all that it reported for the day, including water from before its first plan.
 - Rain that's reported for today comes off today's room. That reading stands for the whole day until a revision replaces it.
 - Plans use the block's longest pulse. That lasts at most 30 minutes, and a rest at least 5. It's also no more than soaks in within the watering hours. Water that doesn't fit in those hours waits for another day.
-- A last pulse that's under `min_pulse_seconds` is added to the one before, which may then pass 30 minutes. If that needs longer to soak in, all the plan's rests are that long.
-- The short pulse is left out instead if it's the only one, if the two together are over `max_pulse_mm`, or if the longer rests wouldn't fit in the watering hours. Liters that a first plan leaves out aren't charged to the ration.
+- If a short last pulse is added to the one before, and that then needs longer to soak in, all the plan's rests are that long.
 - What's held back for a block goes by its need, less any short pulse that would be left out of that. So if the rest of the ration is too little for its shortest pulse, that's still kept from wetter blocks until it has asked.
 - Every datagram is signed, but one that's overheard can be sent again, to keep the server busy or to aim its replies at another address.
 - Liters are whole numbers, and millimeters have at most three decimals. A day may have up to 2,000 mm of rain and 50 of evaporation. Anything else is malformed.

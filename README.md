@@ -83,10 +83,10 @@ To stop watering north for a week of picking:
 **Low levels stress a crop,** which can cost growth and fruit, and the server doesn't warn of it. In the balance, a layer that's under half full gives the crop less than it wants. Levels are for the whole root zone, so one layer can be that dry while the block is still above its begin level. Water fills the layers from the top, so a low fill level can leave the deepest one dry for weeks. Watch `layers` in STATUS. A pause lasts until another LEVELS ends it, however dry the block gets. The figures above are only an example, and haven't been tried on real trees.
 
 ## Short pulses
-A drip line takes a minute or two to come up to pressure, so a block may give `min_pulse_seconds`. No PLAN opens its valve for less, including a trial and the reply to a valve that asks again. A plan is worked out in the block's longest pulses, and then if its last is too short:
+A drip line takes a minute or two to come up to pressure, so a block may give `min_pulse_seconds`. No PLAN opens its valve for less, including a trial and the reply to a valve that asks again. A plan is worked out in the block's longest pulses, from the least of the limits on it, and then if its last is too short:
 
-- **It's added to the pulse before,** even if that makes more than half an hour. The plan has the same liters and one pulse fewer. On slow soil the rests grow, so that the longer pulse soaks in too.
-- **It's left out if the ground can't take that,** because the two together are over `max_pulse_mm`, or the longer rests wouldn't fit in the watering hours. So pulses are only ever joined for a block whose `max_pulse_mm` allows more than half an hour. Neither of the example's does.
+- **It's added to the pulse before,** even if that makes more than half an hour. The plan has one pulse fewer. On slow soil the rests grow, so that the longer pulse soaks in too.
+- **Any seconds that the ground can't take are left out,** because they'd take that pulse over `max_pulse_mm`, or the longer rests wouldn't fit in the watering hours. So pulses are only ever joined for a block whose `max_pulse_mm` allows more than half an hour. Neither of the example's does.
 - **If it's the only pulse, the valve is told 0.** It has still asked.
 
 Liters that a first plan leaves out aren't charged to the ration, and stay as room in the root zone until it's next watered. A block's need is cut the same way before water is held back for it. The block's longest pulse, which sets a trial and an unfinished day, doesn't change.
@@ -136,7 +136,7 @@ A block's **allowance** is the liters in its first plan of the day.
 - **Requests.** A WEATHER, RATION or LEVELS is accepted just when its date and revision allow. A RATION also has to cover what's been planned, and a LEVELS has to name a block in the orchard. Each is saved as you gave it, and changes nothing else. Repeating it changes nothing. An ASK is answered just when it's for today, names a block that has started and reports no future day. It changes no weather, no levels, no ration that's been set and nothing of another block's. Which `ERR` a refusal gets, and that it changes nothing, is only tested.
 - **Ration.** A day's allowances never add up to more than its ration, and nothing else is charged to it. A valve that asks again is told no more than its allowance, less what it has reported delivering since. So the orchard can still draw more than the ration, if a valve delivers water that wasn't planned, or runs a plan twice.
 - **Room.** A plan never has more water than the root zone has room for, after today's reported rain and deliveries.
-- **A plan's size.** A plan has all the water that its block's levels, its allowance and a stuck valve's trial permit. That's cut only to whole seconds, to as many of the block's longest pulses as fit in its hours, and by a short last pulse that's left out.
+- **A plan's size.** A plan has all the water that its block's levels, its allowance and a stuck valve's trial permit. That's cut only to whole seconds, to as many of the block's longest pulses as fit in its hours, and by what's left out of a short last pulse. So a block never gets fewer liters because it needs more, or because more is left for it.
 - **Levels.** A day's levels are those of the block's latest LEVELS by date, or its stage's if that says `crop` or there's none. A block is filling just when the rule under "Levels" says so, in whatever order its weather, water and LEVELS arrived. One that isn't filling is told to deliver nothing. No plan takes a block above that day's fill level, counting today's reported rain and deliveries. With both levels at 100, a block needs all of its room.
 - **Driest first.** At a block's first ASK of the day, water is held back for the whole need of each drier block that has yet to ask. The block is allowed what it needs of the rest, as far as its pulses can deliver that. Nothing is held for a valve that has missed the last three days on which others asked. This is proved of one request at a time, and not of a whole day. **With `min_pulse_seconds`, the order of waking can matter:** water that was held for a drier block, and is too little for a pulse, can go unused or go to the wettest block (bug 1 in REVIEWS.md).
 - **Stuck valves.** A valve is stuck just when the rule under "Stuck valves" says so, counting the totals in the request itself. Repeated totals and restarts make no difference. A reply to a stuck valve has one pulse at most, and no more than a pulse's whole liters is held back for it or charged to the ration. An allowance that it got before it was known to be stuck stays charged.
@@ -144,7 +144,7 @@ A block's **allowance** is the liters in its first plan of the day.
 - **Late weather.** A plan always starts from the balance that the whole diary gives. The same weather and the same water give a block the same balance, in whatever order they arrived. (A plan that was made before a reading came may have delivered different water.)
 - **The balance.** Each day the soil gains that day's rain and irrigation, and loses only what didn't fit and what the crop used. The crop uses no more than ET0 × area × the coefficient of its stage on that date. It uses all of that, to within a milliliter a layer, if every layer is at least half full and holds its roots' share of it. Which layers gain and lose the water, and how much less a drier layer gives, is only tested.
 - **Pulses.** They deliver the plan's liters, or under a liter less, and fit in the watering hours. None is under the block's `min_pulse_seconds`, or more than the ground takes at once. Each rest is five minutes or more, and lets the pulse soak in. Resting between two plans is up to the valve. Drippers are refused at startup just when the ground can't take their shortest pulse.
-- **Short pulses.** When liters are turned into pulses, a short last one is added to the one before whenever the ground and the hours allow, and otherwise only its own seconds are left out. Only a pulse that was added to can be over half an hour. Nothing changes if the last pulse is long enough, as it always is with a `min_pulse_seconds` of 1. But a block's need is cut this way before the ration is applied, so a rationed plan can lose a short pulse that could have been added (bug 2 in REVIEWS.md).
+- **Short pulses.** When liters are turned into pulses, as many seconds of a short last one are added to the one before as the ground and the hours allow, and only the rest of them are left out. Only a pulse that was added to can be over half an hour. Nothing changes if the last pulse is long enough, as it always is with a `min_pulse_seconds` of 1.
 - **The diary.** No change, including one that's added to the code later, can lose a reading, a ration, a LEVELS, a reported total or an allowance, except that a higher revision replaces a lower one.
 - **Crashes.** `OK` or `PLAN` is sent only after the store has confirmed the change. That this survives crashes and power failures is only tested.
 - **Tags.** A line is acted on only after its tag has been checked, and there's no other way for a request to reach the diary. The compiler checks that only src/signing.stet exposes the key, and that the code which words a reply can't read the environment. It's only tested that the tag check is right, that a valve's key works for its own block alone, and that no key reaches a datagram, the log or the disk.

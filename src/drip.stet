@@ -96,10 +96,20 @@ spec fn Drip.can_join(self, seconds: Int) -> Bool {
     and @ratings.can_absorb(@pulse + seconds % @pulse, (3_600 * @ratings.window - seconds) / pulses)
 }
 
-// The odd seconds are left out only if they're too few for a pulse, and can't be joined to one.
-spec fn Drip.kept_seconds(self, seconds: Int) -> Int {
+// The odd seconds, if there are any, are enough for a pulse or can be joined to one.
+spec fn Drip.can_run(self, seconds: Int) -> Bool {
   odd = seconds % @pulse
-  if odd >= @ratings.min_open or @can_join(seconds) { seconds } else { seconds - odd }
+  odd == 0 or odd >= @ratings.min_open or @can_join(seconds)
+}
+
+// The most of these seconds that can be run.
+spec fn Drip.kept_seconds(self, seconds: Int) -> Int {
+  claim if seconds >= 0 { 0 <= result <= seconds and @can_run(result) }
+  claim every more: Int {
+    if result < more <= seconds { not @can_run(more) }
+  }
+
+  if seconds <= 0 or @can_run(seconds) { seconds } else { @kept_seconds(seconds - 1) }
 }
 
 // The liters of `limit` that whole seconds, the window and the shortest pulse allow.
@@ -151,14 +161,13 @@ pub fn Drip.plan(self, limit: Size) -> Plan {
   // Nothing changes without a shortest pulse, or if the last one is long enough.
   claim if @ratings.min_open == 1 or drafted.last >= @ratings.min_open { result == drafted }
 
-  // A short one is joined to the one before whenever it can be, and otherwise only it is left out.
+  // Of a short one, as many seconds as can be are joined to the one before. The rest are left out.
   claim if 0 < drafted.last < @ratings.min_open {
     result.pulses == drafted.pulses - 1
       and (result.pulses <= 1 or result.open == drafted.open)
-      and if @can_join(drafted.open_seconds()) {
-        result.liters == drafted.liters and result.last == drafted.open + drafted.last
-      } else {
-        result.open_seconds() == drafted.open_seconds() - drafted.last
+      and drafted.open_seconds() - drafted.last <= result.open_seconds() <= drafted.open_seconds()
+      and every more: Int {
+        if result.open_seconds() < more <= drafted.open_seconds() { not @can_join(more) }
       }
   }
 
@@ -171,31 +180,62 @@ pub fn Drip.plan(self, limit: Size) -> Plan {
   if draft.last >= @ratings.min_open { return draft }
   if draft.pulses <= 1 { return no_water }
 
-  // The short pulse is added to the one before, if the ground can take that.
+  // The pulse before takes all that it can of the short one, and the rest waits for another day.
   pulses = draft.pulses - 1
-  last = @pulse + draft.last
-  rest = @ratings.rest_after(last)
-  prove seconds == pulses * @pulse + draft.last and seconds / @pulse == pulses
-  proof joins_if_rests_fit(self, seconds, pulses, last, rest)
-  if 1_000 * @ratings.flow * last <= 3_600 * @ratings.max_pulse
-      and pulses * @pulse + draft.last + pulses * rest <= 3_600 * @ratings.window {
-    return Plan { ..draft, pulses, open: if pulses == 1 { last } else { @pulse }, last, rest }
+  joined = @joinable(pulses, draft.last)
+  last = @pulse + joined
+  Plan {
+    liters: ((pulses * @pulse + joined) * @ratings.flow).ceil_div(3_600),
+    pulses,
+    open: if pulses == 1 { last } else { @pulse },
+    last,
+    rest: @ratings.rest_after(last),
+  }
+}
+
+// How many seconds of a short pulse can be added to the last of the full ones before it.
+fn Drip.joinable(self, pulses: Seconds, short: Seconds) -> Seconds {
+  proved require pulses >= 1, short < @ratings.min_open
+  proved require pulses * @pulse + short <= @most_seconds()
+
+  claim result <= short and @has_room_for(pulses, result)
+  claim pulses * @pulse + result == @kept_seconds(pulses * @pulse + short)
+
+  var joined = short
+  while joined > 0 and not @has_room_for(pulses, joined) {
+    invariant joined <= short
+    invariant @kept_seconds(pulses * @pulse + joined) == @kept_seconds(pulses * @pulse + short)
+
+    proof joins_if_rests_fit(self, pulses, joined)
+    joined -= 1
   }
 
-  // Otherwise its water waits for another day.
-  Plan { ..draft, liters: (pulses * @pulse * @ratings.flow).ceil_div(3_600), pulses, last: @pulse }
+  proof joins_if_rests_fit(self, pulses, joined)
+  joined
+}
+
+// The surface can take the last pulse with these seconds on top, and the rests that it then needs
+// fit in the window.
+fn Drip.has_room_for(self, pulses: Seconds, joined: Seconds) -> Bool {
+  proved require joined < @ratings.min_open
+
+  last = @pulse + joined
+  1_000 * @ratings.flow * last <= 3_600 * @ratings.max_pulse
+    and pulses * (@pulse + @ratings.rest_after(last)) + joined <= 3_600 * @ratings.window
 }
 
 // If any rests let the joined pulse soak in within the window, the shortest do.
-proof fn joins_if_rests_fit(drip: Drip, seconds: Int, pulses: Int, last: Seconds, rest: Int) {
-  require pulses == seconds / drip.pulse, pulses >= 1, last == drip.pulse + seconds % drip.pulse
-  require seconds <= drip.most_seconds(), rest == drip.ratings.rest_after(last)
+proof fn joins_if_rests_fit(drip: Drip, pulses: Seconds, joined: Seconds) {
+  spec seconds = pulses * drip.pulse + joined
 
-  claim drip.can_join(seconds)
-    == (drip.ratings.can_absorb(last, rest)
-      and seconds + pulses * rest <= 3_600 * drip.ratings.window)
+  require pulses >= 1, joined < drip.ratings.min_open, seconds <= drip.most_seconds()
 
+  claim drip.can_run(seconds) == drip.has_room_for(pulses, joined)
+  claim if joined == 0 { drip.has_room_for(pulses, joined) }
+
+  prove seconds / drip.pulse == pulses and seconds % drip.pulse == joined
   prove seconds + pulses * drip.rest <= 3_600 * drip.ratings.window
+  prove drip.ratings.rest_after(drip.pulse) == drip.rest
 }
 
 // Delivers as much of `limit` as whole seconds allow, up to a window of full pulses.

@@ -56,12 +56,12 @@ const loam: Ratings = Ratings {
   min_open: 120,
 }
 
-test "a short last pulse is left out if the surface can't take it on top of the one before" {
+test "what the surface can't take of a short last pulse, on top of the one before, is left out" {
   crusted = Ratings { ..loam, max_pulse: 1_850_000 }
-  expect plan(crusted, 3_650)
+  expect plan(crusted, each(3_650, 3_651, 3_719))
     == Plan { liters: 3_650, pulses: 2, open: 1_800, last: 1_850, rest: 300 }
-  expect plan(crusted, 3_651)
-    == Plan { liters: 3_600, pulses: 2, open: 1_800, last: 1_800, rest: 300 }
+  expect plan(crusted, 1_900)
+    == Plan { liters: 1_850, pulses: 1, open: 1_850, last: 1_850, rest: 300 }
   expect plan(Ratings { ..sample, min_open: 120 }, 101)
     == Plan { liters: 100, pulses: 1, open: 600, last: 600, rest: 1_200 }
 }
@@ -72,10 +72,8 @@ test "on slow soil the rests grow with the last pulse, so long as they fit in th
     == Plan { liters: 3_650, pulses: 2, open: 1_800, last: 1_850, rest: 1_850 }
 
   // 22 pulses and their rests leave an hour, and each second that's added takes 23 of that.
-  expect plan(clay, 39_756)
+  expect plan(clay, each(39_756, 39_757, 39_899))
     == Plan { liters: 39_756, pulses: 22, open: 1_800, last: 1_956, rest: 1_956 }
-  expect plan(clay, 39_757)
-    == Plan { liters: 39_600, pulses: 22, open: 1_800, last: 1_800, rest: 1_800 }
 }
 
 test "a full window has no short pulse, and a long plan on quick soil can take one in" {
@@ -98,12 +96,13 @@ fn model_plan(ratings: Ratings, limit: Size) -> Plan {
   var rest = full.rest
   if opens.last() is some(short) and short < min_open {
     _ = opens.pop()
-    if opens.last() is some(before) {
+    for _ in 0..short {
+      before = opens.last() else break
       var longer = rest
-      while 1_000 * flow * (before + short) > intake * (before + short + longer) { longer += 1 }
-      if 1_000 * flow * (before + short) <= 3_600 * max_pulse
-          and opens.sum() + short + opens.size * longer <= 3_600 * window {
-        opens[opens.size - 1] += short
+      while 1_000 * flow * (before + 1) > intake * (before + 1 + longer) { longer += 1 }
+      if 1_000 * flow * (before + 1) <= 3_600 * max_pulse
+          and opens.sum() + 1 + opens.size * longer <= 3_600 * window {
+        opens[opens.size - 1] += 1
         rest = longer
       }
     }

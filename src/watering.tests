@@ -185,11 +185,11 @@ fn Model.deliverable(self, valve: Valve, liters: Int) -> Int {
     clock += cycle
   }
 
-  // A short last pulse is left out, unless there's one before it that the surface can take it with.
-  // Only half-hour pulses ever can, and these plots soak those in as fast as they flow.
+  // A short last pulse is left out, but for what the surface can take with the one before. Only
+  // half-hour pulses ever leave it room, and these plots soak those in as fast as they flow.
   last = open % pulse
-  can_join = open > pulse and (pulse + last) * plot.flow <= 2 * plot.wetted * 3_600
-  if last < (plot.min_pulse else 1) and not can_join { open -= last }
+  spare = if open > pulse { 2 * plot.wetted * 3_600 / plot.flow - pulse } else { 0 }
+  if last < (plot.min_pulse else 1) { open -= max(last - spare, 0) }
   (open * plot.flow).ceil_div(3_600)
 }
 
