@@ -907,6 +907,35 @@ test "as much of a short pulse is added to the one before as soaks in within the
   )
 }
 
+test "a ration that's too little for the driest block's shortest pulse goes to the next" {
+  with_driest(east, 119, () => expect_in_any_order(no_water, one_pulse(119)))
+}
+
+test "a ration that's just enough for that pulse is held for it" {
+  with_driest(east, 120, () => expect_in_any_order(one_pulse(120), no_water))
+}
+
+test "a large ration isn't wasted on a block that can't use it" {
+  with_driest(Field { ..east, flow: 72_000, max_pulse_mm: "6", min_pulse: 300 }, 5_000, () => {
+    expect_in_any_order(no_water, "liters=5000 pulses=3 open=1800 last=1400 rest=300")
+  })
+}
+
+test "less than a second of the driest block's flow goes to the next" {
+  with_driest(Field { ..east, flow: 72_000, min_pulse: none }, 1_019, () => {
+    expect_in_any_order("liters=1000 pulses=1 open=50 last=50 rest=1650", one_pulse(19))
+  })
+}
+
+test "water is held for equally dry blocks in the orchard's order" {
+  (fast, slow) = (Field { ..east, flow: 72_000, min_pulse: none }, Field { ..east, name: "twin" })
+  (twins, rest) = each(([fast, slow], 19), ([slow, fast], 0))
+  with_file(office_key, samples.fields_json(twins + [west]), "2027-06-01", () => {
+    expect send("RATION 2027-06-01 1 1019") == "OK"
+    expect liters("west 2027-06-01") == rest
+  })
+}
+
 test "a weather reading can be repeated or corrected, but an old one doesn't come back" {
   with_server(() => {
     expect send("WEATHER 2027-06-30 1 0 5.2") == "OK"
