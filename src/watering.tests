@@ -483,6 +483,53 @@ test "a block never gets fewer liters because it needs more, or because more is 
   }
 }
 
+type QuarterHours = Int where 0 <= it <= 60
+
+// In liters an hour. Any `Ground` takes 300 seconds of each, which is the most a shortest pulse can
+// be.
+const field_flows = [3_600, 3_600, 700, 5_000, 21_000]
+
+// It starts this much wetter than the block before it.
+data Rival { ground: Ground, pace: Pace, wetter_by: Scale, place_in_file: u8 }
+
+// The measure is what each block would get if it were alone, with what the drier ones left of the
+// ration.
+test "in any order of waking, each block gets what it would if the driest woke first" (
+  rivals: [Rival; 4],
+  quarters: QuarterHours,
+  odd: OddSeconds,
+  wakings: List<[u8; 4]>,
+) {
+  var fields = List<Field>(), percent = 63
+  for rank, rival in rivals {
+    percent += rival.wetter_by
+    fields.push(Field { ..rival.ground.field("{rank}", percent), flow: field_flows[rival.pace] })
+  }
+
+  ranks = [0, 1, 2, 3]
+  in_file = ranks.sorted_by(rank => rivals[rank].place_in_file).map(rank => fields[rank])
+  file = orchard_file.parse(samples.fields_json(in_file))
+  orchard = Orchard { ..file, usual_ration: 900 * quarters + odd }
+  today = orchard.blocks[0].start
+
+  var plans = List<Plan>(), left = orchard.usual_ration
+  for field in fields {
+    block = orchard.named(field.name)
+    var state = State.new()
+    plan =
+      ask(edit state, Orchard { ..orchard, usual_ration: left, blocks: [block] }, block, today, [])
+    plans.push(plan)
+    left -= plan.liters
+  }
+
+  for times in wakings {
+    var state = State.new()
+    for rank in ranks.sorted_by(rank => times[rank]) {
+      expect ask(edit state, orchard, orchard.named("{rank}"), today, []) == plans[rank]
+    }
+  }
+}
+
 data FieldDay {
   rain: WholeMillimeters,
   evaporation: WholeMillimeters,
