@@ -57,6 +57,11 @@ A refused request changes nothing, and gets `ERR` and one of these:
 
 **Tags** are HMAC-SHA-256 in hex. A request's is over its line, and a reply's is over the request's tag, a space and the reply's line. The office's key is WATER_KEY. A valve's key is the lower-case hex text of the office's tag for `valve BLOCK`, so a stolen valve can only speak for its own block. A wrong tag or an unknown command gets no reply. Nothing is encrypted.
 
+## Sharing the ration
+At a block's first ASK of the day, the server goes through the drier blocks that it's still waiting for, driest first, and equals in the orchard file's order. It holds back for each just the liters that its plan would have, out of what's left by then. The block gets its plan from the rest. So water that's too little for one block's pulses goes to the next driest that can use it.
+
+Each block gets the same first plan in any order of waking, unless something new becomes known between the requests, such as a total, a reading or the return of a valve that had been given up on. **Between equally dry blocks the first to ask comes first, so there the order can matter,** both to them and to the wetter blocks that get what they leave.
+
 ## Levels
 Each day a block has a **begin level** and a **fill level**, in whole percents of all that its root zone holds. They come from its crop's stage, unless a LEVELS overrules that. Without any, both are 100, and the block is refilled to the brim every day.
 
@@ -89,7 +94,7 @@ A drip line takes a minute or two to come up to pressure, so a block may give `m
 - **Any seconds that the ground can't take are left out,** because they'd take that pulse over `max_pulse_mm`, or the longer rests wouldn't fit in the watering hours. So pulses are only ever joined for a block whose `max_pulse_mm` allows more than half an hour. Neither of the example's does.
 - **If it's the only pulse, the valve is told 0.** It has still asked.
 
-Liters that a first plan leaves out aren't charged to the ration, and stay as room in the root zone until it's next watered. A block's need is cut the same way before water is held back for it. The block's longest pulse, which sets a trial and an unfinished day, doesn't change.
+Liters that a first plan leaves out aren't charged to the ration, and stay as room in the root zone until it's next watered. Nor are they held back for the block. The block's longest pulse, which sets a trial and an unfinished day, doesn't change.
 
 ## Stuck valves
 A valve that asks for water and doesn't deliver it would leave its block the driest, and take a short ration from the others every day. So it's given less until it works again.
@@ -138,7 +143,7 @@ A block's **allowance** is the liters in its first plan of the day.
 - **Room.** A plan never has more water than the root zone has room for, after today's reported rain and deliveries.
 - **A plan's size.** A plan has all the water that its block's levels, its allowance and a stuck valve's trial permit. That's cut only to whole seconds, to as many of the block's longest pulses as fit in its hours, and by what's left out of a short last pulse. So a block never gets fewer liters because it needs more, or because more is left for it.
 - **Levels.** A day's levels are those of the block's latest LEVELS by date, or its stage's if that says `crop` or there's none. A block is filling just when the rule under "Levels" says so, in whatever order its weather, water and LEVELS arrived. One that isn't filling is told to deliver nothing. No plan takes a block above that day's fill level, counting today's reported rain and deliveries. With both levels at 100, a block needs all of its room.
-- **Driest first.** At a block's first ASK of the day, water is held back for the whole need of each drier block that has yet to ask. The block is allowed what it needs of the rest, as far as its pulses can deliver that. Nothing is held for a valve that has missed the last three days on which others asked. This is proved of one request at a time, and not of a whole day. **With `min_pulse_seconds`, the order of waking can matter:** water that was held for a drier block, and is too little for a pulse, can go unused or go to the wettest block (bug 1 in REVIEWS.md).
+- **Driest first.** At a block's first ASK of the day, water is held back as "Sharing the ration" says, and the block is allowed what it needs of the rest, as far as its pulses can deliver that. The drier blocks that have yet to ask can then have just as much as before. Nothing is held for a valve that has missed the last three days on which others asked. This is proved of one request at a time, and that the order of waking doesn't matter is only tested.
 - **Stuck valves.** A valve is stuck just when the rule under "Stuck valves" says so, counting the totals in the request itself. Repeated totals and restarts make no difference. A reply to a stuck valve has one pulse at most, and no more than a pulse's whole liters is held back for it or charged to the ration. An allowance that it got before it was known to be stuck stays charged.
 - **Counted once.** When a valve mentions a past day since its block's start, the balance gains the highest total ever reported for that day, in place of the plan. Its other past days gain what they did before.
 - **Late weather.** A plan always starts from the balance that the whole diary gives. The same weather and the same water give a block the same balance, in whatever order they arrived. (A plan that was made before a reading came may have delivered different water.)

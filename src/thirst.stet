@@ -27,15 +27,21 @@ pub spec fn dryness(state: State, block: Block, today: Day) -> Int {
   10_000 * (1_000 * room_left(state, block, today)) / state.soil_on(block, today).capacity()
 }
 
-// What the block would get if there were no ration. A stuck valve needs only a trial of one pulse.
-pub spec fn need(state: State, block: Block, today: Day) -> Int {
+// What the block asks of the ration. A stuck valve needs only a trial of one pulse.
+pub spec fn need(state: State, block: Block, today: Day) -> Size {
   // No more than its need is held back for a block, so this protects those that wake before it.
   claim if is_stuck(state, block, today) { result <= block.drip.pulse_liters() }
 
   liters = shortfall_left(state, block, today)
-  block.drip.deliverable(
-    if is_stuck(state, block, today) { min(liters, block.drip.pulse_liters()) } else { liters }
-  )
+  if is_stuck(state, block, today) { min(liters, block.drip.pulse_liters()) } else { liters }
+}
+
+spec fn thirst_of(state: State, block: Block, today: Day) -> Thirst {
+  Thirst {
+    dryness: dryness(state, block, today),
+    liters: need(state, block, today),
+    drip: block.drip,
+  }
 }
 
 // Since its block started and it last asked, there have been three days on which other valves did.
@@ -57,28 +63,27 @@ pub spec fn is_waiting(state: State, block: Block, today: Day) -> Bool {
     and not is_dead(state, block, today)
 }
 
-pub spec fn comes_before(state: State, other: Block, block: Block, today: Day) -> Bool {
-  other.name != block.name
-    and is_waiting(state, other, today)
-    and dryness(state, other, today) > dryness(state, block, today)
+// The thirsts of those of `others` that are waiting, apart from this block.
+spec fn rivals(state: State, others: [Block], block: Block, today: Day) -> [Thirst] {
+  others
+    .filter(other => other.name != block.name and is_waiting(state, other, today))
+    .map(other => thirst_of(state, other, today))
 }
 
-// What's needed by those of `others` that come before this block.
-pub spec fn drier_need(state: State, others: [Block], block: Block, today: Day) -> Int {
-  claim result >= 0
-
-  others.sum(other => if comes_before(state, other, block, today) {
-    need(state, other, today)
-  } else {
-    0
-  })
+// How much of `left` the drier ones would take, if they had their plans before this block.
+pub spec fn held_back(state: State, orchard: Orchard, block: Block, today: Day, left: Int) -> Int {
+  ration.held_back(
+    left,
+    thirst_of(state, block, today),
+    rivals(state, orchard.blocks, block, today),
+  )
 }
 
 // Giving a block its allowance doesn't change what the drier ones need.
 pub proof fn keeps_drier_need(
   before: State,
   after: State,
-  others: [Block],
+  orchard: Orchard,
   block: Block,
   today: Day,
 ) {
@@ -90,7 +95,10 @@ pub proof fn keeps_drier_need(
       or after.page(today).allowances.get(name) == before.page(today).allowances.get(name)
   }
 
-  claim drier_need(after, others, block, today) == drier_need(before, others, block, today)
+  claim every left: Int {
+    held_back(after, orchard, block, today, left) == held_back(before, orchard, block, today, left)
+  }
+
   claim need(after, block, today) == need(before, block, today)
 
   keeps_soil_and_room(before, after, today)
@@ -99,56 +107,58 @@ pub proof fn keeps_drier_need(
     is_dead(after, other, today) == is_dead(before, other, today)
   }
 
-  prove every other in others {
-    comes_before(after, other, block, today) == comes_before(before, other, block, today)
-      and need(after, other, today) == need(before, other, today)
+  prove thirst_of(after, block, today) == thirst_of(before, block, today)
+  keeps_rivals(before, after, orchard.blocks, block, today)
+}
+
+proof fn keeps_rivals(before: State, after: State, others: [Block], block: Block, today: Day) {
+  require every other: Block {
+    thirst_of(after, other, today) == thirst_of(before, other, today)
+      and (other.name == block.name
+        or is_waiting(after, other, today) == is_waiting(before, other, today))
+  }
+
+  claim identical(rivals(after, others, block, today), rivals(before, others, block, today))
+
+  if others.size > 0 {
+    keeps_rivals(before, after, others[..others.size - 1], block, today)
   }
 }
 
 // ## Working it out
 
 pub fn fair_share(edit state: State, orchard: Orchard, block: Block, today: Day) -> Liters {
-  spec spare =
-    (old state).page(today).unplanned() - drier_need(old state, orchard.blocks, block, today)
+  spec left = (old state).page(today).unplanned()
+  spec held = held_back(old state, orchard, block, today, left)
 
   claim if old state.is_fresh() {
-    result == block.drip.deliverable(min(need(old state, block, today), max(spare, 0)))
+    result == block.drip.deliverable(min(need(old state, block, today), left - held))
+      and held_back(old state, orchard, block, today, left - result) == held
   }
 
-  claim result <= (old state).page(today).unplanned()
+  claim result <= left
   claim state.only_remembers_more_than(old state)
 
   page = state.page(today)
   recent = state.days_with_plans(today, missed_days_limit)
   var waiting = List<Thirst>()
-  spec own = dryness(old state, block, today)
   for done, other in orchard.blocks {
     invariant state.only_remembers_more_than(old state)
     invariant if old state.is_fresh() {
-      waiting.filter(it => it.dryness > own).sum(it => it.liters)
-        == drier_need(old state, orchard.blocks[..done], block, today)
+      identical(waiting, rivals(old state, orchard.blocks[..done], block, today))
     }
 
     prove state.are_latest_with_plans(recent, today, 3)
     prove is_waiting(state, other, today) == is_waiting(old state, other, today)
-    prove drier_need(old state, orchard.blocks[..done + 1], block, today)
-      == drier_need(old state, orchard.blocks[..done], block, today)
-        + if comes_before(old state, other, block, today) {
-          need(old state, other, today)
-        } else {
-          0
-        }
-
     proof valve.goes_by_other_days(old state, state, today)
-    prove need(state, other, today) == need(old state, other, today)
-      and dryness(state, other, today) == dryness(old state, other, today)
+    prove thirst_of(state, other, today) == thirst_of(old state, other, today)
     if other.name != block.name and is_expected(state, other, today, recent) {
       waiting.push(thirst(edit state, other, today))
     }
   }
 
   proof valve.goes_by_other_days(old state, state, today)
-  block.drip.plan(ration.share(page.unplanned(), thirst(edit state, block, today), waiting)).liters
+  ration.share(page.unplanned(), thirst(edit state, block, today), waiting)
 }
 
 // Whether a block's valve should still be waited for today. It can't have missed a day from before
@@ -164,18 +174,15 @@ fn is_expected(state: State, block: Block, today: Day, recent: [Day]) -> Bool {
 }
 
 fn thirst(edit state: State, block: Block, today: Day) -> Thirst {
-  claim if old state.is_fresh() {
-    result.dryness == dryness(old state, block, today)
-      and result.liters == need(old state, block, today)
-  }
-
+  claim if old state.is_fresh() { result == thirst_of(old state, block, today) }
   claim state.only_remembers_more_than(old state)
 
   Deficit { room, shortfall } = deficit_today(edit state, block, today)
   proof valve.goes_by_other_days(old state, state, today)
   Thirst {
     dryness: 10_000 * 1_000 * room / block.soil_at_start.capacity(),
-    liters: block.drip.plan(valve.trusted_with(state, block, today, shortfall)).liters,
+    liters: valve.trusted_with(state, block, today, shortfall),
+    drip: block.drip,
   }
 }
 

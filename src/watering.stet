@@ -5,7 +5,7 @@ import ./orchard { Block, Orchard }
 import ./page { Meter, Ration }
 import ./refusal { Refusal }
 import ./state { State }
-import ./thirst { deficit_today, drier_need, fair_share, keeps_drier_need, need, shortfall_left }
+import ./thirst { deficit_today, fair_share, held_back, keeps_drier_need, need, shortfall_left }
 import ./units { Day, Liters, Name }
 import ./valve { is_stuck }
 
@@ -54,7 +54,8 @@ pub spec fn counts_once(
 }
 
 // **Driest first.** At its first request of the day, a block is allowed all that it needs of what
-// the ration has to spare once the drier blocks are provided for. Asking again doesn't change that.
+// the ration has to spare once the drier blocks have had their plans. Asking again doesn't change
+// that.
 pub spec fn is_fair(
   before: State,
   after: State,
@@ -64,7 +65,7 @@ pub spec fn is_fair(
 ) -> Bool {
   was = before.page(today)
   left = (was.ration?.liters else orchard.usual_ration) - was.allowances.values().sum()
-  spare = max(left - drier_need(after, orchard.blocks, block, today), 0)
+  spare = left - held_back(after, orchard, block, today, left)
   share = block.drip.deliverable(min(need(after, block, today), spare))
   after.page(today).allowances.get(block.name) is some(allowance)
     and allowance == if was.allowances.get(block.name) is some(earlier) { earlier } else { share }
@@ -75,10 +76,12 @@ pub spec fn spent(state: State, block: Block, today: Day) -> Int {
   state.metered(today, block.name) - (state.page(today).head_starts.get(block.name) else 0)
 }
 
+// The drier blocks would get no more if this block's allowance were given back.
 spec fn has_enough_for_drier(state: State, orchard: Orchard, block: Block, today: Day) -> Bool {
   page = state.page(today)
-  page.allowances.values().sum() + drier_need(state, orchard.blocks, block, today)
-    <= (page.ration?.liters else 0)
+  left = (page.ration?.liters else 0) - page.allowances.values().sum()
+  held_back(state, orchard, block, today, left)
+    == held_back(state, orchard, block, today, left + page.allowance(block.name))
 }
 
 // A valve's request changes no reading, no levels, no ration that's been set and nothing of another
@@ -192,7 +195,7 @@ pub fn ask(
   // plan. By then it may have turned out to be stuck.
   spec allowed = state
   shortfall = deficit_today(edit state, block, today).shortfall
-  proof keeps_drier_need(allowed, state, orchard.blocks, block, today)
+  proof keeps_drier_need(allowed, state, orchard, block, today)
   proof valve.goes_by_other_days(allowed, state, today)
   proof filling.shortfall_is_exact(state, block, today)
   page = state.page(today)
@@ -230,7 +233,7 @@ fn allow_share(edit state: State, orchard: Orchard, block: Block, today: Day) {
   spec unshared = state
   allowance = fair_share(edit state, orchard, block, today)
   state.allow(today, block.name, allowance)
-  proof keeps_drier_need(unshared, state, orchard.blocks, block, today)
+  proof keeps_drier_need(unshared, state, orchard, block, today)
   prove state.page(today).allowances.values().sum()
     == unshared.page(today).allowances.values().sum() + allowance
 
@@ -238,7 +241,7 @@ fn allow_share(edit state: State, orchard: Orchard, block: Block, today: Day) {
   spec was = (old state).page(today)
   spec left = (was.ration?.liters else orchard.usual_ration) - was.allowances.values().sum()
   prove unshared.page(today).unplanned() == left
-  spec spare = max(left - drier_need(state, orchard.blocks, block, today), 0)
+  spec spare = left - held_back(state, orchard, block, today, left)
   spec share = min(need(state, block, today), spare)
   prove if old state.is_fresh() { allowance == block.drip.deliverable(share) }
   proof drip.is_cut_once(block.drip, share)

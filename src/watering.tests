@@ -217,8 +217,8 @@ fn Model.share(self, asker: Valve) -> Int {
   valves: List<Valve> = [0, 1, 2]
   var left = (@rations.get(@today) else 10_000) - @planned()
   for valve in valves.sorted_by(valve => (-@dryness(valve), valve != asker)) {
-    portion = min(@deliverable(valve, @trusted_with(valve, @need(valve))), left)
-    if valve == asker { return @deliverable(valve, portion) }
+    portion = @deliverable(valve, min(@trusted_with(valve, @need(valve)), left))
+    if valve == asker { return portion }
     if @has_started(valve) and @promised(valve, @today) is none and not @is_dead(valve) {
       left -= portion
     }
