@@ -37,12 +37,15 @@ pub spec fn held_back(left: Int, own: Thirst, waiting: [Thirst]) -> Int {
   taken_by(queue_before(own, waiting), left)
 }
 
+// A block gets its plan from all that the drier ones wouldn't use.
+spec fn due(left: Int, own: Thirst, waiting: [Thirst]) -> Int {
+  own.portion(left - held_back(left, own, waiting))
+}
+
 // Returns how much of the `left` liters a block gets, given the blocks that are still `waiting`.
 pub fn share(left: Liters, own: Thirst, waiting: [Thirst]) -> Liters {
+  claim result == due(left, own, waiting)
   claim result <= left and result <= own.liters
-
-  // It gets its plan from all that the drier ones wouldn't use.
-  claim result == own.portion(left - held_back(left, own, waiting))
 
   // **The driest come first.** They can have just as much afterward as they could before.
   claim held_back(left - result, own, waiting) == held_back(left, own, waiting)
@@ -80,4 +83,86 @@ proof fn keeps_portion(own: Thirst, left: Int, taken: Int) {
   drip.is_cut_once(own.drip, min(own.liters, left))
   drip.more_is_never_less(own.drip, own.portion(left), min(own.liters, left - taken))
   drip.more_is_never_less(own.drip, min(own.liters, left - taken), min(own.liters, left))
+}
+
+// **The order of waking** doesn't matter. Of blocks that all differ in dryness, each is due the
+// same before and after any other has taken what it's due.
+pub proof fn waking_order_is_ignored(left: Liters, own: Thirst, other: Thirst, waiting: [Thirst]) {
+  require waiting.size <= Size.max_items(), waiting.all_distinct(it => it.dryness)
+  require waiting.has(own), waiting.has(other), own != other
+
+  spec later = waiting.filter(it => it != other)
+  spec taken = due(left, other, waiting)
+
+  claim due(left - taken, own, later) == due(left, own, waiting)
+
+  spec ahead = queue_before(own, waiting)
+  spec ahead_later = queue_before(own, later)
+  spec ahead_of_other = queue_before(other, waiting)
+  queue_is_strict(own, waiting)
+  queue_is_strict(own, later)
+  queue_is_strict(other, waiting)
+  if other.dryness > own.dryness {
+    spec at = ahead.find(other) else 0
+    prove at < ahead.size and ahead[at] == other
+    same_members_sorted(ahead[..at], ahead_of_other, (a, b) => a.dryness > b.dryness)
+    prove every it in ahead_later { it != other and ahead.has(it) }
+    keeps_the_others(ahead, at)
+    same_members_sorted(ahead.without(at), ahead_later, (a, b) => a.dryness > b.dryness)
+    leaves_with_its_portion(ahead, at, left)
+  } else {
+    spec at = ahead_of_other.find(own) else 0
+    prove at < ahead_of_other.size and ahead_of_other[at] == own
+    same_members_sorted(ahead_of_other[..at], ahead, (a, b) => a.dryness > b.dryness)
+    same_members_sorted(ahead, ahead_later, (a, b) => a.dryness > b.dryness)
+    front_takes_no_more(ahead_of_other, at + 1, left)
+    spare_is_unused(ahead, left, taken)
+    keeps_portion(own, left - taken_by(ahead, left), taken)
+  }
+}
+
+proof fn queue_is_strict(own: Thirst, waiting: [Thirst]) {
+  require waiting.size <= Size.max_items(), waiting.all_distinct(it => it.dryness)
+
+  spec queue = queue_before(own, waiting)
+
+  claim queue.strictly_sorted((a, b) => a.dryness > b.dryness)
+  claim every it: Thirst {
+    queue.has(it) == (waiting.has(it) and it.dryness > own.dryness)
+  }
+
+  permutation_distinct(queue, waiting.filter(it => it.dryness > own.dryness), it => it.dryness)
+}
+
+proof fn keeps_the_others(queue: [Thirst], at: Int) {
+  require 0 <= at < queue.size
+
+  claim every it in queue { it == queue[at] or queue.without(at).has(it) }
+
+  prove every i in 0..queue.size {
+    i == at or queue.without(at)[if i < at { i } else { i - 1 }] == queue[i]
+  }
+}
+
+proof fn front_takes_no_more(queue: [Thirst], size: Int, left: Int) {
+  require 0 <= size <= queue.size
+
+  claim taken_by(queue[..size], left) <= taken_by(queue, left)
+
+  if size < queue.size { front_takes_no_more(queue[..queue.size - 1], size, left) }
+}
+
+// If one of a queue takes its portion out of turn, the others take the same as they would have.
+proof fn leaves_with_its_portion(queue: [Thirst], at: Int, left: Int) {
+  require 0 <= at < queue.size, left >= 0
+
+  spec taken = queue[at].portion(left - taken_by(queue[..at], left))
+
+  claim taken_by(queue.without(at), left - taken) + taken == taken_by(queue, left)
+
+  if at == queue.size - 1 {
+    spare_is_unused(queue[..at], left, taken)
+  } else {
+    leaves_with_its_portion(queue[..queue.size - 1], at, left)
+  }
 }
