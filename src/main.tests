@@ -936,6 +936,53 @@ test "water is held for equally dry blocks in the orchard's order" {
   })
 }
 
+// The scene begins on 2 June. East was told to deliver 3,000 liters on the 1st.
+fn after_small_plan(scene: fn()) {
+  with_driest(east, 3_000, () => {
+    expect liters("east 2027-06-01") == 3_000
+    move_clock(24h)
+    scene()
+  })
+}
+
+test "a total that's more than the drippers deliver in 24 hours is ignored" {
+  after_small_plan(() => {
+    expect send("ASK east 2027-06-02 2027-06-01={each(86_401, 300_000)}")
+      == "PLAN 2027-06-02 liters=36000 pulses=20 open=1800 last=1800 rest=300"
+    expect send("STATUS east").contains(" water=53000 ")
+    _ = liters("east 2027-06-02 2027-06-01=2000")
+    expect send("STATUS east").contains(" water=52000 ")
+    _ = liters("east 2027-06-02 2027-06-01=86400")
+    expect send("STATUS east").contains(" water=95000 ")
+  })
+}
+
+test "the rest of an ASK counts, even another total for the same day" {
+  after_small_plan(() => {
+    totals = "2027-06-02=86401 2027-06-01=300000 2027-06-01=2000"
+    expect liters("east 2027-06-02 {totals}") == 36_000
+    expect send("STATUS east").contains(" water=52000 ")
+  })
+}
+
+test "an impossible total doesn't get a bad request past its refusal" {
+  after_small_plan(() => {
+    expect send("ASK east 2027-06-02 2027-06-03=86401") == "ERR future"
+    expect send("ASK east 2027-06-02 2027-06-01=1000000001") == "ERR malformed"
+  })
+}
+
+test "a total that's been saved still counts, though it's now impossible" {
+  after_small_plan(() => {
+    _ = liters("east 2027-06-02 2027-06-01=30000")
+    send_sigterm()
+    scenarios.write_file("orchard.json", samples.fields_json([Field { ..east, flow: 1_000 }]))
+    start([])
+    _ = liters("east 2027-06-02 2027-06-01=30000")
+    expect send("STATUS east").contains(" water=80000 ")
+  })
+}
+
 test "a weather reading can be repeated or corrected, but an old one doesn't come back" {
   with_server(() => {
     expect send("WEATHER 2027-06-30 1 0 5.2") == "OK"
