@@ -137,6 +137,12 @@ pub fn ask(
     keeps_to_itself(old state, state, orchard, block.name, today)
   }
 
+  // **No total is ever raised to more than the drippers deliver in 24 hours.**
+  claim every day: Day {
+    state.metered(day, block.name)
+      <= max((old state).metered(day, block.name), 24 * block.drip.ratings.flow)
+  }
+
   claim if succeeds { state.keeps_all_of(old state) }
   claim if succeeds and old state.is_fresh() { is_fair(old state, state, orchard, block, today) }
   claim if old state.is_fresh() { state.is_fresh() }

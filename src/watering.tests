@@ -530,6 +530,34 @@ test "in any order of waking, each block gets what it would if the driest woke f
   }
 }
 
+// A total that a valve lists. It's either this far over what its drippers deliver in 24 hours, or
+// this far short of it, down to 0.
+data Listed { ago: DaysAgo, is_impossible: Bool, margin: u16 }
+
+test "an impossible total changes nothing that's saved or answered" (
+  shapes: [Shape; 3],
+  days: List<List<(Valve, List<Listed>)>>,
+) {
+  plots = plots_of(shapes).map(plot => Plot { ..plot, first_day: 0 })
+  orchard = samples.orchard_of(plots)
+  var told = State.new(), untold = State.new()
+  for index, requests in days {
+    today = orchard.blocks[0].start + index
+    for (valve, totals) in requests {
+      (block, most) = (orchard.blocks[valve], 24 * plots[valve].flow)
+      all = totals.map(it => Delivery {
+        day: today - it.ago,
+        liters: if it.is_impossible { most + 1 + it.margin } else { max(most - it.margin, 0) },
+      })
+
+      possible = all.filter(it => it.liters <= most)
+      plan = ask(edit told, orchard, block, today, all)
+      expect plan == ask(edit untold, orchard, block, today, possible)
+      for ago in 0..=4 { expect told.page(today - ago) == untold.page(today - ago) }
+    }
+  }
+}
+
 data FieldDay {
   rain: WholeMillimeters,
   evaporation: WholeMillimeters,
