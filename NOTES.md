@@ -15,6 +15,7 @@
 12. No valve is told to open for less than its block's `min_pulse_seconds`.
 13. A block never gets fewer liters because it needs more, or because more is left for it.
 14. If no two blocks are equally dry and nothing new becomes known between their requests, each gets the same first plan in any order of waking. It's news when a valve that's no longer waited for asks again.
+15. An impossible total changes nothing that's saved or answered, except that one for a future day or over a billion liters is refused like any other.
 
 ## Other rules
 - A block's first ASK of the day fixes its most for that day. Asking again can get less, after rain, new levels or water already delivered, but never more, even if the ration or its levels are raised or its valve turns out not to be stuck. Liters that it no longer needs aren't passed to another block, since it may have acted on the first reply.
@@ -22,7 +23,8 @@
 - A trial is a pulse's whole liters, and isn't rounded up, even if that makes it no water or too short to run.
 - Until a valve reports a day's total, that day's plan counts as delivered, also when blocks are ranked, and even if a later reply was less. The report then corrects the balance.
 - A day without weather has no rain, and the month's usual evaporation. So the room in the root zone is the room by what's known when the valve asks.
-- If reports of one day differ, the highest counts, so a total can't be corrected downward. Deliveries from before a block's start are ignored.
+- Deliveries from before a block's start are ignored.
+- A total is judged possible or not by the block's flow when it arrives. Another total for the same day in the same ASK still counts.
 - The ration limits plans. If a valve delivers more than its plan, or reports water for today in its first ASK, that wets its soil but takes nothing from other blocks. So the orchard can draw more than the ration.
 - Dryness is the fraction of the root zone that's empty, from its room in whole liters after today's reported rain and deliveries, rounded down to a ten-thousandth, whatever the block's levels.
 - No water is held back for a valve that has missed the last three days on which any valve asked. Until then, what's held for it goes unused. Days before its block's start don't count as missed, and nor do those on which it was told 0.

@@ -38,6 +38,7 @@ A datagram is a tag, a space and a line, in at most 1,200 bytes. Any request is 
 | `STATUS block` | the office | `BLOCK today stage= water= room= layers= missing= first_missing= begin= fill= filling= valve=stuck` |
 
 - **ASK** lists the valve's total for each recent day. A week is plenty, and a day on which it didn't open should be listed as 0. Water counts under the date of its plan. A valve that restarts partway through should list today too, and rest before it goes on.
+- **A total that's more than the block's drippers deliver in 24 hours is ignored,** as if it weren't listed, and the rest of the ASK is answered. Any that's already in the diary still counts. Otherwise the highest total for a day counts, so **a wrong total within that limit can't be lowered.**
 - **PLAN** says to open `pulses` times, for `open` seconds each but `last` the final time, and to stay shut for `rest` seconds after each. `last` can be more than `open`, if the block has a `min_pulse_seconds`.
 - **WEATHER** gives a day's rain and reference evapotranspiration (ET0), in millimeters, for today or any earlier day. **RATION** replaces the usual ration for today or one later day. For both, revisions start at 1, and a correction needs a higher one.
 - **LEVELS** overrules a block's crop from today or a later day, until that block's next LEVELS by date. `0 0` pauses the block, and `crop` returns it to its crop's levels. The block needn't have started. Revisions work as for RATION, for each block and date.
@@ -145,7 +146,7 @@ A block's **allowance** is the liters in its first plan of the day.
 - **Levels.** A day's levels are those of the block's latest LEVELS by date, or its stage's if that says `crop` or there's none. A block is filling just when the rule under "Levels" says so, in whatever order its weather, water and LEVELS arrived. One that isn't filling is told to deliver nothing. No plan takes a block above that day's fill level, counting today's reported rain and deliveries. With both levels at 100, a block needs all of its room.
 - **Driest first.** At a block's first ASK of the day, water is held back as "Sharing the ration" says, and the block is allowed what it needs of the rest, as far as its pulses can deliver that. The drier blocks that have yet to ask can then have just as much as before. Nothing is held for a valve that has missed the last three days on which others asked. If the waiting blocks all differ in dryness, the rule gives each the same share before and after another has taken its own. That a whole day's requests then give the same plans in any order is only tested.
 - **Stuck valves.** A valve is stuck just when the rule under "Stuck valves" says so, counting the totals in the request itself. Repeated totals and restarts make no difference. A reply to a stuck valve has one pulse at most, and no more than a pulse's whole liters is held back for it or charged to the ration. An allowance that it got before it was known to be stuck stays charged.
-- **Counted once.** When a valve mentions a past day since its block's start, the balance gains the highest total ever reported for that day, in place of the plan. Its other past days gain what they did before.
+- **Counted once.** When a valve mentions a past day since its block's start, the balance gains the highest total ever reported for that day, in place of the plan. Its other past days gain what they did before. A total that's over 24 hours of its flow is never saved, and doesn't count as a mention.
 - **Late weather.** A plan always starts from the balance that the whole diary gives. The same weather and the same water give a block the same balance, in whatever order they arrived. (A plan that was made before a reading came may have delivered different water.)
 - **The balance.** Each day the soil gains that day's rain and irrigation, and loses only what didn't fit and what the crop used. The crop uses no more than ET0 × area × the coefficient of its stage on that date. It uses all of that, to within a milliliter a layer, if every layer is at least half full and holds its roots' share of it. Which layers gain and lose the water, and how much less a drier layer gives, is only tested.
 - **Pulses.** They deliver the plan's liters, or under a liter less, and fit in the watering hours. None is under the block's `min_pulse_seconds`, or more than the ground takes at once. Each rest is five minutes or more, and lets the pulse soak in. Resting between two plans is up to the valve. Drippers are refused at startup just when the ground can't take their shortest pulse.

@@ -12,17 +12,25 @@ import ./valve { is_stuck }
 // All that a valve has delivered on one day.
 pub data Delivery { day: Day, liters: Liters }
 
-// The highest total that the deliveries give for a day, if they mention it.
-spec fn highest(deliveries: [Delivery], day: Day) -> Liters? {
+// No valve delivers more in a day than its drippers do in 24 hours.
+spec fn is_possible(block: Block, liters: Liters) -> Bool { liters <= 24 * block.drip.ratings.flow }
+
+// The highest possible total that the deliveries give for a day. Any other doesn't mention it.
+spec fn highest(deliveries: [Delivery], block: Block, day: Day) -> Liters? {
   claim every delivery in deliveries {
-    if delivery.day == day { result is some(most) and most >= delivery.liters }
+    if delivery.day == day and is_possible(block, delivery.liters) {
+      result is some(most) and most >= delivery.liters
+    }
   }
 
-  claim if result is some(liters) { deliveries.has(Delivery { day, liters }) }
+  claim if result is some(liters) {
+    deliveries.has(Delivery { day, liters }) and is_possible(block, liters)
+  }
 
   last = try deliveries.last()
-  earlier = highest(deliveries[..deliveries.size - 1], day)
-  if last.day == day { max(earlier else 0, last.liters) } else { earlier }
+  earlier = highest(deliveries[..deliveries.size - 1], block, day)
+  is_mention = last.day == day and is_possible(block, last.liters)
+  if is_mention { max(earlier else 0, last.liters) } else { earlier }
 }
 
 // **A delivery is counted once.** For a past day that's mentioned, the block's balance gains the
@@ -37,8 +45,8 @@ pub spec fn counts_once(
 ) -> Bool {
   every day: Day {
     if block.start <= day {
-      total = max(before.metered(day, block.name), highest(deliveries, day) else 0)
-      gained = if highest(deliveries, day) is none {
+      total = max(before.metered(day, block.name), highest(deliveries, block, day) else 0)
+      gained = if highest(deliveries, block, day) is none {
         before.watered(day, block.name)
       } else {
         total
@@ -48,7 +56,7 @@ pub spec fn counts_once(
         and if day < today { after.watered(day, block.name) == gained }
         and after.is_final(day, block.name)
           == (before.is_final(day, block.name)
-            or (day < today and highest(deliveries, day) is not none))
+            or (day < today and highest(deliveries, block, day) is not none))
     }
   }
 }
@@ -260,30 +268,37 @@ fn record_deliveries(edit state: State, block: Block, today: Day, deliveries: [D
   claim state.is_final(today, block.name) == (old state).is_final(today, block.name)
   claim if old state.is_fresh() { state.is_fresh() }
 
-  // Each day's total is at least what any request said, and is something that one of them said.
+  // Each day's total is at least any possible one that was given, and is one of those.
   claim if succeeds {
     every delivery in deliveries {
-      delivery.day < block.start or state.metered(delivery.day, block.name) >= delivery.liters
+      delivery.day < block.start
+        or not is_possible(block, delivery.liters)
+        or state.metered(delivery.day, block.name) >= delivery.liters
     }
   }
 
   claim every day: Day {
     state.metered(day, block.name) == (old state).metered(day, block.name)
       or any delivery in deliveries {
-        delivery.day == day and delivery.liters == state.metered(day, block.name)
+        delivery.day == day
+          and delivery.liters == state.metered(day, block.name)
+          and is_possible(block, delivery.liters)
       }
   }
 
   for done, delivery in deliveries {
     invariant state.differs_only_in_meters(old state, block.name)
     invariant every day: Day {
-      told = if block.start <= day { highest(deliveries[..done], day) } else { none }
+      told = if block.start <= day { highest(deliveries[..done], block, day) } else { none }
       state.metered(day, block.name) == max((old state).metered(day, block.name), told else 0)
         and state.is_final(day, block.name)
           == ((old state).is_final(day, block.name) or (told is not none and day < today))
     }
 
     if delivery.day > today { fail Refusal.future }
+
+    // A faulty meter's reading could never be lowered once it was saved.
+    if delivery.liters > 24 * block.drip.ratings.flow { continue }
 
     // The block's starting moisture already takes in whatever came before it.
     if delivery.day >= block.start {

@@ -261,7 +261,10 @@ fn compare_report(
   liters: Liters,
 ) {
   today = samples.day("2027-06-28") + model.today
-  model.reports.push(Report { valve, day: model.today - ago, liters, made_on: model.today })
+  if liters <= 24 * model.plots[valve].flow {
+    model.reports.push(Report { valve, day: model.today - ago, liters, made_on: model.today })
+  }
+
   deliveries = [Delivery { day: today - ago, liters }]
   plan = ask(edit state, orchard, orchard.blocks[valve], today, deliveries)
   expect plan.liters == model.ask(valve)

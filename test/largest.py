@@ -14,6 +14,7 @@ KEY = "a key for the tests"
 ADDRESS = ("127.0.0.1", int(os.environ["PORT"]))
 BLOCKS = 500
 RATION = 1_000_000_000
+FLOW = 10_000_000
 
 # It's about noon in the orchard, so the date doesn't change during the test.
 now = datetime.datetime.now(datetime.timezone.utc)
@@ -52,7 +53,7 @@ def block(number):
         "start_percent": 100,
         "area_m2": 1_000_000,
         "wetted_m2": 1_000_000,
-        "flow_liters_per_hour": 10_000_000,
+        "flow_liters_per_hour": FLOW,
         "max_pulse_mm": 1000,
         "intake_mm_per_hour": 1000,
         "watering_hours": 23,
@@ -69,8 +70,8 @@ def start():
 
 
 def ask(number):
-    """Sends as many deliveries as fit in a datagram."""
-    deliveries = " ".join(f"{days_ago(day)}={RATION}" for day in range(1, 50))
+    """Sends as many deliveries as fit in a datagram, each the largest that's counted."""
+    deliveries = " ".join(f"{days_ago(day)}={24 * FLOW}" for day in range(1, 52))
     return send(f"ASK {number:032} {today} {deliveries}")
 
 
