@@ -983,6 +983,22 @@ test "a total that's been saved still counts, though it's now impossible" {
   })
 }
 
+test "a block that starts just at its begin level isn't filling, though its sizes aren't round" {
+  (begin, filling, expected) = each((55, "no", 0), (56, "yes", 15_996))
+  file = samples.fields_json([
+    Field { ..east, wetted: 999, depth_mm: 305, holds_percent: 15 },
+    west,
+    south,
+  ])
+  with_file(office_key, file, "2027-06-01", () => {
+    expect send("LEVELS east 2027-06-01 1 {begin} 90") == "OK"
+    expect send("STATUS east").ends_with(
+      " water=25137 room=20566 layers=55 missing=0 begin={begin} fill=90 filling={filling}"
+    )
+    expect liters("east 2027-06-01") == expected
+  })
+}
+
 test "a weather reading can be repeated or corrected, but an old one doesn't come back" {
   with_server(() => {
     expect send("WEATHER 2027-06-30 1 0 5.2") == "OK"

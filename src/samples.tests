@@ -152,6 +152,9 @@ pub data Field {
   intake_mm_per_hour: Text = "6",
   hours: Int = 12,
   min_pulse: Int? = none,
+  wetted: Int = 1_000,
+  depth_mm: Int = 1_000,
+  holds_percent: Int = 10,
 }
 
 fn Field.json(self) -> Text {
@@ -159,10 +162,12 @@ fn Field.json(self) -> Text {
   """
     \{
       "name": "{@name}", "crop": "plain", "start": "2027-06-01", "start_percent": {@start_percent},
-      "area_m2": 1000, "wetted_m2": 1000, "flow_liters_per_hour": {@flow},
+      "area_m2": 1000, "wetted_m2": {@wetted}, "flow_liters_per_hour": {@flow},
       "max_pulse_mm": {@max_pulse_mm}, "intake_mm_per_hour": {@intake_mm_per_hour},
       "watering_hours": {@hours}, {min_pulse}
-      "layers": [\{ "depth_mm": 1000, "holds_percent": 10, "roots_percent": 100 }]
+      "layers": [
+        \{ "depth_mm": {@depth_mm}, "holds_percent": {@holds_percent}, "roots_percent": 100 }
+      ]
     }
     """
 }
