@@ -94,6 +94,13 @@ fn BlockEntry.drip(self) -> Drip {
 }
 
 fn BlockEntry.soil(self) -> Soil {
+  // **No layer starts under its `start_percent`,** or a whole milliliter over it.
+  claim if succeeds {
+    every layer in result.layers {
+      0 <= 100 * layer.water - @start_percent * layer.capacity < 100
+    }
+  }
+
   if @layers.size > max_layers { fail @mistake("it has over {max_layers} layers") }
   layers = @layers.map(layer => {
     // A millimeter of soil on a square meter is 1,000 ml, so each percent of it is 10 ml.
