@@ -120,7 +120,7 @@ The server only knows what it planned and what the valve reports, which has its 
 | `usual_evaporation_mm` | A day's ET0 in each month, used until its reading arrives. |
 | `crops` | Each crop's stages in calendar order, with the day that each begins and its crop coefficient. |
 | `begin_percent`, `fill_percent` | A stage's levels, from 0 to 100, with begin at most fill. Fill is 100 unless it's given, and begin is the same as fill unless it's given. |
-| `start`, `start_percent` | The block's first day, from 2000 on, and how full its soil was that morning. |
+| `start`, `start_percent` | The block's first day, from 2000 on, and how full its soil was that morning. Each layer's water is rounded up to a milliliter. |
 | `area_m2`, `wetted_m2` | The crop uses water over the whole area. Only the wetted part stores water and catches rain. |
 | `flow_liters_per_hour` | What the block's drippers deliver together. |
 | `max_pulse_mm`, `intake_mm_per_hour` | What the wetted ground takes at once, and how fast that soaks in. |
@@ -135,7 +135,7 @@ Each day, rain and irrigation fill the layers from the top, and what doesn't fit
 There may be 500 blocks of 16 layers. With that many, 27 years of balance and three of deliveries, the server took 70 MB, and a second to recalculate everything. It does that at the first ASK of a day, and at the first after new weather.
 
 ## What's proved
-The proofs begin with a request that has been parsed, an orchard that has been read and today's date. They end with the diary and the plan's numbers. They take Stet's store at its word, and are about requests that finish. Water in the soil means the calculated balance, and water delivered means what the valve has reported.
+Apart from a block's start, the proofs begin with a request that has been parsed, an orchard that has been read and today's date. They end with the diary and the plan's numbers. They take Stet's store at its word, and are about requests that finish. Water in the soil means the calculated balance, and water delivered means what the valve has reported.
 
 A block's **allowance** is the liters in its first plan of the day.
 
@@ -148,6 +148,7 @@ A block's **allowance** is the liters in its first plan of the day.
 - **Stuck valves.** A valve is stuck just when the rule under "Stuck valves" says so, counting the totals in the request itself. Repeated totals and restarts make no difference. A reply to a stuck valve has one pulse at most, and no more than a pulse's whole liters is held back for it or charged to the ration. An allowance that it got before it was known to be stuck stays charged.
 - **Counted once.** When a valve mentions a past day since its block's start, the balance gains the highest total ever reported for that day, in place of the plan. Its other past days gain what they did before. A total that's over 24 hours of its flow is never saved, and doesn't count as a mention.
 - **Late weather.** A plan always starts from the balance that the whole diary gives. The same weather and the same water give a block the same balance, in whatever order they arrived. (A plan that was made before a reading came may have delivered different water.)
+- **The start.** No layer starts under its block's `start_percent`, or a whole milliliter or more over it.
 - **The balance.** Each day the soil gains that day's rain and irrigation, and loses only what didn't fit and what the crop used. The crop uses no more than ET0 × area × the coefficient of its stage on that date. It uses all of that, to within a milliliter a layer, if every layer is at least half full and holds its roots' share of it. Which layers gain and lose the water, and how much less a drier layer gives, is only tested.
 - **Pulses.** They deliver the plan's liters, or under a liter less, and fit in the watering hours. None is under the block's `min_pulse_seconds`, or more than the ground takes at once. Each rest is five minutes or more, and lets the pulse soak in. Resting between two plans is up to the valve. Drippers are refused at startup just when the ground can't take their shortest pulse.
 - **Short pulses.** When liters are turned into pulses, as many seconds of a short last one are added to the one before as the ground and the hours allow, and only the rest of them are left out. Only a pulse that was added to can be over half an hour. Nothing changes if the last pulse is long enough, as it always is with a `min_pulse_seconds` of 1.
@@ -155,7 +156,7 @@ A block's **allowance** is the liters in its first plan of the day.
 - **Crashes.** `OK` or `PLAN` is sent only after the store has confirmed the change. That this survives crashes and power failures is only tested.
 - **Tags.** A line is acted on only after its tag has been checked, and there's no other way for a request to reach the diary. The compiler checks that only src/signing.stet exposes the key, and that the code which words a reply can't read the environment. It's only tested that the tag check is right, that a valve's key works for its own block alone, and that no key reaches a datagram, the log or the disk.
 
-The rest is only tested: all that STATUS shows, the orchard file and its units, the protocol's text, and where midnight falls. Random seasons in random orchards are compared with a plain model, and test/largest.py runs the largest orchard. Nothing has been compared with real soil.
+The rest is only tested: all that STATUS shows, the rest of the orchard file and its units, the protocol's text, and where midnight falls. Random seasons in random orchards are compared with a plain model, and test/largest.py runs the largest orchard. Nothing has been compared with real soil.
 
 ## Where things are in src/
 - **main**, **talk**, **signing** and **protocol** get a request in and its reply out.

@@ -105,7 +105,8 @@ fn BlockEntry.soil(self) -> Soil {
   layers = @layers.map(layer => {
     // A millimeter of soil on a square meter is 1,000 ml, so each percent of it is 10 ml.
     capacity = layer.depth_mm * @wetted_m2 * layer.holds_percent * 10
-    Layer { capacity, water: capacity * @start_percent / 100, roots: layer.roots_percent }
+    water = (capacity * @start_percent).ceil_div(100)
+    Layer { capacity, water, roots: layer.roots_percent }
   })
 
   Soil.of(layers) else fail @mistake("its layers' roots_percent don't add up to 100")
