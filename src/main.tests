@@ -1,6 +1,7 @@
 // These tests run the real main on a simulated network, disk and clock.
 import codec
 import sha256
+import system
 import tasks
 import time
 import server/scenarios { checkpoint, move_clock, power_loss, send_sigterm, set_disk_fault, start }
@@ -1327,4 +1328,38 @@ test "the server doesn't start with a short key or a bad orchard file" {
       expect outcome.exit_code == 2 and outcome.stderr.contains(named)
     },
   )
+}
+
+type HighByte = u8 where it >= 0x80
+
+// An escape is the valid character that stands for a stray byte in a setting's text.
+type KeyPart = word | letter(Char) | escape(HighByte) | stray(HighByte)
+
+fn KeyPart.bytes(self) -> List<u8> {
+  match self {
+    :word => copy "orchard".bytes
+    :letter(char) => copy "{char}".bytes
+    :escape(byte) => copy system.decode_file_name([byte]).bytes
+    :stray(byte) => [byte]
+  }
+}
+
+test "the server starts with any key of 16 bytes of UTF-8, and answers to it, and with no other" (
+  parts: List<KeyPart>,
+) {
+  bytes = parts.flat_map(part => part.bytes())
+  setting = system.decode_file_name(bytes)
+  if bytes.size >= 16 and bytes.utf8() is some(key) {
+    with_key(setting, samples.even_plots, () => {
+      expect send("STATUS wet", office: key).starts_with("BLOCK ")
+      expect send("ASK wet 2027-07-01", office: key).starts_with("PLAN ")
+    })
+  } else {
+    scenarios.run(main, autostart: false, settings: ["WATER_KEY={setting}"], () => {
+      outcome = scenarios.run_command(command_line)
+      expect outcome.exit_code == 2 and outcome.stdout == ""
+      needed = if bytes.utf8() is none { "valid UTF-8" } else { "a secret of at least 16 bytes" }
+      expect outcome.stderr == "error: WATER_KEY has to be {needed}\n"
+    })
+  }
 }
