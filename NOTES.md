@@ -17,6 +17,7 @@
 14. If no two blocks are equally dry and nothing new becomes known between their requests, each gets the same first plan in any order of waking. It's news when a valve that's no longer waited for asks again.
 15. An impossible total changes nothing that's saved or answered, except that one for a future day or over a billion liters is refused like any other.
 16. No layer starts under its `start_percent`, or a whole milliliter or more over it.
+17. Any key that the server starts with works.
 
 ## Other rules
 - A block's first ASK of the day fixes its most for that day. Asking again can get less, after rain, new levels or water already delivered, but never more, even if the ration or its levels are raised or its valve turns out not to be stuck. Liters that it no longer needs aren't passed to another block, since it may have acted on the first reply.

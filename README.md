@@ -56,7 +56,7 @@ A refused request changes nothing, and gets `ERR` and one of these:
 
 `ERR down` means that the server couldn't save the request, or can't tell whether it did. Send it again.
 
-**Tags** are HMAC-SHA-256 in hex. A request's is over its line, and a reply's is over the request's tag, a space and the reply's line. The office's key is WATER_KEY. A valve's key is the lower-case hex text of the office's tag for `valve BLOCK`, so a stolen valve can only speak for its own block. A wrong tag or an unknown command gets no reply. Nothing is encrypted.
+**Tags** are HMAC-SHA-256 in hex. A request's is over its line, and a reply's is over the request's tag, a space and the reply's line. The office's key is WATER_KEY, which has to be valid UTF-8 of at least 16 bytes, or the server says why and exits with 2. A valve's key is the lower-case hex text of the office's tag for `valve BLOCK`, so a stolen valve can only speak for its own block. A wrong tag or an unknown command gets no reply. Nothing is encrypted.
 
 ## Sharing the ration
 At a block's first ASK of the day, the server goes through the drier blocks that it's still waiting for, driest first, and equals in the orchard file's order. It holds back for each just the liters that its plan would have, out of what's left by then. The block gets its plan from the rest. So water that's too little for one block's pulses goes to the next driest that can use it.
@@ -154,7 +154,7 @@ A block's **allowance** is the liters in its first plan of the day.
 - **Short pulses.** When liters are turned into pulses, as many seconds of a short last one are added to the one before as the ground and the hours allow, and only the rest of them are left out. Only a pulse that was added to can be over half an hour. Nothing changes if the last pulse is long enough, as it always is with a `min_pulse_seconds` of 1.
 - **The diary.** No change, including one that's added to the code later, can lose a reading, a ration, a LEVELS, a reported total or an allowance, except that a higher revision replaces a lower one.
 - **Crashes.** `OK` or `PLAN` is sent only after the store has confirmed the change. That this survives crashes and power failures is only tested.
-- **Tags.** A line is acted on only after its tag has been checked, and there's no other way for a request to reach the diary. The compiler checks that only src/signing.stet exposes the key, and that the code which words a reply can't read the environment. It's only tested that the tag check is right, that a valve's key works for its own block alone, and that no key reaches a datagram, the log or the disk.
+- **Tags.** A line is acted on only after its tag has been checked, and there's no other way for a request to reach the diary. The compiler checks that only src/signing.stet exposes the key, and that the code which words a reply can't read the environment. It's only tested that the tag check is right, that any key which the server starts with works, that a valve's key works for its own block alone, and that no key reaches a datagram, the log or the disk.
 
 The rest is only tested: all that STATUS shows, the rest of the orchard file and its units, the protocol's text, and where midnight falls. Random seasons in random orchards are compared with a plain model, and test/largest.py runs the largest orchard. Nothing has been compared with real soil.
 

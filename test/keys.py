@@ -36,7 +36,10 @@ def expect_refused(key, reason):
         try:
             assert server.stdout.readline() == b"", key
             assert server.wait(20) == 2, key
-            assert server.stderr.read().endswith(reason + b"\n"), key
+
+            # The build that the tests use adds a trace after the first line.
+            complaint = server.stderr.read()
+            assert complaint.splitlines()[0] == b"error: " + reason and key not in complaint, complaint
         finally:
             server.kill()
 
