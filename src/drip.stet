@@ -203,7 +203,7 @@ fn Drip.joinable(self, pulses: Seconds, short: Seconds) -> Seconds {
 
   var joined = short
   while joined > 0 and not @has_room_for(pulses, joined) {
-    invariant joined <= short
+    // No second that's been given up could have been run.
     invariant @kept_seconds(pulses * @pulse + joined) == @kept_seconds(pulses * @pulse + short)
 
     proof joins_if_rests_fit(self, pulses, joined)

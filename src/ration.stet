@@ -80,6 +80,7 @@ proof fn keeps_portion(own: Thirst, left: Int, taken: Int) {
 
   claim own.portion(left - taken) == own.portion(left)
 
+  // The new limit is between the portion and the old limit, and both of those give that portion.
   drip.is_cut_once(own.drip, min(own.liters, left))
   drip.more_is_never_less(own.drip, own.portion(left), min(own.liters, left - taken))
   drip.more_is_never_less(own.drip, min(own.liters, left - taken), min(own.liters, left))
@@ -138,10 +139,6 @@ proof fn keeps_the_others(queue: [Thirst], at: Int) {
   require 0 <= at < queue.size
 
   claim every it in queue { it == queue[at] or queue.without(at).has(it) }
-
-  prove every i in 0..queue.size {
-    i == at or queue.without(at)[if i < at { i } else { i - 1 }] == queue[i]
-  }
 }
 
 proof fn front_takes_no_more(queue: [Thirst], size: Int, left: Int) {

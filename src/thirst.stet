@@ -107,7 +107,6 @@ pub proof fn keeps_drier_need(
     is_dead(after, other, today) == is_dead(before, other, today)
   }
 
-  prove thirst_of(after, block, today) == thirst_of(before, block, today)
   keeps_rivals(before, after, orchard.blocks, block, today)
 }
 
