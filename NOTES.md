@@ -5,7 +5,7 @@
 2. The liters planned for a day never exceed that day's ration.
 3. A valve is never told to deliver more than its root zone has room for.
 4. Late weather gives the same balance as it would have if it had arrived on time.
-5. When water is short, a wetter block doesn't get water that a drier one needs and could use, whichever wakes first. That goes by what's known when each first asks, so a block whose valve failed yesterday counts as watered until it says so. A block needs water only while it's filling, and a stuck valve's block needs only a trial. No more is held back for a block than its plan would have.
+5. When water is short, a wetter block doesn't get water that a drier one needs and could use, whichever wakes first. That goes by what's known when each first asks, so a block whose valve failed yesterday counts as watered until it says so. A block needs water only while it's filling, and a stuck valve's block needs only a trial. No more is held back for a block than its plan would have, and equally dry ones are taken to ask in the orchard's order.
 6. No pulse is more than the soil can take at once, and each has soaked in before the next.
 7. Whatever the server has answered survives a crash.
 8. Once a valve is known to be stuck, it takes at most one pulse of a day's ration from the other blocks, whichever wakes first. What it was given before that was known isn't taken back.

@@ -135,7 +135,7 @@ Each day, rain and irrigation fill the layers from the top, and what doesn't fit
 There may be 500 blocks of 16 layers. With that many, 27 years of balance and three of deliveries, the server took 70 MB, and a second to recalculate everything. It does that at the first ASK of a day, and at the first after new weather.
 
 ## What's proved
-Apart from a block's start, the proofs begin with a request that has been parsed, an orchard that has been read and today's date. They end with the diary and the plan's numbers. They take Stet's store at its word, and are about requests that finish. Water in the soil means the calculated balance, and water delivered means what the valve has reported.
+Apart from a block's start, the proofs begin with a request that has been parsed, an orchard that has been read and today's date. They end with the diary and the plan's numbers. They take Stet's store at its word, and are about requests that finish. Water in the soil means the calculated balance, and water delivered means what the valve has reported, leaving out any total that was ignored.
 
 A block's **allowance** is the liters in its first plan of the day.
 
@@ -144,9 +144,9 @@ A block's **allowance** is the liters in its first plan of the day.
 - **Room.** A plan never has more water than the root zone has room for, after today's reported rain and deliveries.
 - **A plan's size.** A plan has all the water that its block's levels, its allowance and a stuck valve's trial permit. That's cut only to whole seconds, to as many of the block's longest pulses as fit in its hours, and by what's left out of a short last pulse. So a block never gets fewer liters because it needs more, or because more is left for it.
 - **Levels.** A day's levels are those of the block's latest LEVELS by date, or its stage's if that says `crop` or there's none. A block is filling just when the rule under "Levels" says so, in whatever order its weather, water and LEVELS arrived. One that isn't filling is told to deliver nothing. No plan takes a block above that day's fill level, counting today's reported rain and deliveries. With both levels at 100, a block needs all of its room.
-- **Driest first.** At a block's first ASK of the day, water is held back as "Sharing the ration" says, and the block is allowed what it needs of the rest, as far as its pulses can deliver that. The drier blocks that have yet to ask can then have just as much as before. Nothing is held for a valve that has missed the last three days on which others asked. If the waiting blocks all differ in dryness, the rule gives each the same share before and after another has taken its own. That a whole day's requests then give the same plans in any order is only tested.
+- **Driest first.** At a block's first ASK of the day, water is held back as "Sharing the ration" says, and the block is allowed what it needs of the rest, as far as its pulses can deliver that. The drier blocks that have yet to ask can then have just as much between them as before. Nothing is held for a valve that has missed the last three days on which others asked. If the waiting blocks all differ in dryness, the rule gives each the same share before and after another has taken its own. That a whole day's requests then give the same plans in any order is only tested.
 - **Stuck valves.** A valve is stuck just when the rule under "Stuck valves" says so, counting the totals in the request itself. Repeated totals and restarts make no difference. A reply to a stuck valve has one pulse at most, and no more than a pulse's whole liters is held back for it or charged to the ration. An allowance that it got before it was known to be stuck stays charged.
-- **Counted once.** When a valve mentions a past day since its block's start, the balance gains the highest total ever reported for that day, in place of the plan. Its other past days gain what they did before. A total that's over 24 hours of its flow is never saved, and doesn't count as a mention.
+- **Counted once.** When a valve mentions a past day since its block's start, the balance gains the highest total that has ever counted for that day, in place of the plan. Its other past days gain what they did before. A total that's over 24 hours of its flow is never saved, and doesn't count as a mention.
 - **Late weather.** A plan always starts from the balance that the whole diary gives. The same weather and the same water give a block the same balance, in whatever order they arrived. (A plan that was made before a reading came may have delivered different water.)
 - **The start.** No layer starts under its block's `start_percent`, or a whole milliliter or more over it.
 - **The balance.** Each day the soil gains that day's rain and irrigation, and loses only what didn't fit and what the crop used. The crop uses no more than ET0 × area × the coefficient of its stage on that date. It uses all of that, to within a milliliter a layer, if every layer is at least half full and holds its roots' share of it. Which layers gain and lose the water, and how much less a drier layer gives, is only tested.

@@ -1,4 +1,5 @@
 # Reviews
+Bugs 1 to 5 have been fixed, and the owner has settled the questions. README.md and NOTES.md say what holds today.
 
 ## 9 January 2027, at ad376c5
 There are two bugs. Both need a short ration and a `min_pulse_seconds`, and each moves less than one shortest pulse of a block's water in a day. I saw no panic, and no plan over the ration or the room.
