@@ -5,7 +5,7 @@ import system
 import tasks
 import time
 import server/scenarios { checkpoint, move_clock, power_loss, send_sigterm, set_disk_fault, start }
-import ./samples { Field, Plot }
+import ./samples { east, Field, Plot, south, Stage, west }
 
 with scenarios
 
@@ -23,13 +23,59 @@ fn with_file(key: Str, file: Str, date: Str, scene: fn()) {
   })
 }
 
+// The scene begins on 1 July.
 fn with_key(key: Str, plots: [Plot], scene: fn()) {
-  with_file(key, samples.json_of(plots), "2027-07-01", scene)
+  with_file(key, samples.plots_json(plots), "2027-07-01", scene)
 }
 
-fn with_orchard(plots: [Plot], scene: fn()) { with_key(office_key, plots, scene) }
+fn with_plots(plots: [Plot], scene: fn()) { with_key(office_key, plots, scene) }
 
-fn with_server(scene: fn()) { with_orchard(samples.even_plots, scene) }
+// With no readings, wet, damp and dry have room for 1,000, 1,500 and 2,000 liters on 1 July.
+fn with_even_plots(scene: fn()) { with_plots(samples.even_plots, scene) }
+
+// The scene begins on 1 June, which is the fields' first day.
+fn with_fields_file(file: Str, scene: fn()) { with_file(office_key, file, "2027-06-01", scene) }
+
+fn with_fields(fields: [Field], scene: fn()) {
+  with_fields_file(samples.fields_json(fields), scene)
+}
+
+// The office has set this ration for 1 June.
+fn with_ration(fields: [Field], ration: Int, scene: fn()) {
+  with_fields(fields, () => {
+    expect send("RATION 2027-06-01 1 {ration}") == "OK"
+    scene()
+  })
+}
+
+fn restart_with(file: Str) {
+  send_sigterm()
+  scenarios.write_file("orchard.json", file)
+  start([])
+}
+
+fn restart_after_power_loss() {
+  power_loss()
+  start([])
+}
+
+// Expects the server to exit with code 2 without saying `ready`, and returns its complaint.
+fn refusal_to_start(key: Str, file: Str) -> Text {
+  var complaint = ""
+  scenarios.run(
+    main,
+    autostart: false,
+    settings: ["WATER_KEY={key}"],
+    files: [("orchard.json", file)],
+    () => {
+      outcome = scenarios.run_command(command_line)
+      expect outcome.exit_code == 2 and outcome.stdout == ""
+      complaint = outcome.stderr
+    },
+  )
+
+  complaint
+}
 
 fn tag_for(key: Str, message: Str) -> Text { codec.hex(sha256.hmac_bytes(key, message)) }
 
@@ -74,7 +120,7 @@ fn send_under_faults(request: Str, client: Str) -> Text {
 }
 
 test "a valve is told to fill its root zone, and gets the same plan if it asks again" {
-  with_server(() => {
+  with_even_plots(() => {
     for _ in 0..2 {
       expect send("ASK damp 2027-07-01")
         == "PLAN 2027-07-01 liters=1500 pulses=15 open=600 last=600 rest=1200"
@@ -83,7 +129,7 @@ test "a valve is told to fill its root zone, and gets the same plan if it asks a
 }
 
 test "a delivery is counted once, however many requests mention it" {
-  with_server(() => {
+  with_even_plots(() => {
     expect liters("wet 2027-07-01 2027-06-30=300 2027-06-30=300") == 700
     expect liters("wet 2027-07-01 2027-06-30=300") == 700
     move_clock(24h)
@@ -92,7 +138,7 @@ test "a delivery is counted once, however many requests mention it" {
 }
 
 test "a plan counts as delivered until its valve says otherwise" {
-  with_server(() => {
+  with_even_plots(() => {
     expect liters("wet 2027-07-01") == 1_000
     move_clock(24h)
     expect send("STATUS wet").contains(" room=500 ")
@@ -101,7 +147,7 @@ test "a plan counts as delivered until its valve says otherwise" {
 }
 
 test "a valve that restarts partway through its plan is given only the rest" {
-  with_server(() => {
+  with_even_plots(() => {
     expect liters("wet 2027-07-01") == 1_000
     expect liters("wet 2027-07-01 2027-07-01=300") == 700
     expect liters("wet 2027-07-01") == 700  // This is a late copy of the first request.
@@ -113,7 +159,7 @@ test "a valve that restarts partway through its plan is given only the rest" {
 }
 
 test "asking again gets less after news of rain, and never more" {
-  with_server(() => {
+  with_even_plots(() => {
     expect liters("wet 2027-07-01") == 1_000
     expect send("WEATHER 2027-06-30 1 0 9") == "OK"
     expect liters("wet 2027-07-01") == 1_000
@@ -125,7 +171,7 @@ test "asking again gets less after news of rain, and never more" {
 }
 
 test "a refused request's deliveries aren't counted, nor are those from before the block's start" {
-  with_server(() => {
+  with_even_plots(() => {
     expect send("ASK wet 2027-06-30 2027-06-29=100") == "ERR wrong_day 2027-07-01"
     expect send("ASK wet 2027-07-01 2027-06-29=100 2027-07-02=1") == "ERR future"
     expect send("ASK wet 2027-07-01 2027-06-29=100 2027-06-30") == "ERR malformed"
@@ -134,9 +180,8 @@ test "a refused request's deliveries aren't counted, nor are those from before t
   })
 }
 
-// With no readings, the blocks have room for 1,000, 1,500 and 2,000 liters on 1 July.
 test "a short ration goes to the driest blocks, whichever valve wakes first" {
-  with_server(() => {
+  with_even_plots(() => {
     expect send("RATION 2027-07-01 1 2500") == "OK"
     names = each(["wet", "damp", "dry"], ["dry", "wet", "damp"], ["damp", "dry", "wet"])
     plans = names.map(name => (name, liters("{name} 2027-07-01")))
@@ -145,7 +190,7 @@ test "a short ration goes to the driest blocks, whichever valve wakes first" {
 }
 
 test "water from before a block's first plan makes it wetter, and takes none of the ration" {
-  with_server(() => {
+  with_even_plots(() => {
     expect send("RATION 2027-07-01 1 2550") == "OK"
     expect liters("dry 2027-07-01 2027-07-01=1900") == 50
     expect send("RATION 2027-07-01 2 0") == "ERR planned 50"
@@ -153,8 +198,7 @@ test "water from before a block's first plan makes it wetter, and takes none of 
     expect liters("wet 2027-07-01") == 1_000
 
     // The plan is on top of that water, for a valve that restarts and for the balance.
-    power_loss()
-    start([])
+    restart_after_power_loss()
     expect liters("dry 2027-07-01 2027-07-01=1920") == 30
     move_clock(24h)
     expect send("STATUS dry").contains(" room=550 ")
@@ -166,7 +210,7 @@ test "a small block that's half empty comes before a large one with more room" {
     Plot { name: "large", start_percent: 90, first_day: 3, area: 400, wetted: 200 },
     Plot { name: "small", start_percent: 50, first_day: 3, area: 20, wetted: 10, hours: 23 },
   ]
-  with_orchard(plots, () => {
+  with_plots(plots, () => {
     expect send("RATION 2027-07-01 1 800") == "OK"
     names = each(["large", "small"], ["small", "large"])
     plans = names.map(name => (name, liters("{name} 2027-07-01")))
@@ -179,7 +223,7 @@ test "no water is held for a block until it starts" {
     Plot { name: "wet", start_percent: 100 },
     Plot { name: "young", start_percent: 10, first_day: 4 },
   ]
-  with_orchard(plots, () => {
+  with_plots(plots, () => {
     for day in 1..=2 { expect send("RATION 2027-07-0{day} 1 1000") == "OK" }
     expect liters("wet 2027-07-01") == 1_000
     expect send("ASK young 2027-07-01") == "ERR not_started"
@@ -192,7 +236,7 @@ test "no water is held for a block until it starts" {
 test "a plan fits its own block's hours, and no more than that is held for it" {
   (hours, fitting) = each((1, 200), (11, 2_200), (13, 2_600), (23, 4_600))
   plots = [Plot { name: "wet", start_percent: 100 }, Plot { name: "dry", start_percent: 0, hours }]
-  with_orchard(plots, () => {
+  with_plots(plots, () => {
     expect send("RATION 2027-07-01 1 {fitting + 50}") == "OK"
     expect liters("wet 2027-07-01") == 50
     expect send("ASK dry 2027-07-01")
@@ -205,7 +249,7 @@ test "liters that are less than a second of one valve's flow are left for anothe
     Plot { name: "slow", start_percent: 100 },
     Plot { name: "fast", start_percent: 50, flow: 36_000 },
   ]
-  with_orchard(plots, () => {
+  with_plots(plots, () => {
     expect send("RATION 2027-07-01 1 129") == "OK"
     expect send("ASK fast 2027-07-01")
       == "PLAN 2027-07-01 liters=120 pulses=2 open=10 last=2 rest=1790"
@@ -216,7 +260,7 @@ test "liters that are less than a second of one valve's flow are left for anothe
 
 test "of two blocks that are equally dry, the first to ask comes first" {
   plots = [Plot { name: "east", start_percent: 100 }, Plot { name: "west", start_percent: 100 }]
-  with_orchard(plots, () => {
+  with_plots(plots, () => {
     expect send("RATION 2027-07-01 1 1200") == "OK"
     names = each(["east", "west"], ["west", "east"])
     expect names.map(name => liters("{name} 2027-07-01")) == [1_000, 200]
@@ -224,7 +268,7 @@ test "of two blocks that are equally dry, the first to ask comes first" {
 }
 
 test "valves that ask at once share the ration, and so do copies of a request" {
-  with_server(() => {
+  with_even_plots(() => {
     expect send("RATION 2027-07-01 1 4000") == "OK"
     names = ["wet", "damp", "dry", "damp"]
     plans = simulate(
@@ -236,7 +280,7 @@ test "valves that ask at once share the ration, and so do copies of a request" {
 }
 
 test "a ration can't be cut below what's been planned, or set for a day that's over" {
-  with_server(() => {
+  with_even_plots(() => {
     expect liters("dry 2027-07-01") == 2_000
     expect send("RATION 2027-07-01 1 1999") == "ERR planned 2000"
     for _ in 0..2 { expect send("RATION 2027-07-01 2 2100") == "OK" }
@@ -248,7 +292,7 @@ test "a ration can't be cut below what's been planned, or set for a day that's o
 }
 
 test "a ration is for its own day alone, and the others have the usual one" {
-  with_server(() => {
+  with_even_plots(() => {
     expect send("RATION 2027-07-02 1 70") == "OK"
     for days_past, expected in [1_000, 70, 930] {
       expect liters("wet 2027-07-0{1 + days_past}") == expected
@@ -259,11 +303,9 @@ test "a ration is for its own day alone, and the others have the usual one" {
 }
 
 test "a new orchard file doesn't change the ration of a day that has plans" {
-  with_server(() => {
+  with_even_plots(() => {
     expect liters("dry 2027-07-01") == 2_000
-    send_sigterm()
-    scenarios.write_file("orchard.json", samples.orchard_json.replace("10000", "10"))
-    start([])
+    restart_with(samples.plots_json(samples.even_plots, usual_ration: 10))
     expect liters("damp 2027-07-01") == 1_500
     move_clock(24h)
     expect liters("wet 2027-07-02") == 10
@@ -272,20 +314,18 @@ test "a new orchard file doesn't change the ration of a day that has plans" {
 
 test "editing a block recalculates its past, unless its start moves too" {
   (first_day, room) = each((0, 2_000), (3, 0))
-  with_server(() => {
+  with_even_plots(() => {
     expect send("STATUS wet").contains(" room=1000 ")
     expect liters("damp 2027-07-01") == 1_500
-    send_sigterm()
     plot = Plot { name: "wet", start_percent: 100, area: 200, first_day }
-    scenarios.write_file("orchard.json", samples.json_of([plot]))
-    start([])
+    restart_with(samples.plots_json([plot]))
     expect send("STATUS wet").contains(" room={room} ")
     expect liters("wet 2027-07-01") == room
   })
 }
 
 test "water is held for a silent valve for three days, and again once it's back" {
-  with_server(() => {
+  with_even_plots(() => {
     for day in 1..=5 { expect send("RATION 2027-07-0{day} 1 1000") == "OK" }
     for day in 1..=3 {
       expect liters("wet 2027-07-0{day}") == 0
@@ -305,7 +345,7 @@ test "a new block hasn't missed the days before its start" {
     Plot { name: "wet", start_percent: 100 },
     Plot { name: "young", start_percent: 10, first_day: 6 },
   ]
-  with_orchard(plots, () => {
+  with_plots(plots, () => {
     for day in 1..=7 { expect send("RATION 2027-07-0{day} 1 400") == "OK" }
 
     // Water is held for the young block from 4 July, until it has missed three days of its own.
@@ -316,10 +356,19 @@ test "a new block hasn't missed the days before its start" {
   })
 }
 
+// Two fields that never lose any water. A pulse is 1,000 liters.
+fn dry_and_wet_json(start_date: Str = "2027-06-01") -> Text {
+  fields = [
+    Field { name: "dry", start_percent: 10, start: start_date }.with_small_pulses(),
+    Field { name: "wet", start_percent: 60, start: start_date }.with_small_pulses(),
+  ]
+  samples.fields_json(fields, usual_ration: 10_000, evaporation_mm: 0)
+}
+
 // The scene begins on 4 June. The dry block has had the whole ration for three days, and its valve
 // has reported 0 for the first two.
 fn after_three_plans(scene: fn()) {
-  with_file(office_key, samples.two_fields_json, "2027-06-01", () => {
+  with_fields_file(dry_and_wet_json(), () => {
     for day, report in ["", " 2027-06-01=0", " 2027-06-02=0"] {
       expect liters("dry 2027-06-0{1 + day}{report}") == 10_000
       expect liters("wet 2027-06-0{1 + day}") == 0
@@ -342,8 +391,7 @@ fn with_stuck_valve(scene: fn()) {
 
 test "a stuck valve gets one pulse, and no more is held for it, even after a restart" {
   with_stuck_valve(() => {
-    power_loss()
-    start([])
+    restart_after_power_loss()
     move_clock(24h)
     expect liters("wet 2027-06-05 2027-06-04=9000") == 9_000
     expect liters("dry 2027-06-05 2027-06-04=0") == 1_000
@@ -356,8 +404,7 @@ test "the office is told of a stuck valve, until its failed days are too old" {
       expect send("STATUS dry")
         == "BLOCK 2027-06-04 stage=growth water=10000 room=90000 layers=10 missing=3 first_missing=2027-06-01 valve=stuck"
       expect send("STATUS wet").ends_with(" first_missing=2027-06-01")
-      power_loss()
-      start([])
+      restart_after_power_loss()
     }
 
     for day in 1..=3 { expect send("WEATHER 2027-06-0{day} 1 0 0") == "OK" }
@@ -412,9 +459,7 @@ test "only the last 14 days count against a valve" {
 
 test "days from before a block's start don't count against its valve" {
   with_stuck_valve(() => {
-    send_sigterm()
-    scenarios.write_file("orchard.json", samples.two_fields_json.replace("06-01", "06-03"))
-    start([])
+    restart_with(dry_and_wet_json("2027-06-03"))
     move_clock(24h)
     expect liters("dry 2027-06-05 2027-06-04=0") == 10_000
   })
@@ -442,7 +487,7 @@ test "a day without a plan or a report is skipped, and doesn't clear a valve" {
 test "a trial of under a second is no water, until the failed days are too old" {
   // The longest pulse is one second, which is 19.4 liters.
   plot = Plot { name: "fast", start_percent: 0, area: 10, wetted: 10, flow: 70_000 }
-  with_orchard([plot], () => {
+  with_plots([plot], () => {
     for day in 1..=16 {
       report: Text = if day == 1 { "" } else { " 2027-07-{(day - 1).zero_pad(2)}=0" }
       expected = if 4 <= day <= 15 { 0 } else { 467 }
@@ -483,9 +528,14 @@ test "a stuck valve and another that ask at once share the ration" {
   })
 }
 
-// The scene begins on 1 June, with east at 55% and west at 60%.
+const growth = Stage { name: "growth", month: 3, day: 1, begin: 60, fill: 80 }
+const ripening = Stage { name: "ripening", month: 6, day: 6, fill: 55 }
+
+// The scene begins on 1 June, with east at 55% and west at 60%. They're kept between 60% and 80%
+// until 5 June, and at 55% after that. A pulse is 1,000 liters.
 fn with_levels(scene: fn()) {
-  with_file(office_key, samples.levels_json, "2027-06-01", scene)
+  fields = [east.with_small_pulses(), west.with_small_pulses()]
+  with_fields_file(samples.fields_json(fields, stages: [growth, ripening]), scene)
 }
 
 test "a block is filled once it's under its stage's begin level, and then left to dry" {
@@ -514,8 +564,7 @@ test "a block that the ration left short goes on filling, in its turn by dryness
     expect liters("east 2027-06-02") == 5_000
     expect liters("west 2027-06-02") == 25_000
     move_clock(24h)
-    power_loss()
-    start([])
+    restart_after_power_loss()
     expect liters("east 2027-06-03") == 10_000
     expect liters("west 2027-06-03") == 0
   })
@@ -602,8 +651,7 @@ test "no water is held for a paused block, and its levels go by their dates, eve
     expect send("LEVELS east 2027-06-03 1 crop") == "OK"
     expect send("LEVELS east 2027-06-01 1 0 0") == "OK"
     expect send("RATION 2027-06-02 1 25000") == "OK"
-    power_loss()
-    start([])
+    restart_after_power_loss()
     move_clock(24h)
     expect liters("west 2027-06-02") == 25_000
     expect liters("east 2027-06-02") == 0
@@ -706,26 +754,11 @@ test "levels are two whole percents, or the word crop" {
 }
 
 test "the server doesn't start if a stage's begin level is over its fill level" {
-  file = samples.levels_json.replace(`"begin_percent": 60`, `"begin_percent": 81`)
-  scenarios.run(
-    main,
-    autostart: false,
-    settings: ["WATER_KEY={office_key}"],
-    files: [("orchard.json", file)],
-    () => {
-      outcome = scenarios.run_command(command_line)
-      expect outcome.exit_code == 2 and outcome.stderr.contains("begin_percent over fill_percent")
-    },
-  )
+  file = samples.fields_json([east, west], stages: [Stage { ..growth, begin: 81 }, ripening])
+  expect refusal_to_start(office_key, file).contains("begin_percent over fill_percent")
 }
 
-// The scene begins on 1 June, which has this ration. East's shortest pulse is 120 seconds.
-fn with_min_pulse(ration: Int, scene: fn()) {
-  with_file(office_key, samples.min_pulse_json(), "2027-06-01", () => {
-    expect send("RATION 2027-06-01 1 {ration}") == "OK"
-    scene()
-  })
-}
+const min_pulse_east = Field { ..east, min_pulse: 120 }
 
 test "a last pulse that's too short is added to the one before" {
   (ration, pulses) = each(
@@ -736,13 +769,13 @@ test "a last pulse that's too short is added to the one before" {
     (1_800, "pulses=1 open=1800 last=1800"),
     (120, "pulses=1 open=120 last=120"),
   )
-  with_min_pulse(ration, () => {
+  with_ration([min_pulse_east, west], ration, () => {
     expect send("ASK east 2027-06-01") == "PLAN 2027-06-01 liters={ration} {pulses} rest=300"
   })
 }
 
 test "an only pulse that's too short is no water, and takes none of the ration" {
-  with_min_pulse(119, () => {
+  with_ration([min_pulse_east, west], 119, () => {
     expect send("ASK east 2027-06-01") == "PLAN 2027-06-01 liters=0 pulses=0 open=0 last=0 rest=0"
     expect send("RATION 2027-06-01 2 0") == "OK"
 
@@ -755,7 +788,7 @@ test "an only pulse that's too short is no water, and takes none of the ration" 
 }
 
 test "a valve that asks again gets no short pulse either" {
-  with_min_pulse(5_000, () => {
+  with_ration([min_pulse_east, west], 5_000, () => {
     expect send("ASK east 2027-06-01")
       == "PLAN 2027-06-01 liters=5000 pulses=3 open=1800 last=1400 rest=300"
     expect send("ASK east 2027-06-01 2027-06-01=3150")
@@ -766,7 +799,7 @@ test "a valve that asks again gets no short pulse either" {
 }
 
 test "nothing is held for a block that needs less than its shortest pulse" {
-  with_min_pulse(5_000, () => {
+  with_ration([min_pulse_east, west], 5_000, () => {
     expect send("LEVELS east 2027-06-01 1 56 56") == "OK"
     expect send("WEATHER 2027-06-01 1 0.9 5") == "OK"
     expect liters("west 2027-06-01") == 5_000
@@ -777,7 +810,7 @@ test "nothing is held for a block that needs less than its shortest pulse" {
 }
 
 test "a block that gives no shortest pulse keeps its short ones" {
-  with_min_pulse(3_650, () => {
+  with_ration([min_pulse_east, west], 3_650, () => {
     expect send("LEVELS east 2027-06-01 1 0 0") == "OK"
     expect send("ASK west 2027-06-01")
       == "PLAN 2027-06-01 liters=3650 pulses=3 open=1800 last=50 rest=300"
@@ -785,11 +818,11 @@ test "a block that gives no shortest pulse keeps its short ones" {
 }
 
 test "a short pulse that the ground can't take is neither held for its block nor charged" {
-  with_file(office_key, samples.min_pulse_json(max_pulse_mm: "1"), "2027-06-01", () => {
+  fields = [min_pulse_east, west].map(field => Field { ..field, max_pulse_mm: "1" })
+  with_ration(fields, 5_000, () => {
     // East is 2,100 liters under its fill level, and takes 1,000 at once.
     expect send("LEVELS east 2027-06-01 1 58 58") == "OK"
     expect send("WEATHER 2027-06-01 1 0.9 5") == "OK"
-    expect send("RATION 2027-06-01 1 5000") == "OK"
     names = each(["east", "west"], ["west", "east"])
     expect names.map(name => send("ASK {name} 2027-06-01")).sorted() == [
       "PLAN 2027-06-01 liters=2000 pulses=2 open=1000 last=1000 rest=300",
@@ -800,7 +833,7 @@ test "a short pulse that the ground can't take is neither held for its block nor
 
 test "a trial is still one longest pulse, and is no water if it's cut too short" {
   (ration, trial) = each((1_850, 1_800), (120, 120), (119, 0))
-  with_min_pulse(5_000, () => {
+  with_ration([min_pulse_east, west], 5_000, () => {
     for day, report in ["", " 2027-06-01=0", " 2027-06-02=0"] {
       expect liters("east 2027-06-0{1 + day}{report}") >= 5_000
       move_clock(24h)
@@ -813,48 +846,27 @@ test "a trial is still one longest pulse, and is no water if it's cut too short"
 }
 
 test "a shortest pulse that's added partway through a day holds for what was already planned" {
-  with_file(office_key, samples.min_pulse_json("1"), "2027-06-01", () => {
-    expect send("RATION 2027-06-01 1 3650") == "OK"
+  with_ration([Field { ..east, min_pulse: 1 }, west], 3_650, () => {
     expect send("ASK east 2027-06-01").ends_with(" pulses=3 open=1800 last=50 rest=300")
-    send_sigterm()
-    scenarios.write_file("orchard.json", samples.min_pulse_json())
-    start([])
+    restart_with(samples.fields_json([min_pulse_east, west]))
     expect send("ASK east 2027-06-01").ends_with(" pulses=2 open=1800 last=1850 rest=300")
   })
 }
 
 test "the server starts with a shortest pulse of 1 to 300 seconds, up to the block's longest" {
-  (seconds, max_pulse_mm) = each(("1", "3"), ("300", "3"), ("100", "0.1"))
-  with_file(office_key, samples.min_pulse_json(seconds, max_pulse_mm), "2027-06-01", () => {
+  (seconds, max_pulse_mm) = each((1, "3"), (300, "3"), (100, "0.1"))
+  with_fields([Field { ..east, min_pulse: seconds, max_pulse_mm }, west], () => {
     expect send("STATUS east").starts_with("BLOCK 2027-06-01 ")
   })
 }
 
 test "the server doesn't start with any other shortest pulse" {
   (seconds, max_pulse_mm) = each(("0", "3"), ("301", "3"), ("90.5", "3"), ("101", "0.1"))
-  scenarios.run(
-    main,
-    autostart: false,
-    settings: ["WATER_KEY={office_key}"],
-    files: [("orchard.json", samples.min_pulse_json(seconds, max_pulse_mm))],
-    () => {
-      outcome = scenarios.run_command(command_line)
-      expect outcome.exit_code == 2 and outcome.stderr.contains("min_pulse_seconds")
-    },
-  )
-}
 
-const east = Field { name: "east", start_percent: 55, min_pulse: 120 }
-const west = Field { name: "west", start_percent: 60 }
-const south = Field { name: "south", start_percent: 90 }
-
-// The scene begins on 1 June, which has this ration. The driest block is followed by west and
-// south.
-fn with_driest(driest: Field, ration: Int, scene: fn()) {
-  with_file(office_key, samples.fields_json([driest, west, south]), "2027-06-01", () => {
-    expect send("RATION 2027-06-01 1 {ration}") == "OK"
-    scene()
-  })
+  // A Field can't hold a fraction of a second, so the mistake is made in the text.
+  file = samples.fields_json([Field { ..min_pulse_east, max_pulse_mm }, west])
+    .replace(`"min_pulse_seconds": 120`, `"min_pulse_seconds": ` + seconds)
+  expect refusal_to_start(office_key, file).contains("min_pulse_seconds")
 }
 
 const no_water = "liters=0 pulses=0 open=0 last=0 rest=0"
@@ -885,7 +897,7 @@ fn expect_in_any_order(for_east: Str, for_west: Str) {
 }
 
 test "a need that ends in a short pulse doesn't cut a smaller ration's plan" {
-  with_driest(Field { ..east, max_pulse_mm: "1.85" }, 3_650, () => {
+  with_ration([Field { ..min_pulse_east, max_pulse_mm: "1.85" }, west, south], 3_650, () => {
     expect send("LEVELS east 2027-06-01 1 59 59") == "OK"
     expect send("WEATHER 2027-06-01 1 0.3 5") == "OK"
     expect_in_any_order("liters=3650 pulses=2 open=1800 last=1850 rest=300", no_water)
@@ -893,53 +905,56 @@ test "a need that ends in a short pulse doesn't cut a smaller ration's plan" {
 }
 
 test "as much of a short pulse is added to the one before as the surface takes" {
-  with_driest(Field { ..east, max_pulse_mm: "1.85" }, 3_700, () => {
+  with_ration([Field { ..min_pulse_east, max_pulse_mm: "1.85" }, west, south], 3_700, () => {
     expect_in_any_order("liters=3650 pulses=2 open=1800 last=1850 rest=300", one_pulse(50))
   })
 }
 
 test "as much of a short pulse is added to the one before as soaks in within the hours" {
-  with_driest(
-    Field { ..east, intake_mm_per_hour: "1.8", hours: 15, min_pulse: 300 },
-    25_499,
-    () => {
-      expect_in_any_order("liters=25440 pulses=14 open=1800 last=2040 rest=2040", one_pulse(59))
-    },
-  )
+  slow = Field { ..east, intake_mm_per_hour: "1.8", hours: 15, min_pulse: 300 }
+  with_ration([slow, west, south], 25_499, () => {
+    expect_in_any_order("liters=25440 pulses=14 open=1800 last=2040 rest=2040", one_pulse(59))
+  })
 }
 
 test "a ration that's too little for the driest block's shortest pulse goes to the next" {
-  with_driest(east, 119, () => expect_in_any_order(no_water, one_pulse(119)))
+  with_ration(
+    [min_pulse_east, west, south],
+    119,
+    () => expect_in_any_order(no_water, one_pulse(119)),
+  )
 }
 
 test "a ration that's just enough for that pulse is held for it" {
-  with_driest(east, 120, () => expect_in_any_order(one_pulse(120), no_water))
+  with_ration(
+    [min_pulse_east, west, south],
+    120,
+    () => expect_in_any_order(one_pulse(120), no_water),
+  )
 }
 
 test "a large ration isn't wasted on a block that can't use it" {
-  with_driest(Field { ..east, flow: 72_000, max_pulse_mm: "6", min_pulse: 300 }, 5_000, () => {
+  fast = Field { ..east, flow: 72_000, max_pulse_mm: "6", min_pulse: 300 }
+  with_ration([fast, west, south], 5_000, () => {
     expect_in_any_order(no_water, "liters=5000 pulses=3 open=1800 last=1400 rest=300")
   })
 }
 
 test "less than a second of the driest block's flow goes to the next" {
-  with_driest(Field { ..east, flow: 72_000, min_pulse: none }, 1_019, () => {
+  with_ration([Field { ..east, flow: 72_000 }, west, south], 1_019, () => {
     expect_in_any_order("liters=1000 pulses=1 open=50 last=50 rest=1650", one_pulse(19))
   })
 }
 
 test "water is held for equally dry blocks in the orchard's order" {
-  (fast, slow) = (Field { ..east, flow: 72_000, min_pulse: none }, Field { ..east, name: "twin" })
+  (fast, slow) = (Field { ..east, flow: 72_000 }, Field { ..min_pulse_east, name: "twin" })
   (twins, rest) = each(([fast, slow], 19), ([slow, fast], 0))
-  with_file(office_key, samples.fields_json(twins + [west]), "2027-06-01", () => {
-    expect send("RATION 2027-06-01 1 1019") == "OK"
-    expect liters("west 2027-06-01") == rest
-  })
+  with_ration(twins + [west], 1_019, () => { expect liters("west 2027-06-01") == rest })
 }
 
 // The scene begins on 2 June. East was told to deliver 3,000 liters on the 1st.
 fn after_small_plan(scene: fn()) {
-  with_driest(east, 3_000, () => {
+  with_ration([min_pulse_east, west, south], 3_000, () => {
     expect liters("east 2027-06-01") == 3_000
     move_clock(24h)
     scene()
@@ -976,9 +991,7 @@ test "an impossible total doesn't get a bad request past its refusal" {
 test "a total that's been saved still counts, though it's now impossible" {
   after_small_plan(() => {
     _ = liters("east 2027-06-02 2027-06-01=30000")
-    send_sigterm()
-    scenarios.write_file("orchard.json", samples.fields_json([Field { ..east, flow: 1_000 }]))
-    start([])
+    restart_with(samples.fields_json([Field { ..min_pulse_east, flow: 1_000 }]))
     _ = liters("east 2027-06-02 2027-06-01=30000")
     expect send("STATUS east").contains(" water=80000 ")
   })
@@ -986,12 +999,8 @@ test "a total that's been saved still counts, though it's now impossible" {
 
 test "a block that starts just at its begin level isn't filling, though its sizes aren't round" {
   (begin, filling, expected) = each((55, "no", 0), (56, "yes", 15_996))
-  file = samples.fields_json([
-    Field { ..east, wetted: 999, depth_mm: 305, holds_percent: 15 },
-    west,
-    south,
-  ])
-  with_file(office_key, file, "2027-06-01", () => {
+  uneven = Field { ..min_pulse_east, wetted: 999, depth_mm: 305, holds_percent: 15 }
+  with_fields([uneven, west, south], () => {
     expect send("LEVELS east 2027-06-01 1 {begin} 90") == "OK"
     expect send("STATUS east").ends_with(
       " water=25137 room=20566 layers=55 missing=0 begin={begin} fill=90 filling={filling}"
@@ -1001,7 +1010,7 @@ test "a block that starts just at its begin level isn't filling, though its size
 }
 
 test "a weather reading can be repeated or corrected, but an old one doesn't come back" {
-  with_server(() => {
+  with_even_plots(() => {
     expect send("WEATHER 2027-06-30 1 0 5.2") == "OK"
     expect send("WEATHER 2027-06-30 1 0 5.2") == "OK"
     expect send("WEATHER 2027-06-30 1 3 5.2") == "ERR stale 1"
@@ -1011,7 +1020,7 @@ test "a weather reading can be repeated or corrected, but an old one doesn't com
 }
 
 test "the balance corrects itself as missing weather turns up" {
-  with_server(() => {
+  with_even_plots(() => {
     expect send("STATUS wet")
       == "BLOCK 2027-07-01 stage=fruit water=4000 room=1000 layers=80,80 missing=3 first_missing=2027-06-28"
     expect send("WEATHER 2027-06-30 1 0 6") == "OK"
@@ -1025,7 +1034,7 @@ test "the balance corrects itself as missing weather turns up" {
 }
 
 test "a block has no balance unless it's in the orchard and has started" {
-  with_server(() => {
+  with_even_plots(() => {
     expect send("STATUS swamp") == "ERR unknown_block"
     move_clock(-24h * 4)
     expect send("STATUS wet") == "ERR not_started"
@@ -1033,14 +1042,14 @@ test "a block has no balance unless it's in the orchard and has started" {
 }
 
 test "weather is taken for today, but not for tomorrow" {
-  with_server(() => {
+  with_even_plots(() => {
     expect send("WEATHER 2027-07-01 1 0 5") == "OK"
     expect send("WEATHER 2027-07-02 1 0 5") == "ERR future"
   })
 }
 
 test "the day begins at the orchard's own midnight" {
-  with_server(() => {
+  with_even_plots(() => {
     move_clock(16h + 59m)
     expect send("WEATHER 2027-07-02 1 0 5") == "ERR future"
     move_clock(1m)
@@ -1050,7 +1059,7 @@ test "the day begins at the orchard's own midnight" {
 }
 
 test "a bad request is refused, and anything else gets no reply" {
-  with_server(() => {
+  with_even_plots(() => {
     for arguments in [
       "",
       "2027-02-30 1 0 5",
@@ -1068,10 +1077,9 @@ test "a bad request is refused, and anything else gets no reply" {
 }
 
 test "a confirmed reading survives a power failure, and one that can't be saved isn't confirmed" {
-  with_server(() => {
+  with_even_plots(() => {
     expect send("WEATHER 2027-06-30 2 0 5") == "OK"
-    power_loss()
-    start([])
+    restart_after_power_loss()
     expect send("WEATHER 2027-06-30 1 0 5") == "ERR stale 2"
 
     set_disk_fault(:full)
@@ -1080,7 +1088,7 @@ test "a confirmed reading survives a power failure, and one that can't be saved 
 }
 
 test "a repeat of a saved request needs nothing written" {
-  with_server(() => {
+  with_even_plots(() => {
     request = each(
       "WEATHER 2027-06-30 1 0 5",
       "RATION 2027-07-01 1 9000",
@@ -1097,7 +1105,7 @@ test "a repeat of a saved request needs nothing written" {
 // This runs many times, each with a different fault inside `simulate`: a crash, a power loss, a
 // full disk or a failed sync, at each write and sync in turn.
 test "whatever fails, a plan that was sent is kept, and a retry's delivery is counted once" {
-  with_server(() => {
+  with_even_plots(() => {
     expect send("RATION 2027-07-01 1 9000") == "OK"
     request = "dry 2027-07-01 2027-06-30=300"
 
@@ -1111,14 +1119,13 @@ test "whatever fails, a plan that was sent is kept, and a retry's delivery is co
     expect send("STATUS dry").contains(if was_saved { " room=1700 " } else { " room=2000 " })
 
     expect liters(request) == if was_saved { 1_700 } else { 1_000 }
-    power_loss()
-    start([])
+    restart_after_power_loss()
     expect send("STATUS dry").contains(" room=1700 ")
   })
 }
 
 test "whatever fails, a confirmed reading is kept, and the next plan follows the diary" {
-  with_server(() => {
+  with_even_plots(() => {
     // This makes the server remember every block's morning.
     expect liters("dry 2027-07-01") == 2_000
     reply = send_under_faults("WEATHER 2027-06-30 1 6 4", "office")
@@ -1126,33 +1133,30 @@ test "whatever fails, a confirmed reading is kept, and the next plan follows the
     was_saved = send("STATUS wet").contains(" missing=2 ")
     expect was_saved or reply != "OK"
     expect liters("wet 2027-07-01") == if was_saved { 700 } else { 1_000 }
-    power_loss()
-    start([])
+    restart_after_power_loss()
     expect liters("damp 2027-07-01") == if was_saved { 1_200 } else { 1_500 }
   })
 }
 
 // The later copy has nothing to write, but its reply still has to wait for the earlier one's save.
 test "whatever fails, a request whose copy was answered is kept" {
-  with_server(() => {
+  with_even_plots(() => {
     request = each("WEATHER 2027-06-30 1 6 4", "ASK dry 2027-07-01 2027-06-30=300")
     replies = simulate(() => tasks.map_index(2, i => send(request, "caller-{i}")))
-    power_loss()
-    start([])
+    restart_after_power_loss()
     was_saved = send("STATUS dry").contains(" room=1700 ")
     expect was_saved or replies.all(reply => reply[..] is "" | "ERR down")
   })
 }
 
 test "whatever fails, a confirmed ration is kept to" {
-  with_server(() => {
+  with_even_plots(() => {
     reply = send_under_faults("RATION 2027-07-01 1 2100", "office")
 
     planned = liters("damp 2027-07-01")
     was_saved = planned == 100
     expect was_saved or (planned == 1_500 and reply != "OK")
-    power_loss()
-    start([])
+    restart_after_power_loss()
     expect liters("wet 2027-07-01") == if was_saved { 0 } else { 1_000 }
   })
 }
@@ -1166,8 +1170,7 @@ test "whatever fails, confirmed levels are kept, and the next plan follows them"
     was_saved = send("STATUS east").contains(" fill=70 ")
     expect was_saved or reply != "OK"
     expect liters("east 2027-06-01") == if was_saved { 15_000 } else { 25_000 }
-    power_loss()
-    start([])
+    restart_after_power_loss()
     expect send("STATUS east").contains(" fill=70 ") == was_saved
   })
 }
@@ -1189,7 +1192,7 @@ test "levels that arrive together end the same, and a plan among them follows on
 }
 
 test "a plan and a cut in the ration that arrive together don't both go through" {
-  with_server(() => {
+  with_even_plots(() => {
     requests = ["ASK dry 2027-07-01", "RATION 2027-07-01 1 300", "WEATHER 2027-06-30 1 6 4"]
     replies = simulate(only: [], () => tasks.map_index(3, i => send(requests[i], "caller-{i}")))
     outcome = "{replies[0].words().list()[2]}, {replies[1]}, {replies[2]}"
@@ -1200,7 +1203,7 @@ test "a plan and a cut in the ration that arrive together don't both go through"
 }
 
 test "a shutdown is clean" {
-  with_server(() => {
+  with_even_plots(() => {
     since = checkpoint()
     send_sigterm()
     expect since.exit_codes() == [0]
@@ -1208,7 +1211,7 @@ test "a shutdown is clean" {
 }
 
 test "a request gets no reply and does nothing unless its own sender signed it" {
-  with_server(() => {
+  with_even_plots(() => {
     ask = "ASK wet 2027-07-01 2027-06-30=900"
     rain = "WEATHER 2027-06-30 1 90 0"
     for datagram in [
@@ -1230,7 +1233,7 @@ test "a request gets no reply and does nothing unless its own sender signed it" 
 }
 
 test "no command is carried out with a missing or a wrong tag" {
-  with_server(() => {
+  with_even_plots(() => {
     line = each(
       "ASK wet 2027-07-01 2027-06-30=900",
       "WEATHER 2027-06-30 1 90 0",
@@ -1244,7 +1247,7 @@ test "no command is carried out with a missing or a wrong tag" {
 }
 
 test "a valve's key is good for no other command or block, however the line is spaced" {
-  with_server(() => {
+  with_even_plots(() => {
     for line in [
       "STATUS wet",
       "RATION 2027-07-01 1 0",
@@ -1318,16 +1321,7 @@ test "no reply's line depends on the key, and no key is logged or saved" {
 
 test "the server doesn't start with a short key or a bad orchard file" {
   (key, named) = each(("short", "WATER_KEY"), (office_key, "orchard.json"))
-  scenarios.run(
-    main,
-    autostart: false,
-    settings: ["WATER_KEY={key}"],
-    files: [("orchard.json", "[]")],
-    () => {
-      outcome = scenarios.run_command(command_line)
-      expect outcome.exit_code == 2 and outcome.stderr.contains(named)
-    },
-  )
+  expect refusal_to_start(key, "[]").contains(named)
 }
 
 type HighByte = u8 where it >= 0x80
@@ -1355,11 +1349,8 @@ test "the server starts with any key of 16 bytes of UTF-8, and answers to it, an
       expect send("ASK wet 2027-07-01", office: key).starts_with("PLAN ")
     })
   } else {
-    scenarios.run(main, autostart: false, settings: ["WATER_KEY={setting}"], () => {
-      outcome = scenarios.run_command(command_line)
-      expect outcome.exit_code == 2 and outcome.stdout == ""
-      needed = if bytes.utf8() is none { "valid UTF-8" } else { "a secret of at least 16 bytes" }
-      expect outcome.stderr == "error: WATER_KEY has to be {needed}\n"
-    })
+    needed = if bytes.utf8() is none { "valid UTF-8" } else { "a secret of at least 16 bytes" }
+    expect refusal_to_start(setting, samples.orchard_json)
+      == "error: WATER_KEY has to be {needed}\n"
   }
 }

@@ -66,7 +66,7 @@ test "wrong levels are named" {
 }
 
 test "slow soil with few watering hours gets a shorter pulse" {
-  file = samples.json_of([samples.Plot { name: "clay", start_percent: 50, hours: 1 }])
+  file = samples.plots_json([samples.Plot { name: "clay", start_percent: 50, hours: 1 }])
   orchard = parse(file.replace(`"intake_mm_per_hour": 4`, `"intake_mm_per_hour": 1.5`))
 
   // The ground takes 100 liters at once, but only 75 soak in within the hour.
@@ -75,13 +75,14 @@ test "slow soil with few watering hours gets a shorter pulse" {
 }
 
 test "the shortest pulse is a second unless it's given" {
-  expect parse(samples.min_pulse_json()).blocks.map(it => it.drip.ratings.min_open) == [120, 1]
+  file = samples.fields_json([samples.Field { ..samples.east, min_pulse: 120 }, samples.west])
+  expect parse(file).blocks.map(it => it.drip.ratings.min_open) == [120, 1]
 }
 
 test "an orchard may have 500 blocks of 16 layers, and no more" {
   plots = List.filled_by(501, number => samples.Plot { name: "{number}", start_percent: 50 })
-  expect parse(samples.json_of(plots[..500])).blocks.size == 500
-  expect parse(samples.json_of(plots)) fails _
+  expect parse(samples.plots_json(plots[..500])).blocks.size == 500
+  expect parse(samples.plots_json(plots)) fails _
 
   bare = `{ "depth_mm": 1, "holds_percent": 1, "roots_percent": 0 },`
   expect complaint(`"layers": [`, `"layers": [` + bare.repeat(14)) == "nothing"

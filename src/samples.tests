@@ -1,11 +1,63 @@
 // Orchards for the tests. Each is written as a file and read back, so the tests cover that too.
+// There are two kinds of block: a small `Plot` of pears, and a large `Field` with round numbers.
 import time
 import ./orchard { Orchard }
 import ./orchard_file
 import ./units { Day }
 
-// The figures in which blocks differ. With the defaults a block holds 5,000 liters, and in July its
-// crop uses 100 liters for each millimeter of evaporation. A millimeter of rain gives it 50.
+pub fn date(text: Str) -> time.Date { time.Date.read(text) else panic("that isn't a date") }
+
+pub fn day(text: Str) -> Day { date(text).day_number() }
+
+// ## The file
+
+// Whatever is none, here or in a block, is left out of the file.
+pub data Stage {
+  name: Text,
+  month: Int,
+  day: Int,
+  coefficient: Text = "1",
+  begin: Int? = none,
+  fill: Int? = none,
+}
+
+fn optional_json(name: Str, value: Int?) -> Text {
+  if value is some(given) { ", \"{name}\": {given}" } else { "" }
+}
+
+fn Stage.json(self) -> Text {
+  levels = optional_json("begin_percent", @begin) + optional_json("fill_percent", @fill)
+  """
+    \{ "name": "{@name}", "month": {@month}, "day": {@day}, "coefficient": {@coefficient}{levels} }
+    """
+}
+
+// An orchard with one crop.
+data File {
+  utc_offset: Int,
+  usual_ration: Int,
+  usual_evaporation: [Int; 12],
+  crop: Text,
+  stages: List<Stage>,
+  blocks: List<Text>,
+}
+
+fn File.json(self) -> Text {
+  """
+    \{
+      "utc_offset_minutes": {@utc_offset},
+      "usual_ration_liters": {@usual_ration},
+      "usual_evaporation_mm": {@usual_evaporation},
+      "crops": \{ "{@crop}": [{@stages.map(stage => stage.json()).join(", ")}] },
+      "blocks": [{@blocks.join(", ")}]
+    }
+    """
+}
+
+// ## Plots
+
+// A block of two layers. With the defaults it holds 5,000 liters, and in July its crop uses 100
+// liters for each millimeter of evaporation. A millimeter of rain gives it 50.
 pub data Plot {
   name: Text,
   start_percent: Int,
@@ -17,21 +69,14 @@ pub data Plot {
   min_pulse: Int? = none,
 }
 
-fn block_json(plot: Plot) -> Text {
-  start = time.Date.from_day_number(day("2027-06-28") + plot.first_day)
-  hours: Text = if plot.hours is some(given) { "\"watering_hours\": {given}," } else { "" }
-  min_pulse: Text = if plot.min_pulse is some(given) {
-    "\"min_pulse_seconds\": {given},"
-  } else {
-    ""
-  }
-
+fn Plot.json(self) -> Text {
+  start = time.Date.from_day_number(day("2027-06-28") + @first_day)
+  times = optional_json("watering_hours", @hours) + optional_json("min_pulse_seconds", @min_pulse)
   """
     \{
-      "name": "{plot.name}", "crop": "pear",
-      "start": "{start}", "start_percent": {plot.start_percent},
-      "area_m2": {plot.area}, "wetted_m2": {plot.wetted}, {hours} {min_pulse}
-      "flow_liters_per_hour": {plot.flow}, "max_pulse_mm": 2, "intake_mm_per_hour": 4,
+      "name": "{@name}", "crop": "pear", "start": "{start}", "start_percent": {@start_percent},
+      "area_m2": {@area}, "wetted_m2": {@wetted}, "flow_liters_per_hour": {@flow},
+      "max_pulse_mm": 2, "intake_mm_per_hour": 4{times},
       "layers": [
         \{ "depth_mm": 300, "holds_percent": 20, "roots_percent": 60 },
         \{ "depth_mm": 400, "holds_percent": 10, "roots_percent": 40 }
@@ -40,26 +85,27 @@ fn block_json(plot: Plot) -> Text {
     """
 }
 
-pub fn json_of(plots: [Plot]) -> Text {
-  """
-    \{
-      "utc_offset_minutes": 120,
-      "usual_ration_liters": 10000,
-      "usual_evaporation_mm": [1, 1, 2, 3, 3, 4, 5, 5, 3, 2, 1, 1],
-      "crops": \{
-        "pear": [
-          \{ "name": "bloom", "month": 4, "day": 1, "coefficient": 0.5 },
-          \{ "name": "fruit", "month": 6, "day": 29, "coefficient": 1 },
-          \{ "name": "dormant", "month": 11, "day": 1, "coefficient": 0.1 }
-        ]
-      },
-      "blocks": [{plots.map(plot => block_json(plot)).join(", ")}]
-    }
-    """
+pub const bloom = Stage { name: "bloom", month: 4, day: 1, coefficient: "0.5" }
+pub const fruit = Stage { name: "fruit", month: 6, day: 29 }
+pub const dormant = Stage { name: "dormant", month: 11, day: 1, coefficient: "0.1" }
+
+pub fn plots_json(
+  plots: [Plot],
+  usual_ration: Int = 10_000,
+  stages: [Stage] = [bloom, fruit, dormant],
+) -> Text {
+  File {
+    utc_offset: 120,
+    usual_ration,
+    usual_evaporation: [1, 1, 2, 3, 3, 4, 5, 5, 3, 2, 1, 1],
+    crop: "pear",
+    stages,
+    blocks: plots.map(plot => plot.json()),
+  }.json()
 }
 
 pub fn orchard_of(plots: [Plot]) -> Orchard {
-  orchard_file.parse(json_of(plots)) catch e { panic("{e}") }
+  orchard_file.parse(plots_json(plots)) catch e { panic("{e}") }
 }
 
 // Most tests use these, which have round numbers and differ only in how wet they start.
@@ -69,102 +115,38 @@ pub const even_plots: List<Plot> = [
   Plot { name: "dry", start_percent: 80 },
 ]
 
-pub const orchard_json: Text = json_of(even_plots)
+pub const orchard_json: Text = plots_json(even_plots)
 
 pub fn orchard() -> Orchard { orchard_of(even_plots) }
 
-fn field_json(name: Str, start_percent: Int) -> Text {
-  """
-    \{
-      "name": "{name}", "crop": "plain", "start": "2027-06-01", "start_percent": {start_percent},
-      "area_m2": 1000, "wetted_m2": 1000,
-      "flow_liters_per_hour": 6000, "max_pulse_mm": 1, "intake_mm_per_hour": 6,
-      "layers": [\{ "depth_mm": 1000, "holds_percent": 10, "roots_percent": 100 }]
-    }
-    """
-}
+// ## Fields
 
-// Two blocks that hold 100,000 liters each and never lose any. A pulse is 1,000 liters.
-pub const two_fields_json: Text = """
-  \{
-    "utc_offset_minutes": 0,
-    "usual_ration_liters": 10000,
-    "usual_evaporation_mm": [0, 0, 0, 0, 0, 0, 0, 0, 0, 0, 0, 0],
-    "crops": \{ "plain": [\{ "name": "growth", "month": 1, "day": 1, "coefficient": 1 }] },
-    "blocks": [{field_json("dry", 10)}, {field_json("wet", 60)}]
-  }
-  """
-
-// Two such blocks that use 5,000 liters a day while they're at least half full. They're kept
-// between 60% and 80% until 5 June, and at 55% after that.
-pub const levels_json: Text = """
-  \{
-    "utc_offset_minutes": 0,
-    "usual_ration_liters": 40000,
-    "usual_evaporation_mm": [5, 5, 5, 5, 5, 5, 5, 5, 5, 5, 5, 5],
-    "crops": \{
-      "plain": [
-        \{
-          "name": "growth", "month": 3, "day": 1, "coefficient": 1,
-          "begin_percent": 60, "fill_percent": 80
-        },
-        \{ "name": "ripening", "month": 6, "day": 6, "coefficient": 1, "fill_percent": 55 }
-      ]
-    },
-    "blocks": [{field_json("east", 55)}, {field_json("west", 60)}]
-  }
-  """
-
-// Two blocks that hold 100,000 liters each, and get a liter a second in pulses of half an hour.
-// Only east has a shortest pulse.
-pub fn min_pulse_json(
-  min_pulse_seconds: Str = "120",
-  max_pulse_mm: Str = "3",
-  intake_mm_per_hour: Str = "6",
-) -> Text {
-  field = """
-    "crop": "plain", "start": "2027-06-01", "area_m2": 1000, "wetted_m2": 1000,
-    "flow_liters_per_hour": 3600,
-    "max_pulse_mm": {max_pulse_mm}, "intake_mm_per_hour": {intake_mm_per_hour},
-    "layers": [\{ "depth_mm": 1000, "holds_percent": 10, "roots_percent": 100 }]
-    """
-  """
-    \{
-      "utc_offset_minutes": 0,
-      "usual_ration_liters": 40000,
-      "usual_evaporation_mm": [5, 5, 5, 5, 5, 5, 5, 5, 5, 5, 5, 5],
-      "crops": \{ "plain": [\{ "name": "growth", "month": 1, "day": 1, "coefficient": 1 }] },
-      "blocks": [
-        \{ "name": "east", "start_percent": 55, "min_pulse_seconds": {min_pulse_seconds}, {field} },
-        \{ "name": "west", "start_percent": 60, {field} }
-      ]
-    }
-    """
-}
-
-// A block of one layer. With the defaults it holds 100,000 liters, and gets a liter a second in
-// pulses of half an hour.
+// A block of one layer, which starts on 1 June 2027. With the defaults it holds 100,000 liters, and
+// gets a liter a second in pulses of half an hour. A millimeter on it is 1,000 liters.
 pub data Field {
   name: Text,
   start_percent: Int,
+  start: Text = "2027-06-01",
   flow: Int = 3_600,
   max_pulse_mm: Text = "3",
   intake_mm_per_hour: Text = "6",
-  hours: Int = 12,
+  hours: Int? = none,
   min_pulse: Int? = none,
   wetted: Int = 1_000,
   depth_mm: Int = 1_000,
   holds_percent: Int = 10,
 }
 
+// The same field with other drippers, which give it 1,000 liters in a pulse of ten minutes.
+pub fn Field.with_small_pulses(self) -> Field { Field { ..self, flow: 6_000, max_pulse_mm: "1" } }
+
 fn Field.json(self) -> Text {
-  min_pulse: Text = if @min_pulse is some(given) { "\"min_pulse_seconds\": {given}," } else { "" }
+  times = optional_json("watering_hours", @hours) + optional_json("min_pulse_seconds", @min_pulse)
   """
     \{
-      "name": "{@name}", "crop": "plain", "start": "2027-06-01", "start_percent": {@start_percent},
+      "name": "{@name}", "crop": "plain", "start": "{@start}", "start_percent": {@start_percent},
       "area_m2": 1000, "wetted_m2": {@wetted}, "flow_liters_per_hour": {@flow},
-      "max_pulse_mm": {@max_pulse_mm}, "intake_mm_per_hour": {@intake_mm_per_hour},
-      "watering_hours": {@hours}, {min_pulse}
+      "max_pulse_mm": {@max_pulse_mm}, "intake_mm_per_hour": {@intake_mm_per_hour}{times},
       "layers": [
         \{ "depth_mm": {@depth_mm}, "holds_percent": {@holds_percent}, "roots_percent": 100 }
       ]
@@ -172,18 +154,23 @@ fn Field.json(self) -> Text {
     """
 }
 
-pub fn fields_json(fields: [Field]) -> Text {
-  """
-    \{
-      "utc_offset_minutes": 0,
-      "usual_ration_liters": 40000,
-      "usual_evaporation_mm": [5, 5, 5, 5, 5, 5, 5, 5, 5, 5, 5, 5],
-      "crops": \{ "plain": [\{ "name": "growth", "month": 1, "day": 1, "coefficient": 1 }] },
-      "blocks": [{fields.map(field => field.json()).join(", ")}]
-    }
-    """
+// With the defaults, a field uses 5,000 liters a day while it's at least half full.
+pub fn fields_json(
+  fields: [Field],
+  usual_ration: Int = 40_000,
+  evaporation_mm: Int = 5,
+  stages: [Stage] = [Stage { name: "growth", month: 1, day: 1 }],
+) -> Text {
+  File {
+    utc_offset: 0,
+    usual_ration,
+    usual_evaporation: [evaporation_mm; 12],
+    crop: "plain",
+    stages,
+    blocks: fields.map(field => field.json()),
+  }.json()
 }
 
-pub fn date(text: Str) -> time.Date { time.Date.read(text) else panic("that isn't a date") }
-
-pub fn day(text: Str) -> Day { date(text).day_number() }
+pub const east = Field { name: "east", start_percent: 55 }
+pub const west = Field { name: "west", start_percent: 60 }
+pub const south = Field { name: "south", start_percent: 90 }

@@ -3,7 +3,7 @@
 import ./drip { Hours, MinOpen }
 import ./levels { Levels }
 import ./page { Reading, Weather }
-import ./samples { Field, Plot }
+import ./samples { Field, Plot, Stage }
 import ./schedule { Setting }
 import ./units { Evaporation, Millimeters, Percent, Rain }
 import ./balance
@@ -375,8 +375,8 @@ fn overrule(edit state: State, edit model: Model, order: Overrule) {
   }
 }
 
-fn stage_json(coefficient: Str, levels: Levels) -> Text {
-  "\"coefficient\": {coefficient}, \"begin_percent\": {levels.begin}, \"fill_percent\": {levels.fill} }"
+fn with_levels(stage: Stage, levels: Levels) -> Stage {
+  Stage { ..stage, begin: levels.begin, fill: levels.fill }
 }
 
 // The office may set levels before the valves wake, and again before one more step.
@@ -390,10 +390,12 @@ test "blocks that are watered between levels match the model" (
 ) {
   var state = State.new()
   var model = Model { plots: plots_of(shapes), bloom: bloom.levels(), fruit: fruit.levels() }
-  file = samples.json_of(model.plots)
-    .replace(`"coefficient": 0.5 }`, stage_json("0.5", model.bloom))
-    .replace(`"coefficient": 1 }`, stage_json("1", model.fruit))
-  orchard = orchard_file.parse(file)
+  stages = [
+    with_levels(samples.bloom, model.bloom),
+    with_levels(samples.fruit, model.fruit),
+    samples.dormant,
+  ]
+  orchard = orchard_file.parse(samples.plots_json(model.plots, stages: stages))
   for day in days {
     if day.early is some(order) { overrule(edit state, edit model, order) }
     for step in steps_of(day.busy) { take_step(edit state, edit model, orchard, step) }
