@@ -1,115 +1,15 @@
 // These tests run the real main on a simulated network, disk and clock.
-import codec
-import sha256
 import system
 import tasks
-import time
-import server/scenarios { checkpoint, move_clock, power_loss, send_sigterm, set_disk_fault, start }
-import ./samples { east, Field, Plot, south, Stage, west }
+import server/scenarios { checkpoint, move_clock, send_sigterm, set_disk_fault, start }
+import ./samples { east, Field, min_pulse_east, Plot, south, Stage, west }
+import ./scenes/scene {
+  exchange, expect_in_any_order, growth, liters, no_water, office_key, one_pulse, refusal_to_start,
+  restart_after_power_loss, restart_with, ripening, send, tag_for, valve_key, with_even_plots,
+  with_fields, with_fields_file, with_key, with_levels, with_plots, with_ration,
+}
 
 with scenarios
-
-const office_key = "a key for the tests"
-const command_line = "--listen 127.0.0.1:8090 --orchard orchard.json --data data"
-
-// The scene begins at 05:00 UTC on this date.
-fn with_file(key: Str, file: Str, date: Str, scene: fn()) {
-  key_setting = "WATER_KEY={key}"
-  settings = command_line.words().list() + [key_setting[..]]
-  scenarios.run(main, settings: settings, files: [("orchard.json", file)], () => {
-    dawn = time.parse("{date}T05:00:00Z") else panic("that's a time")
-    move_clock(dawn - Clock.now())
-    scene()
-  })
-}
-
-// The scene begins on 1 July.
-fn with_key(key: Str, plots: [Plot], scene: fn()) {
-  with_file(key, samples.plots_json(plots), "2027-07-01", scene)
-}
-
-fn with_plots(plots: [Plot], scene: fn()) { with_key(office_key, plots, scene) }
-
-// With no readings, wet, damp and dry have room for 1,000, 1,500 and 2,000 liters on 1 July.
-fn with_even_plots(scene: fn()) { with_plots(samples.even_plots, scene) }
-
-// The scene begins on 1 June, which is the fields' first day.
-fn with_fields_file(file: Str, scene: fn()) { with_file(office_key, file, "2027-06-01", scene) }
-
-fn with_fields(fields: [Field], scene: fn()) {
-  with_fields_file(samples.fields_json(fields), scene)
-}
-
-// The office has set this ration for 1 June.
-fn with_ration(fields: [Field], ration: Int, scene: fn()) {
-  with_fields(fields, () => {
-    expect send("RATION 2027-06-01 1 {ration}") == "OK"
-    scene()
-  })
-}
-
-fn restart_with(file: Str) {
-  send_sigterm()
-  scenarios.write_file("orchard.json", file)
-  start([])
-}
-
-fn restart_after_power_loss() {
-  power_loss()
-  start([])
-}
-
-// Expects the server to exit with code 2 without saying `ready`, and returns its complaint.
-fn refusal_to_start(key: Str, file: Str) -> Text {
-  var complaint = ""
-  scenarios.run(
-    main,
-    autostart: false,
-    settings: ["WATER_KEY={key}"],
-    files: [("orchard.json", file)],
-    () => {
-      outcome = scenarios.run_command(command_line)
-      expect outcome.exit_code == 2 and outcome.stdout == ""
-      complaint = outcome.stderr
-    },
-  )
-
-  complaint
-}
-
-fn tag_for(key: Str, message: Str) -> Text { codec.hex(sha256.hmac_bytes(key, message)) }
-
-fn valve_key(block: Str, office: Str = office_key) -> Text { tag_for(office, "valve {block}") }
-
-// Returns the datagram that comes back, which is empty if none does.
-fn exchange(datagram: [u8], client: Str = "client") -> Text {
-  scenarios.udp_connect_to(client, scenarios.port)
-  scenarios.write_bytes(client, datagram, 2s).bytes().utf8_lossy()
-}
-
-// Signs a request with its sender's key. Returns the reply's line, once its tag has been checked.
-fn send(request: Str, client: Str = "client", office: Str = office_key) -> Text {
-  key: Text = if request.words().list()[..] is ["ASK", block, ..] {
-    valve_key(block, office)
-  } else {
-    office
-  }
-
-  tag = tag_for(key, request)
-  datagram = exchange("{tag} {request}", client)
-  if datagram.is_empty() { return "" }
-
-  reply = datagram[65..]
-  expect datagram == "{tag_for(key, "{tag} {reply}")} {reply}"
-  reply
-}
-
-// Sends a valve's request, and returns the liters in its plan.
-fn liters(request: Str, client: Str = "client") -> Int {
-  reply = send("ASK {request}", client)
-  word = reply.words().get(2)?.strip_prefix("liters=") else panic("the reply is {reply}")
-  word.to_int() else panic("the reply is {reply}")
-}
 
 // Sends a request while something fails. Its sender may give up on a datagram that's only late, so
 // this then gives the server time to finish with that.
@@ -528,16 +428,6 @@ test "a stuck valve and another that ask at once share the ration" {
   })
 }
 
-const growth = Stage { name: "growth", month: 3, day: 1, begin: 60, fill: 80 }
-const ripening = Stage { name: "ripening", month: 6, day: 6, fill: 55 }
-
-// The scene begins on 1 June, with east at 55% and west at 60%. They're kept between 60% and 80%
-// until 5 June, and at 55% after that. A pulse is 1,000 liters.
-fn with_levels(scene: fn()) {
-  fields = [east.with_small_pulses(), west.with_small_pulses()]
-  with_fields_file(samples.fields_json(fields, stages: [growth, ripening]), scene)
-}
-
 test "a block is filled once it's under its stage's begin level, and then left to dry" {
   with_levels(() => {
     expect liters("west 2027-06-01") == 0
@@ -758,8 +648,6 @@ test "the server doesn't start if a stage's begin level is over its fill level" 
   expect refusal_to_start(office_key, file).contains("begin_percent over fill_percent")
 }
 
-const min_pulse_east = Field { ..east, min_pulse: 120 }
-
 test "a last pulse that's too short is added to the one before" {
   (ration, pulses) = each(
     (3_650, "pulses=2 open=1800 last=1850"),
@@ -869,33 +757,6 @@ test "the server doesn't start with any other shortest pulse" {
   expect refusal_to_start(office_key, file).contains("min_pulse_seconds")
 }
 
-const no_water = "liters=0 pulses=0 open=0 last=0 rest=0"
-
-fn one_pulse(liters: Int) -> Text {
-  "liters={liters} pulses=1 open={liters} last={liters} rest=300"
-}
-
-// In each order of waking, east and west get these plans, and south gets nothing.
-fn expect_in_any_order(for_east: Str, for_west: Str) {
-  names = each(
-    ["east", "west", "south"],
-    ["east", "south", "west"],
-    ["west", "east", "south"],
-    ["west", "south", "east"],
-    ["south", "east", "west"],
-    ["south", "west", "east"],
-  )
-  for name in names {
-    plan = match name {
-      "east" => for_east
-      "west" => for_west
-      else => no_water
-    }
-
-    expect send("ASK {name} 2027-06-01") == "PLAN 2027-06-01 {plan}"
-  }
-}
-
 test "a need that ends in a short pulse doesn't cut a smaller ration's plan" {
   with_ration([Field { ..min_pulse_east, max_pulse_mm: "1.85" }, west, south], 3_650, () => {
     expect send("LEVELS east 2027-06-01 1 59 59") == "OK"
@@ -918,19 +779,13 @@ test "as much of a short pulse is added to the one before as soaks in within the
 }
 
 test "a ration that's too little for the driest block's shortest pulse goes to the next" {
-  with_ration(
-    [min_pulse_east, west, south],
-    119,
-    () => expect_in_any_order(no_water, one_pulse(119)),
-  )
+  fields = [min_pulse_east, west, south]
+  with_ration(fields, 119, () => expect_in_any_order(no_water, one_pulse(119)))
 }
 
 test "a ration that's just enough for that pulse is held for it" {
-  with_ration(
-    [min_pulse_east, west, south],
-    120,
-    () => expect_in_any_order(one_pulse(120), no_water),
-  )
+  fields = [min_pulse_east, west, south]
+  with_ration(fields, 120, () => expect_in_any_order(one_pulse(120), no_water))
 }
 
 test "a large ration isn't wasted on a block that can't use it" {

@@ -172,5 +172,6 @@ pub fn fields_json(
 }
 
 pub const east = Field { name: "east", start_percent: 55 }
+pub const min_pulse_east = Field { ..east, min_pulse: 120 }
 pub const west = Field { name: "west", start_percent: 60 }
 pub const south = Field { name: "south", start_percent: 90 }
