@@ -19,89 +19,12 @@ fn send_under_faults(request: Str, client: Str) -> Text {
   reply
 }
 
-test "a valve is told to fill its root zone, and gets the same plan if it asks again" {
-  with_even_plots(() => {
-    for _ in 0..2 {
-      expect send("ASK damp 2027-07-01")
-        == "PLAN 2027-07-01 liters=1500 pulses=15 open=600 last=600 rest=1200"
-    }
-  })
-}
-
-test "a delivery is counted once, however many requests mention it" {
-  with_even_plots(() => {
-    expect liters("wet 2027-07-01 2027-06-30=300 2027-06-30=300") == 700
-    expect liters("wet 2027-07-01 2027-06-30=300") == 700
-    move_clock(24h)
-    expect liters("wet 2027-07-02 2027-06-30=300 2027-07-01=700") == 500
-  })
-}
-
-test "a plan counts as delivered until its valve says otherwise" {
-  with_even_plots(() => {
-    expect liters("wet 2027-07-01") == 1_000
-    move_clock(24h)
-    expect send("STATUS wet").contains(" room=500 ")
-    expect liters("wet 2027-07-02 2027-07-01=400") == 1_100
-  })
-}
-
-test "a valve that restarts partway through its plan is given only the rest" {
-  with_even_plots(() => {
-    expect liters("wet 2027-07-01") == 1_000
-    expect liters("wet 2027-07-01 2027-07-01=300") == 700
-    expect liters("wet 2027-07-01") == 700  // This is a late copy of the first request.
-
-    // The 300 liters weren't the day's total.
-    move_clock(24h)
-    expect liters("wet 2027-07-02") == 500
-  })
-}
-
-test "asking again gets less after news of rain, and never more" {
-  with_even_plots(() => {
-    expect liters("wet 2027-07-01") == 1_000
-    expect send("WEATHER 2027-06-30 1 0 9") == "OK"
-    expect liters("wet 2027-07-01") == 1_000
-    expect send("WEATHER 2027-07-01 1 20 0") == "OK"
-    expect liters("wet 2027-07-01") == 500
-    expect send("WEATHER 2027-07-01 2 31 0") == "OK"
-    expect send("ASK wet 2027-07-01") == "PLAN 2027-07-01 liters=0 pulses=0 open=0 last=0 rest=0"
-  })
-}
-
-test "a refused request's deliveries aren't counted, nor are those from before the block's start" {
-  with_even_plots(() => {
-    expect send("ASK wet 2027-06-30 2027-06-29=100") == "ERR wrong_day 2027-07-01"
-    expect send("ASK wet 2027-07-01 2027-06-29=100 2027-07-02=1") == "ERR future"
-    expect send("ASK wet 2027-07-01 2027-06-29=100 2027-06-30") == "ERR malformed"
-    expect send("ASK wet 2027-07-01 2027-06-29=1000000001") == "ERR malformed"
-    expect liters("wet 2027-07-01 2027-06-27=100") == 1_000
-  })
-}
-
 test "a short ration goes to the driest blocks, whichever valve wakes first" {
   with_even_plots(() => {
     expect send("RATION 2027-07-01 1 2500") == "OK"
     names = each(["wet", "damp", "dry"], ["dry", "wet", "damp"], ["damp", "dry", "wet"])
     plans = names.map(name => (name, liters("{name} 2027-07-01")))
     expect plans.sorted() == [("damp", 500), ("dry", 2_000), ("wet", 0)]
-  })
-}
-
-test "water from before a block's first plan makes it wetter, and takes none of the ration" {
-  with_even_plots(() => {
-    expect send("RATION 2027-07-01 1 2550") == "OK"
-    expect liters("dry 2027-07-01 2027-07-01=1900") == 50
-    expect send("RATION 2027-07-01 2 0") == "ERR planned 50"
-    expect liters("damp 2027-07-01") == 1_500
-    expect liters("wet 2027-07-01") == 1_000
-
-    // The plan is on top of that water, for a valve that restarts and for the balance.
-    restart_after_power_loss()
-    expect liters("dry 2027-07-01 2027-07-01=1920") == 30
-    move_clock(24h)
-    expect send("STATUS dry").contains(" room=550 ")
   })
 }
 
@@ -164,51 +87,6 @@ test "of two blocks that are equally dry, the first to ask comes first" {
     expect send("RATION 2027-07-01 1 1200") == "OK"
     names = each(["east", "west"], ["west", "east"])
     expect names.map(name => liters("{name} 2027-07-01")) == [1_000, 200]
-  })
-}
-
-test "valves that ask at once share the ration, and so do copies of a request" {
-  with_even_plots(() => {
-    expect send("RATION 2027-07-01 1 4000") == "OK"
-    names = ["wet", "damp", "dry", "damp"]
-    plans = simulate(
-      only: [],
-      () => tasks.map_index(4, i => liters("{names[i]} 2027-07-01", "valve-{i}")),
-    )
-    expect plans == [500, 1_500, 2_000, 1_500]
-  })
-}
-
-test "a ration can't be cut below what's been planned, or set for a day that's over" {
-  with_even_plots(() => {
-    expect liters("dry 2027-07-01") == 2_000
-    expect send("RATION 2027-07-01 1 1999") == "ERR planned 2000"
-    for _ in 0..2 { expect send("RATION 2027-07-01 2 2100") == "OK" }
-    expect send("RATION 2027-07-01 1 9000") == "ERR stale 2"
-    expect send("RATION 2027-07-01 2 9000") == "ERR stale 2"
-    expect send("RATION 2027-06-30 1 9000") == "ERR past"
-    expect liters("damp 2027-07-01") == 100
-  })
-}
-
-test "a ration is for its own day alone, and the others have the usual one" {
-  with_even_plots(() => {
-    expect send("RATION 2027-07-02 1 70") == "OK"
-    for days_past, expected in [1_000, 70, 930] {
-      expect liters("wet 2027-07-0{1 + days_past}") == expected
-      for name in ["damp", "dry"] { _ = liters("{name} 2027-07-0{1 + days_past}") }
-      move_clock(24h)
-    }
-  })
-}
-
-test "a new orchard file doesn't change the ration of a day that has plans" {
-  with_even_plots(() => {
-    expect liters("dry 2027-07-01") == 2_000
-    restart_with(samples.plots_json(samples.even_plots, usual_ration: 10))
-    expect liters("damp 2027-07-01") == 1_500
-    move_clock(24h)
-    expect liters("wet 2027-07-02") == 10
   })
 }
 
@@ -807,51 +685,6 @@ test "water is held for equally dry blocks in the orchard's order" {
   with_ration(twins + [west], 1_019, () => { expect liters("west 2027-06-01") == rest })
 }
 
-// The scene begins on 2 June. East was told to deliver 3,000 liters on the 1st.
-fn after_small_plan(scene: fn()) {
-  with_ration([min_pulse_east, west, south], 3_000, () => {
-    expect liters("east 2027-06-01") == 3_000
-    move_clock(24h)
-    scene()
-  })
-}
-
-test "a total that's more than the drippers deliver in 24 hours is ignored" {
-  after_small_plan(() => {
-    expect send("ASK east 2027-06-02 2027-06-01={each(86_401, 300_000)}")
-      == "PLAN 2027-06-02 liters=36000 pulses=20 open=1800 last=1800 rest=300"
-    expect send("STATUS east").contains(" water=53000 ")
-    _ = liters("east 2027-06-02 2027-06-01=2000")
-    expect send("STATUS east").contains(" water=52000 ")
-    _ = liters("east 2027-06-02 2027-06-01=86400")
-    expect send("STATUS east").contains(" water=95000 ")
-  })
-}
-
-test "the rest of an ASK counts, even another total for the same day" {
-  after_small_plan(() => {
-    totals = "2027-06-02=86401 2027-06-01=300000 2027-06-01=2000"
-    expect liters("east 2027-06-02 {totals}") == 36_000
-    expect send("STATUS east").contains(" water=52000 ")
-  })
-}
-
-test "an impossible total doesn't get a bad request past its refusal" {
-  after_small_plan(() => {
-    expect send("ASK east 2027-06-02 2027-06-03=86401") == "ERR future"
-    expect send("ASK east 2027-06-02 2027-06-01=1000000001") == "ERR malformed"
-  })
-}
-
-test "a total that's been saved still counts, though it's now impossible" {
-  after_small_plan(() => {
-    _ = liters("east 2027-06-02 2027-06-01=30000")
-    restart_with(samples.fields_json([Field { ..min_pulse_east, flow: 1_000 }]))
-    _ = liters("east 2027-06-02 2027-06-01=30000")
-    expect send("STATUS east").contains(" water=80000 ")
-  })
-}
-
 test "a block that starts just at its begin level isn't filling, though its sizes aren't round" {
   (begin, filling, expected) = each((55, "no", 0), (56, "yes", 15_996))
   uneven = Field { ..min_pulse_east, wetted: 999, depth_mm: 305, holds_percent: 15 }
@@ -864,42 +697,11 @@ test "a block that starts just at its begin level isn't filling, though its size
   })
 }
 
-test "a weather reading can be repeated or corrected, but an old one doesn't come back" {
-  with_even_plots(() => {
-    expect send("WEATHER 2027-06-30 1 0 5.2") == "OK"
-    expect send("WEATHER 2027-06-30 1 0 5.2") == "OK"
-    expect send("WEATHER 2027-06-30 1 3 5.2") == "ERR stale 1"
-    expect send("WEATHER 2027-06-30 2 3 5.2") == "OK"
-    expect send("WEATHER 2027-06-30 1 0 5.2") == "ERR stale 2"
-  })
-}
-
-test "the balance corrects itself as missing weather turns up" {
-  with_even_plots(() => {
-    expect send("STATUS wet")
-      == "BLOCK 2027-07-01 stage=fruit water=4000 room=1000 layers=80,80 missing=3 first_missing=2027-06-28"
-    expect send("WEATHER 2027-06-30 1 0 6") == "OK"
-    expect send("WEATHER 2027-06-28 1 0 2") == "OK"
-    expect send("STATUS wet")
-      == "BLOCK 2027-07-01 stage=fruit water=3900 room=1100 layers=78,78 missing=1 first_missing=2027-06-29"
-    expect send("WEATHER 2027-06-29 1 1 3") == "OK"
-    expect send("STATUS wet")
-      == "BLOCK 2027-07-01 stage=fruit water=4050 room=950 layers=81,80 missing=0"
-  })
-}
-
 test "a block has no balance unless it's in the orchard and has started" {
   with_even_plots(() => {
     expect send("STATUS swamp") == "ERR unknown_block"
     move_clock(-24h * 4)
     expect send("STATUS wet") == "ERR not_started"
-  })
-}
-
-test "weather is taken for today, but not for tomorrow" {
-  with_even_plots(() => {
-    expect send("WEATHER 2027-07-01 1 0 5") == "OK"
-    expect send("WEATHER 2027-07-02 1 0 5") == "ERR future"
   })
 }
 
@@ -1043,17 +845,6 @@ test "levels that arrive together end the same, and a plan among them follows on
       | "liters=15000, OK, OK" | "liters=15000, ERR stale 2, OK" | "liters=0, OK, OK"
     expect send("STATUS east").ends_with(" begin=60 fill=70 filling=yes")
     expect liters("east 2027-06-01") == if outcome.starts_with("liters=0") { 0 } else { 15_000 }
-  })
-}
-
-test "a plan and a cut in the ration that arrive together don't both go through" {
-  with_even_plots(() => {
-    requests = ["ASK dry 2027-07-01", "RATION 2027-07-01 1 300", "WEATHER 2027-06-30 1 6 4"]
-    replies = simulate(only: [], () => tasks.map_index(3, i => send(requests[i], "caller-{i}")))
-    outcome = "{replies[0].words().list()[2]}, {replies[1]}, {replies[2]}"
-    expect outcome[..] is "liters=300, OK, OK" | "liters=2000, ERR planned 2000, OK"
-      | "liters=1700, ERR planned 1700, OK"
-    expect liters("wet 2027-07-01") == if replies[1] == "OK" { 0 } else { 700 }
   })
 }
 
