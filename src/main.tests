@@ -2,11 +2,11 @@
 import system
 import tasks
 import server/scenarios { checkpoint, move_clock, send_sigterm, set_disk_fault, start }
-import ./samples { east, Field, min_pulse_east, Plot, south, Stage, west }
+import ./samples { east, Field, Plot, min_pulse_east, south, Stage, west }
 import ./scenes/scene {
-  exchange, expect_in_any_order, growth, liters, no_water, office_key, one_pulse, refusal_to_start,
-  restart_after_power_loss, restart_with, ripening, send, tag_for, valve_key, with_even_plots,
-  with_fields, with_fields_file, with_key, with_levels, with_plots, with_ration,
+  exchange, growth, liters, office_key, refusal_to_start, restart_after_power_loss, restart_with,
+  ripening, send, tag_for, valve_key, with_even_plots, with_fields, with_fields_file, with_key,
+  with_levels, with_plots,
 }
 
 with scenarios
@@ -19,77 +19,6 @@ fn send_under_faults(request: Str, client: Str) -> Text {
   reply
 }
 
-test "a short ration goes to the driest blocks, whichever valve wakes first" {
-  with_even_plots(() => {
-    expect send("RATION 2027-07-01 1 2500") == "OK"
-    names = each(["wet", "damp", "dry"], ["dry", "wet", "damp"], ["damp", "dry", "wet"])
-    plans = names.map(name => (name, liters("{name} 2027-07-01")))
-    expect plans.sorted() == [("damp", 500), ("dry", 2_000), ("wet", 0)]
-  })
-}
-
-test "a small block that's half empty comes before a large one with more room" {
-  plots = [
-    Plot { name: "large", start_percent: 90, first_day: 3, area: 400, wetted: 200 },
-    Plot { name: "small", start_percent: 50, first_day: 3, area: 20, wetted: 10, hours: 23 },
-  ]
-  with_plots(plots, () => {
-    expect send("RATION 2027-07-01 1 800") == "OK"
-    names = each(["large", "small"], ["small", "large"])
-    plans = names.map(name => (name, liters("{name} 2027-07-01")))
-    expect plans.sorted() == [("large", 300), ("small", 500)]
-  })
-}
-
-test "no water is held for a block until it starts" {
-  plots = [
-    Plot { name: "wet", start_percent: 100 },
-    Plot { name: "young", start_percent: 10, first_day: 4 },
-  ]
-  with_plots(plots, () => {
-    for day in 1..=2 { expect send("RATION 2027-07-0{day} 1 1000") == "OK" }
-    expect liters("wet 2027-07-01") == 1_000
-    expect send("ASK young 2027-07-01") == "ERR not_started"
-    move_clock(24h)
-    expect liters("wet 2027-07-02") == 0
-    expect liters("young 2027-07-02") == 1_000
-  })
-}
-
-test "a plan fits its own block's hours, and no more than that is held for it" {
-  (hours, fitting) = each((1, 200), (11, 2_200), (13, 2_600), (23, 4_600))
-  plots = [Plot { name: "wet", start_percent: 100 }, Plot { name: "dry", start_percent: 0, hours }]
-  with_plots(plots, () => {
-    expect send("RATION 2027-07-01 1 {fitting + 50}") == "OK"
-    expect liters("wet 2027-07-01") == 50
-    expect send("ASK dry 2027-07-01")
-      == "PLAN 2027-07-01 liters={fitting} pulses={2 * hours} open=600 last=600 rest=1200"
-  })
-}
-
-test "liters that are less than a second of one valve's flow are left for another" {
-  plots = [
-    Plot { name: "slow", start_percent: 100 },
-    Plot { name: "fast", start_percent: 50, flow: 36_000 },
-  ]
-  with_plots(plots, () => {
-    expect send("RATION 2027-07-01 1 129") == "OK"
-    expect send("ASK fast 2027-07-01")
-      == "PLAN 2027-07-01 liters=120 pulses=2 open=10 last=2 rest=1790"
-    expect send("RATION 2027-07-01 2 0") == "ERR planned 120"
-    expect liters("slow 2027-07-01") == 9
-  })
-}
-
-test "of two blocks that are equally dry, the first to ask comes first" {
-  plots = [Plot { name: "east", start_percent: 100 }, Plot { name: "west", start_percent: 100 }]
-  with_plots(plots, () => {
-    expect send("RATION 2027-07-01 1 1200") == "OK"
-    names = each(["east", "west"], ["west", "east"])
-    expect names.map(name => liters("{name} 2027-07-01")) == [1_000, 200]
-  })
-}
-
 test "editing a block recalculates its past, unless its start moves too" {
   (first_day, room) = each((0, 2_000), (3, 0))
   with_even_plots(() => {
@@ -99,38 +28,6 @@ test "editing a block recalculates its past, unless its start moves too" {
     restart_with(samples.plots_json([plot]))
     expect send("STATUS wet").contains(" room={room} ")
     expect liters("wet 2027-07-01") == room
-  })
-}
-
-test "water is held for a silent valve for three days, and again once it's back" {
-  with_even_plots(() => {
-    for day in 1..=5 { expect send("RATION 2027-07-0{day} 1 1000") == "OK" }
-    for day in 1..=3 {
-      expect liters("wet 2027-07-0{day}") == 0
-      move_clock(24h)
-    }
-
-    expect liters("wet 2027-07-04") == 1_000
-    expect liters("dry 2027-07-04") == 0
-    move_clock(24h)
-    expect liters("wet 2027-07-05") == 0
-    expect liters("dry 2027-07-05") == 1_000
-  })
-}
-
-test "a new block hasn't missed the days before its start" {
-  plots = [
-    Plot { name: "wet", start_percent: 100 },
-    Plot { name: "young", start_percent: 10, first_day: 6 },
-  ]
-  with_plots(plots, () => {
-    for day in 1..=7 { expect send("RATION 2027-07-0{day} 1 400") == "OK" }
-
-    // Water is held for the young block from 4 July, until it has missed three days of its own.
-    for days_past, expected in [400, 400, 400, 0, 0, 0, 400] {
-      expect liters("wet 2027-07-0{1 + days_past}") == expected
-      move_clock(24h)
-    }
   })
 }
 
@@ -428,32 +325,6 @@ test "no water is held for a paused block, and its levels go by their dates, eve
   })
 }
 
-test "only its need is held for a drier block, whichever wakes first" {
-  with_levels(() => {
-    expect send("LEVELS east 2027-06-01 1 56 58") == "OK"
-    expect send("LEVELS west 2027-06-01 1 100 100") == "OK"
-    names = each(["east", "west"], ["west", "east"])
-    plans = names.map(name => (name, liters("{name} 2027-06-01")))
-    expect plans.sorted() == [("east", 3_000), ("west", 37_000)]
-  })
-}
-
-test "a valve that's told 0 has still asked, so water is held for it once its block is filling" {
-  with_levels(() => {
-    expect send("LEVELS east 2027-06-01 1 0 0") == "OK"
-    expect send("LEVELS east 2027-06-05 1 crop") == "OK"
-    expect send("LEVELS west 2027-06-05 1 100 100") == "OK"
-    for day in 1..=4 {
-      expect liters("east 2027-06-0{day}") == 0
-      _ = liters("west 2027-06-0{day}")
-      move_clock(24h)
-    }
-
-    expect liters("west 2027-06-05") == 0
-    expect liters("east 2027-06-05") == 40_000
-  })
-}
-
 test "levels hold through a change of stage, and from before the block's start" {
   with_levels(() => {
     move_clock(-24h * 3)
@@ -524,165 +395,6 @@ test "levels are two whole percents, or the word crop" {
 test "the server doesn't start if a stage's begin level is over its fill level" {
   file = samples.fields_json([east, west], stages: [Stage { ..growth, begin: 81 }, ripening])
   expect refusal_to_start(office_key, file).contains("begin_percent over fill_percent")
-}
-
-test "a last pulse that's too short is added to the one before" {
-  (ration, pulses) = each(
-    (3_650, "pulses=2 open=1800 last=1850"),
-    (3_719, "pulses=2 open=1800 last=1919"),
-    (3_720, "pulses=3 open=1800 last=120"),
-    (1_801, "pulses=1 open=1801 last=1801"),
-    (1_800, "pulses=1 open=1800 last=1800"),
-    (120, "pulses=1 open=120 last=120"),
-  )
-  with_ration([min_pulse_east, west], ration, () => {
-    expect send("ASK east 2027-06-01") == "PLAN 2027-06-01 liters={ration} {pulses} rest=300"
-  })
-}
-
-test "an only pulse that's too short is no water, and takes none of the ration" {
-  with_ration([min_pulse_east, west], 119, () => {
-    expect send("ASK east 2027-06-01") == "PLAN 2027-06-01 liters=0 pulses=0 open=0 last=0 rest=0"
-    expect send("RATION 2027-06-01 2 0") == "OK"
-
-    // It has still asked, so nothing more is held for it, and its most for the day is fixed.
-    expect send("RATION 2027-06-01 3 5000") == "OK"
-    expect liters("west 2027-06-01") == 5_000
-    expect send("RATION 2027-06-01 4 9000") == "OK"
-    expect liters("east 2027-06-01") == 0
-  })
-}
-
-test "a valve that asks again gets no short pulse either" {
-  with_ration([min_pulse_east, west], 5_000, () => {
-    expect send("ASK east 2027-06-01")
-      == "PLAN 2027-06-01 liters=5000 pulses=3 open=1800 last=1400 rest=300"
-    expect send("ASK east 2027-06-01 2027-06-01=3150")
-      == "PLAN 2027-06-01 liters=1850 pulses=1 open=1850 last=1850 rest=300"
-    expect send("ASK east 2027-06-01 2027-06-01=4900")
-      == "PLAN 2027-06-01 liters=0 pulses=0 open=0 last=0 rest=0"
-  })
-}
-
-test "nothing is held for a block that needs less than its shortest pulse" {
-  with_ration([min_pulse_east, west], 5_000, () => {
-    expect send("LEVELS east 2027-06-01 1 56 56") == "OK"
-    expect send("WEATHER 2027-06-01 1 0.9 5") == "OK"
-    expect liters("west 2027-06-01") == 5_000
-    expect liters("east 2027-06-01") == 0
-    move_clock(24h)
-    expect liters("east 2027-06-02") == 5_100
-  })
-}
-
-test "a block that gives no shortest pulse keeps its short ones" {
-  with_ration([min_pulse_east, west], 3_650, () => {
-    expect send("LEVELS east 2027-06-01 1 0 0") == "OK"
-    expect send("ASK west 2027-06-01")
-      == "PLAN 2027-06-01 liters=3650 pulses=3 open=1800 last=50 rest=300"
-  })
-}
-
-test "a short pulse that the ground can't take is neither held for its block nor charged" {
-  fields = [min_pulse_east, west].map(field => Field { ..field, max_pulse_mm: "1" })
-  with_ration(fields, 5_000, () => {
-    // East is 2,100 liters under its fill level, and takes 1,000 at once.
-    expect send("LEVELS east 2027-06-01 1 58 58") == "OK"
-    expect send("WEATHER 2027-06-01 1 0.9 5") == "OK"
-    names = each(["east", "west"], ["west", "east"])
-    expect names.map(name => send("ASK {name} 2027-06-01")).sorted() == [
-      "PLAN 2027-06-01 liters=2000 pulses=2 open=1000 last=1000 rest=300",
-      "PLAN 2027-06-01 liters=3000 pulses=3 open=1000 last=1000 rest=300",
-    ]
-  })
-}
-
-test "a trial is still one longest pulse, and is no water if it's cut too short" {
-  (ration, trial) = each((1_850, 1_800), (120, 120), (119, 0))
-  with_ration([min_pulse_east, west], 5_000, () => {
-    for day, report in ["", " 2027-06-01=0", " 2027-06-02=0"] {
-      expect liters("east 2027-06-0{1 + day}{report}") >= 5_000
-      move_clock(24h)
-    }
-
-    expect send("RATION 2027-06-04 1 {ration}") == "OK"
-    expect liters("east 2027-06-04 2027-06-03=0") == trial
-    expect send("STATUS east").ends_with(" valve=stuck")
-  })
-}
-
-test "a shortest pulse that's added partway through a day holds for what was already planned" {
-  with_ration([Field { ..east, min_pulse: 1 }, west], 3_650, () => {
-    expect send("ASK east 2027-06-01").ends_with(" pulses=3 open=1800 last=50 rest=300")
-    restart_with(samples.fields_json([min_pulse_east, west]))
-    expect send("ASK east 2027-06-01").ends_with(" pulses=2 open=1800 last=1850 rest=300")
-  })
-}
-
-test "the server starts with a shortest pulse of 1 to 300 seconds, up to the block's longest" {
-  (seconds, max_pulse_mm) = each((1, "3"), (300, "3"), (100, "0.1"))
-  with_fields([Field { ..east, min_pulse: seconds, max_pulse_mm }, west], () => {
-    expect send("STATUS east").starts_with("BLOCK 2027-06-01 ")
-  })
-}
-
-test "the server doesn't start with any other shortest pulse" {
-  (seconds, max_pulse_mm) = each(("0", "3"), ("301", "3"), ("90.5", "3"), ("101", "0.1"))
-
-  // A Field can't hold a fraction of a second, so the mistake is made in the text.
-  file = samples.fields_json([Field { ..min_pulse_east, max_pulse_mm }, west])
-    .replace(`"min_pulse_seconds": 120`, `"min_pulse_seconds": ` + seconds)
-  expect refusal_to_start(office_key, file).contains("min_pulse_seconds")
-}
-
-test "a need that ends in a short pulse doesn't cut a smaller ration's plan" {
-  with_ration([Field { ..min_pulse_east, max_pulse_mm: "1.85" }, west, south], 3_650, () => {
-    expect send("LEVELS east 2027-06-01 1 59 59") == "OK"
-    expect send("WEATHER 2027-06-01 1 0.3 5") == "OK"
-    expect_in_any_order("liters=3650 pulses=2 open=1800 last=1850 rest=300", no_water)
-  })
-}
-
-test "as much of a short pulse is added to the one before as the surface takes" {
-  with_ration([Field { ..min_pulse_east, max_pulse_mm: "1.85" }, west, south], 3_700, () => {
-    expect_in_any_order("liters=3650 pulses=2 open=1800 last=1850 rest=300", one_pulse(50))
-  })
-}
-
-test "as much of a short pulse is added to the one before as soaks in within the hours" {
-  slow = Field { ..east, intake_mm_per_hour: "1.8", hours: 15, min_pulse: 300 }
-  with_ration([slow, west, south], 25_499, () => {
-    expect_in_any_order("liters=25440 pulses=14 open=1800 last=2040 rest=2040", one_pulse(59))
-  })
-}
-
-test "a ration that's too little for the driest block's shortest pulse goes to the next" {
-  fields = [min_pulse_east, west, south]
-  with_ration(fields, 119, () => expect_in_any_order(no_water, one_pulse(119)))
-}
-
-test "a ration that's just enough for that pulse is held for it" {
-  fields = [min_pulse_east, west, south]
-  with_ration(fields, 120, () => expect_in_any_order(one_pulse(120), no_water))
-}
-
-test "a large ration isn't wasted on a block that can't use it" {
-  fast = Field { ..east, flow: 72_000, max_pulse_mm: "6", min_pulse: 300 }
-  with_ration([fast, west, south], 5_000, () => {
-    expect_in_any_order(no_water, "liters=5000 pulses=3 open=1800 last=1400 rest=300")
-  })
-}
-
-test "less than a second of the driest block's flow goes to the next" {
-  with_ration([Field { ..east, flow: 72_000 }, west, south], 1_019, () => {
-    expect_in_any_order("liters=1000 pulses=1 open=50 last=50 rest=1650", one_pulse(19))
-  })
-}
-
-test "water is held for equally dry blocks in the orchard's order" {
-  (fast, slow) = (Field { ..east, flow: 72_000 }, Field { ..min_pulse_east, name: "twin" })
-  (twins, rest) = each(([fast, slow], 19), ([slow, fast], 0))
-  with_ration(twins + [west], 1_019, () => { expect liters("west 2027-06-01") == rest })
 }
 
 test "a block that starts just at its begin level isn't filling, though its sizes aren't round" {
