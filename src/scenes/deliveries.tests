@@ -1,7 +1,9 @@
 // What a valve's totals do to its plan and its balance.
 import server/scenarios { move_clock }
-import ../samples { Field, min_pulse_east, south, west }
-import ./scene { liters, restart_with, send, with_even_plots, with_ration }
+import ../samples { east, Field, min_pulse_east, south, west }
+import ./scene {
+  east_asks_for_three_days, liters, restart_with, send, with_even_plots, with_fields, with_ration,
+}
 
 with scenarios
 
@@ -90,6 +92,19 @@ test "a total that's more than the drippers deliver in 24 hours is ignored" {
     expect send("STATUS east").contains(" water=52000 ")
     _ = liters("east 2027-06-02 2027-06-01=86400")
     expect send("STATUS east").contains(" water=95000 ")
+  })
+}
+
+test "an impossible total leaves its day unreported, so a true one can still fail that day" {
+  with_fields([east], () => {
+    expect east_asks_for_three_days() == [36_000, 36_000, 36_000]
+    expect liters("east 2027-06-04 2027-06-03=86401") == 24_000
+    status = send("STATUS east")
+    expect status.contains(" water=76000 ") and not status.contains("valve=stuck")
+
+    expect liters("east 2027-06-04 2027-06-03=0") == 1_800
+    corrected = send("STATUS east")
+    expect corrected.contains(" water=40500 ") and corrected.ends_with(" valve=stuck")
   })
 }
 

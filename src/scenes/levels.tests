@@ -181,6 +181,15 @@ test "levels can be repeated or corrected, for each block and date" {
   })
 }
 
+test "levels that are repeated once their day is over are refused, and still hold" {
+  with_fields([east], () => {
+    expect send("LEVELS east 2027-06-01 1 0 0") == "OK"
+    move_clock(24h)
+    expect send("LEVELS east 2027-06-01 1 0 0") == "ERR past"
+    expect liters("east 2027-06-02") == 0
+  })
+}
+
 test "levels are two whole percents, or the word crop" {
   with_levels(() => {
     for levels in ["", "60", "0 101", "-1 50", "60 70.5", "60 70 80", "crop 70", "Crop"] {

@@ -1,12 +1,25 @@
-// A block's shortest pulse. sharing.tests has what's held back for such a block.
-import server/scenarios { move_clock }
-import ../samples { Field, east, min_pulse_east, south, west }
+// How liters become pulses. sharing.tests has what's held back for a block with a shortest pulse.
+import server/scenarios
+import ../samples { east, Field, min_pulse_east, south, west }
 import ./scene {
-  expect_in_any_order, liters, no_water, office_key, one_pulse, refusal_to_start, restart_with,
-  send, with_fields, with_ration,
+  east_asks_for_three_days, expect_in_any_order, liters, no_water, office_key, one_pulse,
+  refusal_to_start, restart_with, send, with_fields, with_ration,
 }
 
 with scenarios
+
+// ## The longest pulse
+
+test "on slow soil, smaller pulses can deliver more within the hours" {
+  (max_pulse_mm, plan) = each(
+    ("3", "liters=3000 pulses=1 open=300 last=300 rest=10500"),
+    ("2.5", "liters=5000 pulses=2 open=250 last=250 rest=8750"),
+  )
+  slow = Field { ..east, flow: 36_000, intake_mm_per_hour: "1", hours: 5, max_pulse_mm }
+  with_fields([slow], () => {
+    expect send("ASK east 2027-06-01") == "PLAN 2027-06-01 {plan}"
+  })
+}
 
 // ## A short last pulse
 
@@ -82,14 +95,20 @@ test "a valve that asks again gets no short pulse either" {
 test "a trial is still one longest pulse, and is no water if it's cut too short" {
   (ration, trial) = each((1_850, 1_800), (120, 120), (119, 0))
   with_ration([min_pulse_east, west], 5_000, () => {
-    for day, report in ["", " 2027-06-01=0", " 2027-06-02=0"] {
-      expect liters("east 2027-06-0{1 + day}{report}") >= 5_000
-      move_clock(24h)
-    }
-
+    expect east_asks_for_three_days().all(planned => planned >= 5_000)
     expect send("RATION 2027-06-04 1 {ration}") == "OK"
     expect liters("east 2027-06-04 2027-06-03=0") == trial
     expect send("STATUS east").ends_with(" valve=stuck")
+  })
+}
+
+test "a trial is no water if its whole liters take less than the shortest pulse" {
+  // The longest pulse is 120 seconds, which is 116.7 liters.
+  (min_pulse, trial) =
+    each((120, no_water), (119, "liters=116 pulses=1 open=119 last=119 rest=300"))
+  with_fields([Field { ..east, flow: 3_500, max_pulse_mm: "0.117", min_pulse }], () => {
+    expect east_asks_for_three_days() == [11_900, 11_900, 11_900]
+    expect send("ASK east 2027-06-04 2027-06-03=0") == "PLAN 2027-06-04 {trial}"
   })
 }
 

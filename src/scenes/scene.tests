@@ -125,6 +125,18 @@ pub fn liters(request: Str, client: Str = "client") -> Int {
   word.to_int() else panic("the reply is {reply}")
 }
 
+// East asks on 1, 2 and 3 June, and reports 0 for the first two. Returns the liters in its plans,
+// on the morning of the 4th.
+pub fn east_asks_for_three_days() -> List<Int> {
+  var plans = List<Int>()
+  for day, report in ["", " 2027-06-01=0", " 2027-06-02=0"] {
+    plans.push(liters("east 2027-06-0{1 + day}{report}"))
+    move_clock(24h)
+  }
+
+  plans
+}
+
 // ## The order of waking
 
 pub const no_water = "liters=0 pulses=0 open=0 last=0 rest=0"

@@ -1,6 +1,6 @@
 // Who gets the water when the ration is short.
 import server/scenarios { move_clock }
-import ../samples { Field, east, min_pulse_east, Plot, south, west }
+import ../samples { east, Field, min_pulse_east, Plot, south, west }
 import ./scene {
   expect_in_any_order, liters, no_water, one_pulse, send, with_even_plots, with_levels, with_plots,
   with_ration,

@@ -1,6 +1,7 @@
 // Readings, and what they do to the balance.
 import server/scenarios
-import ./scene { send, with_even_plots }
+import ../samples { east }
+import ./scene { send, with_even_plots, with_fields }
 
 with scenarios
 
@@ -32,5 +33,12 @@ test "weather is taken for today, but not for tomorrow" {
   with_even_plots(() => {
     expect send("WEATHER 2027-07-01 1 0 5") == "OK"
     expect send("WEATHER 2027-07-02 1 0 5") == "ERR future"
+  })
+}
+
+test "a day may have 2,000 mm of rain and 50 of evaporation, and no more rain" {
+  with_fields([east], () => {
+    expect send("WEATHER 2027-06-01 1 2000.001 50") == "ERR malformed"
+    expect send("WEATHER 2027-06-01 1 2000 50") == "OK"
   })
 }
