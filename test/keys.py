@@ -1,38 +1,15 @@
 #!/usr/bin/env python3
 """Starts the built server with keys in its real environment, where they're bytes and not text."""
-import hashlib
-import hmac
 import json
-import os
-import socket
 import subprocess
 
-ADDRESS = ("127.0.0.1", int(os.environ["PORT"]))
+from server import launch, send, start
+
 GERMAN = "apfelgärten-am-südhang"
 
 
-def tag_for(key, message):
-    return hmac.new(key, message.encode(), hashlib.sha256).hexdigest()
-
-
-def send(key, line):
-    tag = tag_for(key, line)
-    with socket.socket(socket.AF_INET, socket.SOCK_DGRAM) as udp:
-        udp.settimeout(20)
-        udp.sendto(f"{tag} {line}".encode(), ADDRESS)
-        reply_tag, reply = udp.recv(1200).decode().split(" ", 1)
-    assert reply_tag == tag_for(key, f"{tag} {reply}"), reply
-    return reply
-
-
-def start(key):
-    options = ["--listen", "%s:%d" % ADDRESS, "--orchard", "orchard.json", "--data", "data"]
-    environment = {**os.environb, b"WATER_KEY": key}
-    return subprocess.Popen([os.environ["PROGRAM"], *options], env=environment, stdout=subprocess.PIPE, stderr=subprocess.PIPE)
-
-
 def expect_refused(key, reason):
-    with start(key) as server:
+    with launch(key, stderr=subprocess.PIPE) as server:
         try:
             assert server.stdout.readline() == b"", key
             assert server.wait(20) == 2, key
@@ -47,15 +24,13 @@ def expect_refused(key, reason):
 def expect_answers(key):
     with start(key) as server:
         try:
-            assert server.stdout.readline() == b"ready\n", key
             kind, today, *_ = send(key, "STATUS east").split()
             assert kind == "BLOCK", key
 
             # The second try is for a midnight between the requests.
-            valve_key = tag_for(key, "valve east").encode()
-            reply = send(valve_key, f"ASK east {today}")
+            reply = send(key, f"ASK east {today}")
             if reply.startswith("ERR wrong_day "):
-                reply = send(valve_key, f"ASK east {reply.split()[2]}")
+                reply = send(key, f"ASK east {reply.split()[2]}")
             assert reply.startswith("PLAN "), reply
         finally:
             server.kill()

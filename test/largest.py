@@ -2,16 +2,12 @@
 """Runs the built server on the largest orchard that's allowed: 500 blocks of 16 layers, since 2000."""
 import concurrent.futures
 import datetime
-import hashlib
-import hmac
 import json
-import os
-import socket
-import subprocess
 import time
 
-KEY = "a key for the tests"
-ADDRESS = ("127.0.0.1", int(os.environ["PORT"]))
+from server import send, start
+
+KEY = b"a key for the tests"
 BLOCKS = 500
 RATION = 1_000_000_000
 FLOW = 10_000_000
@@ -20,21 +16,6 @@ FLOW = 10_000_000
 now = datetime.datetime.now(datetime.timezone.utc)
 utc_offset_hours = 12 - now.hour
 today = now.date()
-
-
-def tag_for(key, message):
-    return hmac.new(key.encode(), message.encode(), hashlib.sha256).hexdigest()
-
-
-def send(line):
-    key = tag_for(KEY, f"valve {line.split()[1]}") if line.startswith("ASK") else KEY
-    tag = tag_for(key, line)
-    with socket.socket(socket.AF_INET, socket.SOCK_DGRAM) as udp:
-        udp.settimeout(60)
-        udp.sendto(f"{tag} {line}".encode(), ADDRESS)
-        reply_tag, reply = udp.recv(1200).decode().split(" ", 1)
-    assert reply_tag == tag_for(key, f"{tag} {reply}"), reply
-    return reply
 
 
 def field(reply, name):
@@ -62,23 +43,16 @@ def block(number):
     }
 
 
-def start():
-    options = ["--listen", "%s:%d" % ADDRESS, "--orchard", "orchard.json", "--data", "data"]
-    server = subprocess.Popen([os.environ["PROGRAM"], *options], env={**os.environ, "WATER_KEY": KEY}, stdout=subprocess.PIPE)
-    assert server.stdout.readline() == b"ready\n"
-    return server
-
-
 def ask(number):
     """Sends as many deliveries as fit in a datagram, each the largest that's counted."""
     deliveries = " ".join(f"{days_ago(day)}={24 * FLOW}" for day in range(1, 52))
-    return send(f"ASK {number:032} {today} {deliveries}")
+    return send(KEY, f"ASK {number:032} {today} {deliveries}")
 
 
 def set_levels(number):
     for ahead in range(10, 0, -1):
-        assert send(f"LEVELS {number:032} {days_ago(-ahead)} 1 60 80") == "OK"
-    assert send(f"LEVELS {number:032} {today} 1 {'crop' if number % 2 else '0 0'}") == "OK"
+        assert send(KEY, f"LEVELS {number:032} {days_ago(-ahead)} 1 60 80") == "OK"
+    assert send(KEY, f"LEVELS {number:032} {today} 1 {'crop' if number % 2 else '0 0'}") == "OK"
 
 
 def ask_all():
@@ -98,26 +72,26 @@ with open("orchard.json", "w") as file:
         "blocks": [block(number) for number in range(BLOCKS)],
     }, file)
 
-server = start()
+server = start(KEY)
 try:
-    assert send("WEATHER 2000-01-01 1 2000 50") == "OK"
-    assert field(send(f"STATUS {0:032}"), "missing") == (today - datetime.date(2000, 1, 2)).days
+    assert send(KEY, "WEATHER 2000-01-01 1 2000 50") == "OK"
+    assert field(send(KEY, f"STATUS {0:032}"), "missing") == (today - datetime.date(2000, 1, 2)).days
 
     plans = ask_all()
     planned = sum(field(plan, "liters") for plan in plans)
     assert 0 < planned <= RATION, planned
     assert all(field(plan, "pulses") == 0 or min(field(plan, "open"), field(plan, "last")) >= 300 for plan in plans)
-    assert send(f"RATION {today} 1 0") == f"ERR planned {planned}"
+    assert send(KEY, f"RATION {today} 1 0") == f"ERR planned {planned}"
 
     server.kill()
     server.wait()
-    server = start()
+    server = start(KEY)
     assert ask_all() == plans
 
     # Every block gets levels for each of the next ten days, and the even ones are paused today.
     with concurrent.futures.ThreadPoolExecutor(50) as pool:
         list(pool.map(set_levels, range(BLOCKS)))
-    assert send(f"STATUS {0:032}").endswith(" begin=0 fill=0 filling=no")
+    assert send(KEY, f"STATUS {0:032}").endswith(" begin=0 fill=0 filling=no")
     for number, plan in enumerate(ask_all()):
         assert field(plan, "liters") == (field(plans[number], "liters") if number % 2 else 0), plan
 
