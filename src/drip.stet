@@ -3,36 +3,38 @@ must not panic
 
 import ./units { Liters, Milliliters }
 
-const longest_pulse = 1_800
+const pulse_time_limit = 1_800  // No block's longest pulse is over half an hour.
 const shortest_rest = 300
 
 pub type Flow = Int where 1 <= it <= 10_000_000  // In liters an hour.
 pub type Hours = Int where 1 <= it <= 23         // A plan ends before the valve's next day begins.
 pub type Seconds = Int where 0 <= it <= 23 * 3_600
-pub type MinOpen = Int where 1 <= it <= 300  // In seconds.
+pub type MinPulseSeconds = Int where 1 <= it <= 300
+pub type PulseCount = Int where 0 <= it <= 23 * 3_600 / shortest_rest
 
 // What's known of a block's drippers, and of the ground under them.
 pub data Ratings {
   flow: Flow,
   max_pulse: Milliliters,  // The most that the surface takes at once, without running off.
-  intake: Milliliters,     // How much soaks in each hour.
-  window: Hours,           // How long the valve has for its pulses and their rests.
-  min_open: MinOpen = 1,   // How long the line takes to come up to pressure.
+  intake: Milliliters,  // How much soaks in each hour.
+  window: Hours,  // How long the valve has for its pulses and their rests.
+  min_pulse_seconds: MinPulseSeconds = 1,  // How long the line takes to come up to pressure.
 } where intake > 0
 
-pub type Drip { pub readonly ratings: Ratings, pulse: Seconds, rest: Seconds }
-  claim @ratings.min_open <= @pulse <= longest_pulse and @pulse + @rest <= 3_600 * @ratings.window
-  claim @ratings.can_absorb(@pulse, @rest)
+pub type Drip { pub readonly ratings: Ratings, longest_pulse: Seconds, rest: Seconds }
+  claim @ratings.min_pulse_seconds <= @longest_pulse <= pulse_time_limit
+    and @longest_pulse + @rest <= 3_600 * @ratings.window
+  claim @ratings.can_absorb(@longest_pulse, @rest)
 
   // The pulse is as long as it may be, and the rest as short.
-  claim @pulse == longest_pulse
-    or not @ratings.can_absorb(@pulse + 1, 3_600 * @ratings.window - (@pulse + 1))
+  claim @longest_pulse == pulse_time_limit
+    or not @ratings.can_absorb(@longest_pulse + 1, 3_600 * @ratings.window - (@longest_pulse + 1))
   claim @rest == shortest_rest
-    or (@rest > shortest_rest and not @ratings.can_absorb(@pulse, @rest - 1))
+    or (@rest > shortest_rest and not @ratings.can_absorb(@longest_pulse, @rest - 1))
 
 // The valve opens `pulses` times, and stays shut for `rest` after each. It opens for `open` each
 // time but the last.
-pub data Plan { liters: Liters, pulses: Seconds, open: Seconds, last: Seconds, rest: Seconds }
+pub data Plan { liters: Liters, pulses: PulseCount, open: Seconds, last: Seconds, rest: Seconds }
 
 const no_water = Plan { liters: 0, pulses: 0, open: 0, last: 0, rest: 0 }
 
@@ -50,14 +52,16 @@ pub fn Drip.of(ratings: Ratings) -> Drip? {
   claim if result is some(drip) { drip.ratings == ratings }
 
   // Only ground that can't take even the shortest pulse is refused.
-  claim (result is not none)
-    == ratings.can_absorb(ratings.min_open, 3_600 * ratings.window - ratings.min_open)
+  claim (result is not none) == ratings.can_absorb(
+    ratings.min_pulse_seconds,
+    3_600 * ratings.window - ratings.min_pulse_seconds,
+  )
 
   largest = min(ratings.max_pulse, ratings.intake * ratings.window)
-  pulse = min(3_600 * largest / (1_000 * ratings.flow), longest_pulse)
-  if pulse < ratings.min_open { return none }
+  pulse = min(3_600 * largest / (1_000 * ratings.flow), pulse_time_limit)
+  if pulse < ratings.min_pulse_seconds { return none }
 
-  Drip { ratings, pulse, rest: ratings.rest_after(pulse) }
+  Drip { ratings, longest_pulse: pulse, rest: ratings.rest_after(pulse) }
 }
 
 // The shortest rest that lets a pulse soak in.
@@ -70,17 +74,17 @@ fn Ratings.rest_after(self, open: Seconds) -> Int {
 
 // The whole liters in one of the longest pulses.
 pub fn Drip.pulse_liters(self) -> Liters {
-  claim 3_600 * result <= @pulse * @ratings.flow < 3_600 * (result + 1)
+  claim 3_600 * result <= @longest_pulse * @ratings.flow < 3_600 * (result + 1)
   claim 1_000 * result <= @ratings.max_pulse
 
-  @pulse * @ratings.flow / 3_600
+  @longest_pulse * @ratings.flow / 3_600
 }
 
 // How long the valve is open if the whole window is filled with pulses and their rests.
 spec fn Drip.most_seconds(self) -> Int {
   claim result >= 1
 
-  3_600 * @ratings.window / (@pulse + @rest) * @pulse
+  3_600 * @ratings.window / (@longest_pulse + @rest) * @longest_pulse
 }
 
 // The whole seconds of flow in `limit`, up to a window of full pulses.
@@ -91,15 +95,18 @@ spec fn Drip.draft_seconds(self, limit: Int) -> Int {
 // There's a full pulse, and the ground can take the odd seconds on top of it, with rests that are
 // as long as the window allows.
 spec fn Drip.can_join(self, seconds: Int) -> Bool {
-  pulses = seconds / @pulse
+  pulses = seconds / @longest_pulse
   pulses >= 1
-    and @ratings.can_absorb(@pulse + seconds % @pulse, (3_600 * @ratings.window - seconds) / pulses)
+    and @ratings.can_absorb(
+      @longest_pulse + seconds % @longest_pulse,
+      (3_600 * @ratings.window - seconds) / pulses,
+    )
 }
 
 // The odd seconds, if there are any, are enough for a pulse or can be joined to one.
 spec fn Drip.can_run(self, seconds: Int) -> Bool {
-  odd = seconds % @pulse
-  odd == 0 or odd >= @ratings.min_open or @can_join(seconds)
+  odd = seconds % @longest_pulse
+  odd == 0 or odd >= @ratings.min_pulse_seconds or @can_join(seconds)
 }
 
 // The most of these seconds that can be run.
@@ -146,7 +153,9 @@ pub fn Drip.plan(self, limit: Size) -> Plan {
 
   // **No pulse is too short,** or too much for the ground, and they all fit in the window.
   claim if result.pulses > 0 {
-    result.open >= @ratings.min_open and result.last >= @ratings.min_open and result.rest >= 5 * 60
+    result.open >= @ratings.min_pulse_seconds
+      and result.last >= @ratings.min_pulse_seconds
+      and result.rest >= 5 * 60
   }
 
   claim @ratings.can_absorb(result.open, result.rest)
@@ -154,15 +163,17 @@ pub fn Drip.plan(self, limit: Size) -> Plan {
   claim result.open_seconds() + result.pulses * result.rest <= 3_600 * @ratings.window
 
   // Only the last pulse can pass half an hour, and by less than the shortest one.
-  claim result.last < 30 * 60 + @ratings.min_open
+  claim result.last < 30 * 60 + @ratings.min_pulse_seconds
   claim if result.pulses > 1 { result.open <= 30 * 60 } else { result.open == result.last }
-  claim if limit <= @pulse_liters() { result.pulses <= 1 and result.last <= @pulse }
+  claim if limit <= @pulse_liters() { result.pulses <= 1 and result.last <= @longest_pulse }
 
   // Nothing changes without a shortest pulse, or if the last one is long enough.
-  claim if @ratings.min_open == 1 or drafted.last >= @ratings.min_open { result == drafted }
+  claim if @ratings.min_pulse_seconds == 1 or drafted.last >= @ratings.min_pulse_seconds {
+    result == drafted
+  }
 
   // Of a short one, as many seconds as can be are joined to the one before. The rest are left out.
-  claim if 0 < drafted.last < @ratings.min_open {
+  claim if 0 < drafted.last < @ratings.min_pulse_seconds {
     result.pulses == drafted.pulses - 1
       and (result.pulses <= 1 or result.open == drafted.open)
       and drafted.open_seconds() - drafted.last <= result.open_seconds() <= drafted.open_seconds()
@@ -172,39 +183,46 @@ pub fn Drip.plan(self, limit: Size) -> Plan {
   }
 
   // A rest is no longer than the longest pulse needs.
-  claim result.rest <= 5 * 60 or not @ratings.can_absorb(max(@pulse, result.last), result.rest - 1)
+  claim result.rest <= 5 * 60
+    or not @ratings.can_absorb(max(@longest_pulse, result.last), result.rest - 1)
 
   draft = @draft(limit)
   spec seconds = @draft_seconds(limit)
-  prove if draft.last < @pulse { seconds % @pulse == draft.last } else { seconds % @pulse == 0 }
-  if draft.last >= @ratings.min_open { return draft }
+  prove if draft.last < @longest_pulse {
+    seconds % @longest_pulse == draft.last
+  } else {
+    seconds % @longest_pulse == 0
+  }
+
+  if draft.last >= @ratings.min_pulse_seconds { return draft }
   if draft.pulses <= 1 { return no_water }
 
   // The pulse before takes all that it can of the short one, and the rest waits for another day.
   pulses = draft.pulses - 1
-  joined = @joinable(pulses, draft.last)
-  last = @pulse + joined
+  joined = @seconds_to_join(pulses, draft.last)
+  last = @longest_pulse + joined
   Plan {
-    liters: ((pulses * @pulse + joined) * @ratings.flow).ceil_div(3_600),
+    liters: ((pulses * @longest_pulse + joined) * @ratings.flow).ceil_div(3_600),
     pulses,
-    open: if pulses == 1 { last } else { @pulse },
+    open: if pulses == 1 { last } else { @longest_pulse },
     last,
     rest: @ratings.rest_after(last),
   }
 }
 
 // How many seconds of a short pulse can be added to the last of the full ones before it.
-fn Drip.joinable(self, pulses: Seconds, short: Seconds) -> Seconds {
-  proved require pulses >= 1, short < @ratings.min_open
-  proved require pulses * @pulse + short <= @most_seconds()
+fn Drip.seconds_to_join(self, pulses: PulseCount, short: Seconds) -> Seconds {
+  proved require pulses >= 1, short < @ratings.min_pulse_seconds
+  proved require pulses * @longest_pulse + short <= @most_seconds()
 
-  claim result <= short and @has_room_for(pulses, result)
-  claim pulses * @pulse + result == @kept_seconds(pulses * @pulse + short)
+  claim result <= short and @ground_takes(pulses, result)
+  claim pulses * @longest_pulse + result == @kept_seconds(pulses * @longest_pulse + short)
 
   var joined = short
-  while joined > 0 and not @has_room_for(pulses, joined) {
+  while joined > 0 and not @ground_takes(pulses, joined) {
     // No second that's been given up could have been run.
-    invariant @kept_seconds(pulses * @pulse + joined) == @kept_seconds(pulses * @pulse + short)
+    invariant @kept_seconds(pulses * @longest_pulse + joined)
+      == @kept_seconds(pulses * @longest_pulse + short)
 
     proof joins_if_rests_fit(self, pulses, joined)
     joined -= 1
@@ -216,26 +234,26 @@ fn Drip.joinable(self, pulses: Seconds, short: Seconds) -> Seconds {
 
 // The surface can take the last pulse with these seconds on top, and the rests that it then needs
 // fit in the window.
-fn Drip.has_room_for(self, pulses: Seconds, joined: Seconds) -> Bool {
-  proved require joined < @ratings.min_open
+fn Drip.ground_takes(self, pulses: PulseCount, joined: Seconds) -> Bool {
+  proved require joined < @ratings.min_pulse_seconds
 
-  last = @pulse + joined
+  last = @longest_pulse + joined
   1_000 * @ratings.flow * last <= 3_600 * @ratings.max_pulse
-    and pulses * (@pulse + @ratings.rest_after(last)) + joined <= 3_600 * @ratings.window
+    and pulses * (@longest_pulse + @ratings.rest_after(last)) + joined <= 3_600 * @ratings.window
 }
 
 // If any rests let the joined pulse soak in within the window, the shortest do.
-proof fn joins_if_rests_fit(drip: Drip, pulses: Seconds, joined: Seconds) {
-  spec seconds = pulses * drip.pulse + joined
+proof fn joins_if_rests_fit(drip: Drip, pulses: PulseCount, joined: Seconds) {
+  spec seconds = pulses * drip.longest_pulse + joined
 
-  require pulses >= 1, joined < drip.ratings.min_open, seconds <= drip.most_seconds()
+  require pulses >= 1, joined < drip.ratings.min_pulse_seconds, seconds <= drip.most_seconds()
 
-  claim drip.can_run(seconds) == drip.has_room_for(pulses, joined)
-  claim if joined == 0 { drip.has_room_for(pulses, joined) }
+  claim drip.can_run(seconds) == drip.ground_takes(pulses, joined)
+  claim if joined == 0 { drip.ground_takes(pulses, joined) }
 
-  prove seconds / drip.pulse == pulses and seconds % drip.pulse == joined
+  prove seconds / drip.longest_pulse == pulses and seconds % drip.longest_pulse == joined
   prove seconds + pulses * drip.rest <= 3_600 * drip.ratings.window
-  prove drip.ratings.rest_after(drip.pulse) == drip.rest
+  prove drip.ratings.rest_after(drip.longest_pulse) == drip.rest
 }
 
 // Delivers as much of `limit` as whole seconds allow, up to a window of full pulses.
@@ -244,7 +262,7 @@ fn Drip.draft(self, limit: Size) -> Plan {
   claim result.open_seconds() * @ratings.flow <= 3_600 * result.liters and result.liters <= limit
 
   claim @ratings.can_absorb(result.open, result.rest)
-    and result.last <= result.open <= longest_pulse
+    and result.last <= result.open <= pulse_time_limit
   claim result.pulses * (result.open + result.rest) <= 3_600 * @ratings.window
 
   // It stops short only if one more second would be too much, or one more pulse wouldn't fit.
@@ -260,16 +278,16 @@ fn Drip.draft(self, limit: Size) -> Plan {
     result.last >= 1 and result.open <= 30 * 60 and result.rest >= 5 * 60
   }
 
-  max_pulses = 3_600 * @ratings.window / (@pulse + @rest)
-  seconds = Int(min(i128(limit) * 3_600 / @ratings.flow, i128(max_pulses * @pulse)))
+  max_pulses = 3_600 * @ratings.window / (@longest_pulse + @rest)
+  seconds = Int(min(i128(limit) * 3_600 / @ratings.flow, i128(max_pulses * @longest_pulse)))
   if seconds == 0 { return no_water }
 
-  pulses = seconds.ceil_div(@pulse)
+  pulses = seconds.ceil_div(@longest_pulse)
   Plan {
     liters: (seconds * @ratings.flow).ceil_div(3_600),
     pulses,
-    open: min(seconds, @pulse),
-    last: seconds - (pulses - 1) * @pulse,
+    open: min(seconds, @longest_pulse),
+    last: seconds - (pulses - 1) * @longest_pulse,
     rest: @rest,
   }
 }

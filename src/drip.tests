@@ -31,8 +31,8 @@ test "drippers that the soil can't keep up with are refused" {
 test "so are those whose longest pulse is under their shortest" {
   // Either way, the longest is 100 seconds.
   ratings = each(Ratings { ..sample, max_pulse: 16_667 }, Ratings { ..sample, intake: 1_389 })
-  expect Drip.of(Ratings { ..ratings, min_open: 100 }) is not none
-  expect Drip.of(Ratings { ..ratings, min_open: 101 }) is none
+  expect Drip.of(Ratings { ..ratings, min_pulse_seconds: 100 }) is not none
+  expect Drip.of(Ratings { ..ratings, min_pulse_seconds: 101 }) is none
 }
 
 test "a pulse is no more than soaks in within the window" {
@@ -53,7 +53,7 @@ const loam: Ratings = Ratings {
   max_pulse: 3_000_000,
   intake: 6_000_000,
   window: 12,
-  min_open: 120,
+  min_pulse_seconds: 120,
 }
 
 test "what the surface can't take of a short last pulse, on top of the one before, is left out" {
@@ -62,12 +62,12 @@ test "what the surface can't take of a short last pulse, on top of the one befor
     == Plan { liters: 3_650, pulses: 2, open: 1_800, last: 1_850, rest: 300 }
   expect plan(crusted, 1_900)
     == Plan { liters: 1_850, pulses: 1, open: 1_850, last: 1_850, rest: 300 }
-  expect plan(Ratings { ..sample, min_open: 120 }, 101)
+  expect plan(Ratings { ..sample, min_pulse_seconds: 120 }, 101)
     == Plan { liters: 100, pulses: 1, open: 600, last: 600, rest: 1_200 }
 }
 
 test "on slow soil the rests grow with the last pulse, so long as they fit in the window" {
-  clay = Ratings { ..loam, intake: 1_800_000, window: 23, min_open: 300 }
+  clay = Ratings { ..loam, intake: 1_800_000, window: 23, min_pulse_seconds: 300 }
   expect plan(clay, 3_650)
     == Plan { liters: 3_650, pulses: 2, open: 1_800, last: 1_850, rest: 1_850 }
 
@@ -79,14 +79,14 @@ test "on slow soil the rests grow with the last pulse, so long as they fit in th
 test "a full window has no short pulse, and a long plan on quick soil can take one in" {
   expect plan(loam, 36_050)
     == Plan { liters: 36_000, pulses: 20, open: 1_800, last: 1_800, rest: 300 }
-  expect plan(Ratings { ..loam, min_open: 300 }, 34_499)
+  expect plan(Ratings { ..loam, min_pulse_seconds: 300 }, 34_499)
     == Plan { liters: 34_499, pulses: 19, open: 1_800, last: 2_099, rest: 300 }
 }
 
 // A slow model, which lists the seconds of each pulse and tries rests until one is long enough.
 fn model_plan(ratings: Ratings, limit: Size) -> Plan {
-  Ratings { flow, max_pulse, intake, window, min_open } = ratings
-  full = plan(Ratings { ..ratings, min_open: 1 }, 1_000_000_000)
+  Ratings { flow, max_pulse, intake, window, min_pulse_seconds } = ratings
+  full = plan(Ratings { ..ratings, min_pulse_seconds: 1 }, 1_000_000_000)
   var opens = List<Int>(), left = limit * 3_600 / flow
   while left > 0 and opens.size < full.pulses {
     opens.push(min(left, full.open))
@@ -94,7 +94,7 @@ fn model_plan(ratings: Ratings, limit: Size) -> Plan {
   }
 
   var rest = full.rest
-  if opens.last() is some(short) and short < min_open {
+  if opens.last() is some(short) and short < min_pulse_seconds {
     _ = opens.pop()
     for _ in 0..short {
       before = opens.last() else break
@@ -125,15 +125,16 @@ data Case {
   surface: SurfaceSeconds,
   intake: IntakePercent,
   window: Hours,
-  min_open: MinOpen,
+  min_pulse_seconds: MinPulseSeconds,
   pulses: FullPulses,
   extra: ExtraSeconds,
 }
 
 test "plans with a shortest pulse match the model's" (cases: List<Case>) {
-  for Case { flow, surface, intake, window, min_open, pulses, extra } in cases {
+  for Case { flow, surface, intake, window, min_pulse_seconds, pulses, extra } in cases {
     max_pulse = 1_000 * flow * surface / 3_600
-    ratings = Ratings { flow, max_pulse, intake: 10 * flow * intake, window, min_open }
+    ratings = Ratings { flow, max_pulse, intake: 10 * flow * intake, window, min_pulse_seconds }
+
     full = plan(ratings, 1_000_000_000)
     limit = (pulses % (full.pulses + 1) * full.open + extra) * flow / 3_600
     first = plan(ratings, limit)

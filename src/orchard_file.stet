@@ -3,7 +3,7 @@ import error
 import json { Json }
 import time
 import ./crop { Crop }
-import ./drip { Drip, Flow, Hours, MinOpen, Ratings }
+import ./drip { Drip, Flow, Hours, MinPulseSeconds, Ratings }
 import ./orchard { Block, Orchard, UtcOffset }
 import ./soil { Layer, max_layers, Soil }
 import ./units { Evaporation, Liters, Millimeters, Name, Percent, SquareMeters }
@@ -29,7 +29,7 @@ data BlockEntry {
   max_pulse_mm: Absorption,
   intake_mm_per_hour: Absorption,
   watering_hours: Hours = 12,
-  min_pulse_seconds: MinOpen = 1,
+  min_pulse_seconds: MinPulseSeconds = 1,
   layers: List<LayerEntry>,
 }
 
@@ -84,7 +84,7 @@ fn BlockEntry.drip(self) -> Drip {
     max_pulse: @max_pulse_mm.units * @wetted_m2,
     intake: @intake_mm_per_hour.units * @wetted_m2,
     window: @watering_hours,
-    min_open: @min_pulse_seconds,
+    min_pulse_seconds: @min_pulse_seconds,
   }
 
   shortest: LogLine = if @min_pulse_seconds == 1 { "a second" } else { "min_pulse_seconds" }

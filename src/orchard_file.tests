@@ -76,7 +76,7 @@ test "slow soil with few watering hours gets a shorter pulse" {
 
 test "the shortest pulse is a second unless it's given" {
   file = samples.fields_json([samples.Field { ..samples.east, min_pulse: 120 }, samples.west])
-  expect parse(file).blocks.map(it => it.drip.ratings.min_open) == [120, 1]
+  expect parse(file).blocks.map(it => it.drip.ratings.min_pulse_seconds) == [120, 1]
 }
 
 test "an orchard may have 500 blocks of 16 layers, and no more" {

@@ -192,7 +192,7 @@ pub fn ask(
 
   // **No valve is told to open for less than its block's shortest pulse.**
   claim if succeeds and result.pulses > 0 {
-    min(result.open, result.last) >= block.drip.ratings.min_open
+    min(result.open, result.last) >= block.drip.ratings.min_pulse_seconds
   }
 
   // Within those limits it gets all that its own drippers can deliver.

@@ -1,6 +1,6 @@
 // Compares the server with a slow model of a sample orchard. The model only keeps lists of the
 // messages that it accepted, and works everything out from those and the plots' figures.
-import ./drip { Hours, MinOpen }
+import ./drip { Hours, MinPulseSeconds }
 import ./levels { Levels }
 import ./page { Reading, Weather }
 import ./samples { Field, Plot, Stage }
@@ -345,7 +345,7 @@ test "valves that stick and are repaired match the model" (
 
 test "blocks with a shortest pulse match the model" (
   shapes: [Shape; 3],
-  seconds: [MinOpen; 3],
+  seconds: [MinPulseSeconds; 3],
   days: [BusyDay; 20],
 ) {
   var plots = plots_of(shapes)
@@ -452,7 +452,7 @@ type FullPulses = Int where 0 <= it <= 14
 type OddSeconds = Int where 0 <= it <= 300
 
 // Ground that takes a little over half an hour's flow at once, and may be slow to soak it in.
-data Ground { spare_seconds: OddSeconds, is_slow: Bool, hours: Hours, min_pulse: MinOpen }
+data Ground { spare_seconds: OddSeconds, is_slow: Bool, hours: Hours, min_pulse: MinPulseSeconds }
 
 fn Ground.field(self, name: Str, start_percent: Int) -> Field {
   Field {
