@@ -1,4 +1,5 @@
-// Turns liters into pulses that the soil can absorb.
+// Turns liters into pulses that the soil can absorb. A plan is drafted in the block's longest
+// pulses, and then a last pulse that's too short is joined to the one before, or left out.
 must not panic
 
 import ./units { Liters, Milliliters }
@@ -38,6 +39,8 @@ pub data Plan { liters: Liters, pulses: PulseCount, open: Seconds, last: Seconds
 
 const no_water = Plan { liters: 0, pulses: 0, open: 0, last: 0, rest: 0 }
 
+// ## The rule: how many liters can be delivered
+
 // The pulse isn't too much at once, and it has soaked in by the time the next one starts.
 spec fn Ratings.can_absorb(self, open: Int, rest: Int) -> Bool {
   1_000 * @flow * open <= 3_600 * @max_pulse and 1_000 * @flow * open <= @intake * (open + rest)
@@ -45,39 +48,6 @@ spec fn Ratings.can_absorb(self, open: Int, rest: Int) -> Bool {
 
 pub spec fn Plan.open_seconds(self) -> Int {
   if @pulses == 0 { 0 } else { (@pulses - 1) * @open + @last }
-}
-
-// Finds the longest pulse that the surface can take, and that soaks in within the window.
-pub fn Drip.of(ratings: Ratings) -> Drip? {
-  claim if result is some(drip) { drip.ratings == ratings }
-
-  // Only ground that can't take even the shortest pulse is refused.
-  claim (result is not none) == ratings.can_absorb(
-    ratings.min_pulse_seconds,
-    3_600 * ratings.window - ratings.min_pulse_seconds,
-  )
-
-  largest = min(ratings.max_pulse, ratings.intake * ratings.window)
-  pulse = min(3_600 * largest / (1_000 * ratings.flow), pulse_time_limit)
-  if pulse < ratings.min_pulse_seconds { return none }
-
-  Drip { ratings, longest_pulse: pulse, rest: ratings.rest_after(pulse) }
-}
-
-// The shortest rest that lets a pulse soak in.
-fn Ratings.rest_after(self, open: Seconds) -> Int {
-  claim result >= shortest_rest and 1_000 * @flow * open <= @intake * (open + result)
-  claim result == shortest_rest or 1_000 * @flow * open > @intake * (open + result - 1)
-
-  max((1_000 * @flow * open).ceil_div(@intake) - open, shortest_rest)
-}
-
-// The whole liters in one of the longest pulses.
-pub fn Drip.pulse_liters(self) -> Liters {
-  claim 3_600 * result <= @longest_pulse * @ratings.flow < 3_600 * (result + 1)
-  claim 1_000 * result <= @ratings.max_pulse
-
-  @longest_pulse * @ratings.flow / 3_600
 }
 
 // How long the valve is open if the whole window is filled with pulses and their rests.
@@ -140,51 +110,96 @@ pub proof fn more_is_never_less(drip: Drip, lower: Int, higher: Int) {
   claim drip.deliverable(lower) <= drip.deliverable(higher)
 }
 
+// ## The rule: what a plan looks like
+
+// This holds of a draft, and still does once its short pulse has been dealt with.
+spec fn Drip.is_sound(self, plan: Plan, limit: Size) -> Bool {
+  @keeps_to_limit(plan, limit) and @ratings.suits_ground(plan)
+}
+
+// What really flows is the plan's liters or under a liter less, and those are within the limit.
+// A limit of one pulse's liters takes no more than that pulse.
+spec fn Drip.keeps_to_limit(self, plan: Plan, limit: Size) -> Bool {
+  3_600 * (plan.liters - 1) < plan.open_seconds() * @ratings.flow <= 3_600 * plan.liters
+    and plan.liters <= limit
+    and if limit <= @pulse_liters() { plan.pulses <= 1 and plan.last <= @longest_pulse }
+}
+
+// No pulse is too much for the ground, each rest is five minutes or more, and they all fit in the
+// window.
+spec fn Ratings.suits_ground(self, plan: Plan) -> Bool {
+  @can_absorb(plan.open, plan.rest)
+    and @can_absorb(plan.last, plan.rest)
+    and (plan.pulses == 0 or plan.rest >= 5 * 60)
+    and plan.open_seconds() + plan.pulses * plan.rest <= 3_600 * @window
+}
+
+// Only the last pulse can pass half an hour, and by less than the shortest one. A rest is no longer
+// than the plan's longest pulse needs.
+spec fn Drip.has_nothing_too_long(self, plan: Plan) -> Bool {
+  plan.last < 30 * 60 + @ratings.min_pulse_seconds
+    and (if plan.pulses > 1 { plan.open <= 30 * 60 } else { plan.open == plan.last })
+    and (plan.rest <= 5 * 60
+      or not @ratings.can_absorb(max(@longest_pulse, plan.last), plan.rest - 1))
+}
+
+// Nothing changes without a shortest pulse, or if the draft's last one is long enough. Of a short
+// one, as many seconds as can be are joined to the one before, and the rest are left out.
+spec fn Drip.follows_draft(self, plan: Plan, draft: Plan) -> Bool {
+  shortest = @ratings.min_pulse_seconds
+  (if shortest == 1 or draft.last >= shortest { plan == draft })
+    and if 0 < draft.last < shortest {
+      plan.pulses == draft.pulses - 1
+        and (plan.pulses <= 1 or plan.open == draft.open)
+        and draft.open_seconds() - draft.last <= plan.open_seconds() <= draft.open_seconds()
+        and every more: Int {
+          if plan.open_seconds() < more <= draft.open_seconds() { not @can_join(more) }
+        }
+    }
+}
+
+// ## Working it out
+
+// Finds the longest pulse that the surface can take, and that soaks in within the window.
+pub fn Drip.of(ratings: Ratings) -> Drip? {
+  claim if result is some(drip) { drip.ratings == ratings }
+
+  // Only ground that can't take even the shortest pulse is refused.
+  claim (result is not none) == ratings.can_absorb(
+    ratings.min_pulse_seconds,
+    3_600 * ratings.window - ratings.min_pulse_seconds,
+  )
+
+  largest = min(ratings.max_pulse, ratings.intake * ratings.window)
+  pulse = min(3_600 * largest / (1_000 * ratings.flow), pulse_time_limit)
+  if pulse < ratings.min_pulse_seconds { return none }
+
+  Drip { ratings, longest_pulse: pulse, rest: ratings.rest_after(pulse) }
+}
+
+// The shortest rest that lets a pulse soak in.
+fn Ratings.rest_after(self, open: Seconds) -> Int {
+  claim result >= shortest_rest and 1_000 * @flow * open <= @intake * (open + result)
+  claim result == shortest_rest or 1_000 * @flow * open > @intake * (open + result - 1)
+
+  max((1_000 * @flow * open).ceil_div(@intake) - open, shortest_rest)
+}
+
+// The whole liters in one of the longest pulses.
+pub fn Drip.pulse_liters(self) -> Liters {
+  claim 3_600 * result <= @longest_pulse * @ratings.flow < 3_600 * (result + 1)
+  claim 1_000 * result <= @ratings.max_pulse
+
+  @longest_pulse * @ratings.flow / 3_600
+}
+
 // Delivers as much of `limit` as it can without a pulse that's too short to reach every tree.
 pub fn Drip.plan(self, limit: Size) -> Plan {
-  spec drafted = @draft(limit)
+  claim result.liters == @deliverable(limit) and @follows_draft(result, @draft(limit))
+  claim @is_sound(result, limit) and @has_nothing_too_long(result)
 
-  // What really flows is no more than the plan says, and that's no more than the limit.
-  claim result.open_seconds() * @ratings.flow <= 3_600 * result.liters and result.liters <= limit
-
-  // It has all the liters that can be delivered, and what flows is within a liter of that.
-  claim result.liters == @deliverable(limit)
-  claim result.open_seconds() * @ratings.flow > 3_600 * (result.liters - 1)
-
-  // **No pulse is too short,** or too much for the ground, and they all fit in the window.
-  claim if result.pulses > 0 {
-    result.open >= @ratings.min_pulse_seconds
-      and result.last >= @ratings.min_pulse_seconds
-      and result.rest >= 5 * 60
-  }
-
-  claim @ratings.can_absorb(result.open, result.rest)
-    and @ratings.can_absorb(result.last, result.rest)
-  claim result.open_seconds() + result.pulses * result.rest <= 3_600 * @ratings.window
-
-  // Only the last pulse can pass half an hour, and by less than the shortest one.
-  claim result.last < 30 * 60 + @ratings.min_pulse_seconds
-  claim if result.pulses > 1 { result.open <= 30 * 60 } else { result.open == result.last }
-  claim if limit <= @pulse_liters() { result.pulses <= 1 and result.last <= @longest_pulse }
-
-  // Nothing changes without a shortest pulse, or if the last one is long enough.
-  claim if @ratings.min_pulse_seconds == 1 or drafted.last >= @ratings.min_pulse_seconds {
-    result == drafted
-  }
-
-  // Of a short one, as many seconds as can be are joined to the one before. The rest are left out.
-  claim if 0 < drafted.last < @ratings.min_pulse_seconds {
-    result.pulses == drafted.pulses - 1
-      and (result.pulses <= 1 or result.open == drafted.open)
-      and drafted.open_seconds() - drafted.last <= result.open_seconds() <= drafted.open_seconds()
-      and every more: Int {
-        if result.open_seconds() < more <= drafted.open_seconds() { not @can_join(more) }
-      }
-  }
-
-  // A rest is no longer than the longest pulse needs.
-  claim result.rest <= 5 * 60
-    or not @ratings.can_absorb(max(@longest_pulse, result.last), result.rest - 1)
+  // **No pulse is too short.**
+  claim if result.pulses > 0 { min(result.open, result.last) >= @ratings.min_pulse_seconds }
 
   draft = @draft(limit)
   spec seconds = @draft_seconds(limit)
@@ -207,6 +222,37 @@ pub fn Drip.plan(self, limit: Size) -> Plan {
     open: if pulses == 1 { last } else { @longest_pulse },
     last,
     rest: @ratings.rest_after(last),
+  }
+}
+
+// Delivers as much of `limit` as whole seconds allow, up to a window of full pulses.
+fn Drip.draft(self, limit: Size) -> Plan {
+  claim result.open_seconds() == @draft_seconds(limit) and @is_sound(result, limit)
+
+  // Its last pulse is neither empty nor longer than the others, and would fit if it were full.
+  claim result.last <= result.open <= 30 * 60 and (result.pulses == 0 or result.last >= 1)
+  claim result.pulses * (result.open + result.rest) <= 3_600 * @ratings.window
+
+  // It stops short only if one more second would be too much, or one more pulse wouldn't fit.
+  claim (result.open_seconds() + 1) * @ratings.flow > 3_600 * limit
+    or (result.pulses + 1) * (result.open + result.rest) > 3_600 * @ratings.window
+
+  max_pulses = 3_600 * @ratings.window / (@longest_pulse + @rest)
+  seconds = Int(min(i128(limit) * 3_600 / @ratings.flow, i128(max_pulses * @longest_pulse)))
+  if seconds == 0 { return no_water }
+
+  pulses = seconds.ceil_div(@longest_pulse)
+
+  // The window has room for this many full pulses, and the ground takes any shorter one too.
+  prove pulses * (@longest_pulse + @rest) <= 3_600 * @ratings.window
+  prove every open in 0..=@longest_pulse { @ratings.can_absorb(open, @rest) }
+
+  Plan {
+    liters: (seconds * @ratings.flow).ceil_div(3_600),
+    pulses,
+    open: min(seconds, @longest_pulse),
+    last: seconds - (pulses - 1) * @longest_pulse,
+    rest: @rest,
   }
 }
 
@@ -254,40 +300,4 @@ proof fn joins_if_rests_fit(drip: Drip, pulses: PulseCount, joined: Seconds) {
   prove seconds / drip.longest_pulse == pulses and seconds % drip.longest_pulse == joined
   prove seconds + pulses * drip.rest <= 3_600 * drip.ratings.window
   prove drip.ratings.rest_after(drip.longest_pulse) == drip.rest
-}
-
-// Delivers as much of `limit` as whole seconds allow, up to a window of full pulses.
-fn Drip.draft(self, limit: Size) -> Plan {
-  // What really flows is no more than the plan says, and that's no more than the limit.
-  claim result.open_seconds() * @ratings.flow <= 3_600 * result.liters and result.liters <= limit
-
-  claim @ratings.can_absorb(result.open, result.rest)
-    and result.last <= result.open <= pulse_time_limit
-  claim result.pulses * (result.open + result.rest) <= 3_600 * @ratings.window
-
-  // It stops short only if one more second would be too much, or one more pulse wouldn't fit.
-  claim (result.open_seconds() + 1) * @ratings.flow > 3_600 * limit
-    or (result.pulses + 1) * (result.open + result.rest) > 3_600 * @ratings.window
-
-  // It has all the liters that can be delivered, and what flows is within a liter of that.
-  claim result.open_seconds() == @draft_seconds(limit)
-  claim result.open_seconds() * @ratings.flow > 3_600 * (result.liters - 1)
-
-  claim if limit <= @pulse_liters() { result.pulses <= 1 }
-  claim if result.pulses > 0 {
-    result.last >= 1 and result.open <= 30 * 60 and result.rest >= 5 * 60
-  }
-
-  max_pulses = 3_600 * @ratings.window / (@longest_pulse + @rest)
-  seconds = Int(min(i128(limit) * 3_600 / @ratings.flow, i128(max_pulses * @longest_pulse)))
-  if seconds == 0 { return no_water }
-
-  pulses = seconds.ceil_div(@longest_pulse)
-  Plan {
-    liters: (seconds * @ratings.flow).ceil_div(3_600),
-    pulses,
-    open: min(seconds, @longest_pulse),
-    last: seconds - (pulses - 1) * @longest_pulse,
-    rest: @rest,
-  }
 }
