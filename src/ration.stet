@@ -1,5 +1,5 @@
 // Shares out the day's ration. Valves wake one at a time and in any order, so water is held back
-// for the drier blocks that have yet to ask.
+// for the drier blocks that have yet to ask. thirst.stet finds those blocks in the diary.
 import ./drip { Drip }
 import ./units { Liters }
 
@@ -9,8 +9,9 @@ pub data Thirst {
   drip: Drip,
 }
 
-// The liters that the block's plan would have, if `left` were left for it.
-spec fn Thirst.portion(self, left: Int) -> Int { @drip.deliverable(min(@liters, left)) }
+// How much of `left` one block could use, which is what its plan would have if that were all its
+// own.
+spec fn Thirst.usable(self, left: Int) -> Int { @drip.deliverable(min(@liters, left)) }
 
 // What the blocks take between them, if each in turn gets its plan from what's left by then.
 spec fn taken_by(queue: [Thirst], left: Int) -> Int {
@@ -18,7 +19,7 @@ spec fn taken_by(queue: [Thirst], left: Int) -> Int {
 
   last = queue.last() else return 0
   earlier = taken_by(queue[..queue.size - 1], left)
-  earlier + last.portion(left - earlier)
+  earlier + last.usable(left - earlier)
 }
 
 // The blocks that are drier than `own`, with the driest first, and equals in the order given.
@@ -33,22 +34,23 @@ fn queue_before(own: Thirst, waiting: [Thirst]) -> List<Thirst> {
   queue
 }
 
-pub spec fn held_back(left: Int, own: Thirst, waiting: [Thirst]) -> Int {
+// What the blocks that are drier than `own` would take of `left`, if they had their plans first.
+pub spec fn taken_by_drier(left: Int, own: Thirst, waiting: [Thirst]) -> Int {
   taken_by(queue_before(own, waiting), left)
 }
 
-// A block gets its plan from all that the drier ones wouldn't use.
-spec fn due(left: Int, own: Thirst, waiting: [Thirst]) -> Int {
-  own.portion(left - held_back(left, own, waiting))
+// A block's share is what it can use of all that the drier ones wouldn't take.
+spec fn share_by_rule(left: Int, own: Thirst, waiting: [Thirst]) -> Int {
+  own.usable(left - taken_by_drier(left, own, waiting))
 }
 
 // Returns how much of the `left` liters a block gets, given the blocks that are still `waiting`.
 pub fn share(left: Liters, own: Thirst, waiting: [Thirst]) -> Liters {
-  claim result == due(left, own, waiting)
+  claim result == share_by_rule(left, own, waiting)
   claim result <= left and result <= own.liters
 
   // **The driest come first.** They can have just as much afterward as they could before.
-  claim held_back(left - result, own, waiting) == held_back(left, own, waiting)
+  claim taken_by_drier(left - result, own, waiting) == taken_by_drier(left, own, waiting)
 
   queue = queue_before(own, waiting)
   var spare = left
@@ -71,31 +73,31 @@ proof fn spare_is_unused(queue: [Thirst], left: Int, taken: Int) {
 
   if queue.last() is some(last) {
     spare_is_unused(queue[..queue.size - 1], left, taken)
-    keeps_portion(last, left - taken_by(queue[..queue.size - 1], left), taken)
+    keeps_usable(last, left - taken_by(queue[..queue.size - 1], left), taken)
   }
 }
 
-proof fn keeps_portion(own: Thirst, left: Int, taken: Int) {
-  require 0 <= taken <= left - own.portion(left)
+proof fn keeps_usable(own: Thirst, left: Int, taken: Int) {
+  require 0 <= taken <= left - own.usable(left)
 
-  claim own.portion(left - taken) == own.portion(left)
+  claim own.usable(left - taken) == own.usable(left)
 
-  // The new limit is between the portion and the old limit, and both of those give that portion.
+  // The new limit is between the usable liters and the old limit, and both give those liters.
   drip.is_cut_once(own.drip, min(own.liters, left))
-  drip.more_is_never_less(own.drip, own.portion(left), min(own.liters, left - taken))
+  drip.more_is_never_less(own.drip, own.usable(left), min(own.liters, left - taken))
   drip.more_is_never_less(own.drip, min(own.liters, left - taken), min(own.liters, left))
 }
 
-// **The order of waking** doesn't matter. Of blocks that all differ in dryness, each is due the
-// same before and after any other has taken what it's due.
+// **The order of waking** doesn't matter. Of blocks that all differ in dryness, each has the
+// same share before and after any other has taken its own.
 pub proof fn waking_order_is_ignored(left: Liters, own: Thirst, other: Thirst, waiting: [Thirst]) {
   require waiting.size <= Size.max_items(), waiting.all_distinct(it => it.dryness)
   require waiting.has(own), waiting.has(other), own != other
 
   spec later = waiting.filter(it => it != other)
-  spec taken = due(left, other, waiting)
+  spec taken = share_by_rule(left, other, waiting)
 
-  claim due(left - taken, own, later) == due(left, own, waiting)
+  claim share_by_rule(left - taken, own, later) == share_by_rule(left, own, waiting)
 
   spec ahead = queue_before(own, waiting)
   spec ahead_later = queue_before(own, later)
@@ -110,7 +112,7 @@ pub proof fn waking_order_is_ignored(left: Liters, own: Thirst, other: Thirst, w
     prove every it in ahead_later { it != other and ahead.has(it) }
     keeps_the_others(ahead, at)
     same_members_sorted(ahead.without(at), ahead_later, (a, b) => a.dryness > b.dryness)
-    leaves_with_its_portion(ahead, at, left)
+    can_leave_early(ahead, at, left)
   } else {
     spec at = ahead_of_other.find(own) else 0
     prove at < ahead_of_other.size and ahead_of_other[at] == own
@@ -118,7 +120,7 @@ pub proof fn waking_order_is_ignored(left: Liters, own: Thirst, other: Thirst, w
     same_members_sorted(ahead, ahead_later, (a, b) => a.dryness > b.dryness)
     front_takes_no_more(ahead_of_other, at + 1, left)
     spare_is_unused(ahead, left, taken)
-    keeps_portion(own, left - taken_by(ahead, left), taken)
+    keeps_usable(own, left - taken_by(ahead, left), taken)
   }
 }
 
@@ -149,17 +151,17 @@ proof fn front_takes_no_more(queue: [Thirst], size: Int, left: Int) {
   if size < queue.size { front_takes_no_more(queue[..queue.size - 1], size, left) }
 }
 
-// If one of a queue takes its portion out of turn, the others take the same as they would have.
-proof fn leaves_with_its_portion(queue: [Thirst], at: Int, left: Int) {
+// If one of a queue takes its liters out of turn, the others take the same as they would have.
+proof fn can_leave_early(queue: [Thirst], at: Int, left: Int) {
   require 0 <= at < queue.size, left >= 0
 
-  spec taken = queue[at].portion(left - taken_by(queue[..at], left))
+  spec taken = queue[at].usable(left - taken_by(queue[..at], left))
 
   claim taken_by(queue.without(at), left - taken) + taken == taken_by(queue, left)
 
   if at == queue.size - 1 {
     spare_is_unused(queue[..at], left, taken)
   } else {
-    leaves_with_its_portion(queue[..queue.size - 1], at, left)
+    can_leave_early(queue[..queue.size - 1], at, left)
   }
 }

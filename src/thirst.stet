@@ -36,7 +36,7 @@ pub spec fn need(state: State, block: Block, today: Day) -> Size {
   if is_stuck(state, block, today) { min(liters, block.drip.pulse_liters()) } else { liters }
 }
 
-spec fn thirst_of(state: State, block: Block, today: Day) -> Thirst {
+spec fn thirst_by_rule(state: State, block: Block, today: Day) -> Thirst {
   Thirst {
     dryness: dryness(state, block, today),
     liters: need(state, block, today),
@@ -67,20 +67,20 @@ pub spec fn is_waiting(state: State, block: Block, today: Day) -> Bool {
 spec fn rivals(state: State, others: [Block], block: Block, today: Day) -> [Thirst] {
   others
     .filter(other => other.name != block.name and is_waiting(state, other, today))
-    .map(other => thirst_of(state, other, today))
+    .map(other => thirst_by_rule(state, other, today))
 }
 
 // How much of `left` the drier ones would take, if they had their plans before this block.
 pub spec fn held_back(state: State, orchard: Orchard, block: Block, today: Day, left: Int) -> Int {
-  ration.held_back(
+  ration.taken_by_drier(
     left,
-    thirst_of(state, block, today),
+    thirst_by_rule(state, block, today),
     rivals(state, orchard.blocks, block, today),
   )
 }
 
-// Giving a block its allowance doesn't change what the drier ones need.
-pub proof fn keeps_drier_need(
+// Writing down a block's allowance changes neither its need nor what's held back from it.
+pub proof fn keeps_need_and_held_back(
   before: State,
   after: State,
   orchard: Orchard,
@@ -112,7 +112,7 @@ pub proof fn keeps_drier_need(
 
 proof fn keeps_rivals(before: State, after: State, others: [Block], block: Block, today: Day) {
   require every other: Block {
-    thirst_of(after, other, today) == thirst_of(before, other, today)
+    thirst_by_rule(after, other, today) == thirst_by_rule(before, other, today)
       and (other.name == block.name
         or is_waiting(after, other, today) == is_waiting(before, other, today))
   }
@@ -126,7 +126,8 @@ proof fn keeps_rivals(before: State, after: State, others: [Block], block: Block
 
 // ## Working it out
 
-pub fn fair_share(edit state: State, orchard: Orchard, block: Block, today: Day) -> Liters {
+// Returns the block's share of what's left of today's ration, which becomes its allowance.
+pub fn find_allowance(edit state: State, orchard: Orchard, block: Block, today: Day) -> Liters {
   spec left = (old state).page(today).unplanned()
   spec held = held_back(old state, orchard, block, today, left)
 
@@ -150,7 +151,7 @@ pub fn fair_share(edit state: State, orchard: Orchard, block: Block, today: Day)
     prove state.are_latest_with_plans(recent, today, 3)
     prove is_waiting(state, other, today) == is_waiting(old state, other, today)
     proof valve.goes_by_other_days(old state, state, today)
-    prove thirst_of(state, other, today) == thirst_of(old state, other, today)
+    prove thirst_by_rule(state, other, today) == thirst_by_rule(old state, other, today)
     if other.name != block.name and is_expected(state, other, today, recent) {
       waiting.push(thirst(edit state, other, today))
     }
@@ -173,7 +174,7 @@ fn is_expected(state: State, block: Block, today: Day, recent: [Day]) -> Bool {
 }
 
 fn thirst(edit state: State, block: Block, today: Day) -> Thirst {
-  claim if old state.is_fresh() { result == thirst_of(old state, block, today) }
+  claim if old state.is_fresh() { result == thirst_by_rule(old state, block, today) }
   claim state.only_remembers_more_than(old state)
 
   Deficit { room, shortfall } = deficit_today(edit state, block, today)

@@ -5,7 +5,9 @@ import ./orchard { Block, Orchard }
 import ./page { Meter, Ration }
 import ./refusal { Refusal }
 import ./state { State }
-import ./thirst { deficit_today, fair_share, held_back, keeps_drier_need, need, shortfall_left }
+import ./thirst {
+  deficit_today, find_allowance, held_back, keeps_need_and_held_back, need, shortfall_left,
+}
 import ./units { Day, Liters, Name }
 import ./valve { is_stuck }
 
@@ -209,7 +211,7 @@ pub fn ask(
   // plan. By then it may have turned out to be stuck.
   spec allowed = state
   shortfall = deficit_today(edit state, block, today).shortfall
-  proof keeps_drier_need(allowed, state, orchard, block, today)
+  proof keeps_need_and_held_back(allowed, state, orchard, block, today)
   proof valve.goes_by_other_days(allowed, state, today)
   proof filling.shortfall_is_exact(state, block, today)
   page = state.page(today)
@@ -245,9 +247,9 @@ fn allow_share(edit state: State, orchard: Orchard, block: Block, today: Day) {
 
   state.default_ration(today, orchard.usual_ration)
   spec unshared = state
-  allowance = fair_share(edit state, orchard, block, today)
+  allowance = find_allowance(edit state, orchard, block, today)
   state.allow(today, block.name, allowance)
-  proof keeps_drier_need(unshared, state, orchard, block, today)
+  proof keeps_need_and_held_back(unshared, state, orchard, block, today)
   prove state.page(today).allowances.values().sum()
     == unshared.page(today).allowances.values().sum() + allowance
 
