@@ -14,6 +14,8 @@ import ./valve { is_stuck }
 // All that a valve has delivered on one day.
 pub data Delivery { day: Day, liters: Liters }
 
+// ## The rules, in terms of the diary
+
 // No valve delivers more in a day than its drippers do in 24 hours.
 spec fn is_possible(block: Block, liters: Liters) -> Bool { liters <= 24 * block.drip.ratings.flow }
 
@@ -133,6 +135,8 @@ pub spec fn owed(state: State, block: Block, today: Day) -> Size {
   min(max(most - spent(state, block, today), 0), shortfall_left(state, block, today))
 }
 
+// ## Working it out
+
 // Takes in the valve's deliveries, and tells it what to deliver from now on.
 pub fn ask(
   edit state: State,
@@ -141,49 +145,51 @@ pub fn ask(
   today: Day,
   deliveries: [Delivery],
 ) -> Plan {
+  // **The request** is answered unless it reports a future day. It changes only what's its own, and
+  // leaves no remembered morning out of date.
   claim succeeds == deliveries.all(delivery => delivery.day <= today)
-  claim if succeeds { counts_once(old state, state, block, today, deliveries) }
   claim if succeeds {
     keeps_to_itself(old state, state, orchard, block.name, today)
   }
 
-  // **No total is ever raised to more than the drippers deliver in 24 hours.**
+  claim if succeeds { state.keeps_all_of(old state) }
+  claim if old state.is_fresh() { state.is_fresh() }
+
+  // **Totals** are counted once, and none is ever raised to more than 24 hours of the block's flow.
+  claim if succeeds { counts_once(old state, state, block, today, deliveries) }
   claim every day: Day {
     state.metered(day, block.name)
       <= max((old state).metered(day, block.name), 24 * block.drip.ratings.flow)
   }
 
-  claim if succeeds { state.keeps_all_of(old state) }
+  // **Driest first.** A new plan never leaves too little for the drier blocks that have yet to ask.
   claim if succeeds and old state.is_fresh() { is_fair(old state, state, orchard, block, today) }
-  claim if old state.is_fresh() { state.is_fresh() }
-
-  // A new plan never leaves too little of the ration for the drier blocks that have yet to ask.
   claim if succeeds and old state.is_fresh() and result.liters > 0 {
     (old state).page(today).allowances.has(block.name)
       or has_enough_for_drier(state, orchard, block, today)
   }
 
-  // **The room.** With what it has already delivered today, a valve never overfills its root zone.
-  claim if succeeds and old state.is_fresh() and result.liters > 0 {
-    state.page(today).metered(block.name) + result.liters <= state.room_on(block, today)
+  // **The ration** is charged for a block's first plan and for nothing else, and a valve never gets
+  // more than has been charged for it.
+  claim if succeeds and old state.is_fresh() and not (old state).has_asked(today, block.name) {
+    state.page(today).allowances.get(block.name) == result.liters
+      and spent(state, block, today) == 0
   }
 
-  // **The levels.** Nor does it pass today's fill level, or open unless its block is filling.
-  claim if succeeds and old state.is_fresh() and (result.liters > 0 or result.pulses > 0) {
-    filling.is_filling(state, block, today)
-      and filling.fits(state, block, today, state.metered(today, block.name) + result.liters)
-  }
-
-  // **The ration.** Nor does it get more than has been taken from the ration for it.
   claim if succeeds and result.liters > 0 {
     spent(state, block, today) >= 0
       and spent(state, block, today) + result.liters <= state.page(today).allowance(block.name)
   }
 
-  // The ration is charged for what a block's first plan tells it to deliver, and for nothing else.
-  claim if succeeds and old state.is_fresh() and not (old state).has_asked(today, block.name) {
-    state.page(today).allowances.get(block.name) == result.liters
-      and spent(state, block, today) == 0
+  // **Room and levels.** With what it has already delivered today, a valve never overfills its root
+  // zone or passes today's fill level. It doesn't open unless its block is filling.
+  claim if succeeds and old state.is_fresh() and result.liters > 0 {
+    state.page(today).metered(block.name) + result.liters <= state.room_on(block, today)
+  }
+
+  claim if succeeds and old state.is_fresh() and (result.liters > 0 or result.pulses > 0) {
+    filling.is_filling(state, block, today)
+      and filling.fits(state, block, today, state.metered(today, block.name) + result.liters)
   }
 
   // **A stuck valve** is told to open once at most, and takes no more than that from the ration.
@@ -192,14 +198,14 @@ pub fn ask(
     state.page(today).planned() <= (old state).page(today).planned() + block.drip.pulse_liters()
   }
 
-  // **No valve is told to open for less than its block's shortest pulse.**
-  claim if succeeds and result.pulses > 0 {
-    min(result.open, result.last) >= block.drip.ratings.min_pulse_seconds
-  }
-
-  // Within those limits it gets all that its own drippers can deliver.
+  // **Pulses.** Within those limits it gets all that its drippers can deliver, and it's never told
+  // to open for less than its block's shortest pulse.
   claim if succeeds and old state.is_fresh() {
     result == block.drip.plan(owed(state, block, today))
+  }
+
+  claim if succeeds and result.pulses > 0 {
+    min(result.open, result.last) >= block.drip.ratings.min_pulse_seconds
   }
 
   record_deliveries(edit state, block, today, deliveries)
