@@ -193,6 +193,9 @@ pub fn Drip.pulse_liters(self) -> Liters {
   @longest_pulse * @ratings.flow / 3_600
 }
 
+// The liters that the drippers would deliver if the valve were open for 24 hours.
+pub fn Drip.most_in_a_day(self) -> Liters { 24 * @ratings.flow }
+
 // Delivers as much of `limit` as it can without a pulse that's too short to reach every tree.
 pub fn Drip.plan(self, limit: Size) -> Plan {
   claim result.liters == @deliverable(limit) and @follows_draft(result, @draft(limit))

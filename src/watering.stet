@@ -276,22 +276,15 @@ fn record_deliveries(edit state: State, block: Block, today: Day, deliveries: [D
   claim state.is_final(today, block.name) == (old state).is_final(today, block.name)
   claim if old state.is_fresh() { state.is_fresh() }
 
-  // Each day's total is at least any possible one that was given, and is one of those.
-  claim if succeeds {
-    every delivery in deliveries {
-      delivery.day < block.start
-        or not is_possible(block, delivery.liters)
-        or state.metered(delivery.day, block.name) >= delivery.liters
-    }
-  }
-
+  // `counts_once` leaves out a refused request, and the days before the block's start. There too, a
+  // total can only change to a possible one that was given.
   claim every day: Day {
-    state.metered(day, block.name) == (old state).metered(day, block.name)
-      or any delivery in deliveries {
-        delivery.day == day
-          and delivery.liters == state.metered(day, block.name)
-          and is_possible(block, delivery.liters)
+    if fails or day < block.start {
+      total = state.metered(day, block.name)
+      total == (old state).metered(day, block.name) or any it in deliveries {
+        it.day == day and it.liters == total and is_possible(block, it.liters)
       }
+    }
   }
 
   for done, delivery in deliveries {
@@ -306,7 +299,7 @@ fn record_deliveries(edit state: State, block: Block, today: Day, deliveries: [D
     if delivery.day > today { fail Refusal.future }
 
     // A faulty meter's reading could never be lowered once it was saved.
-    if delivery.liters > 24 * block.drip.ratings.flow { continue }
+    if delivery.liters > block.drip.most_in_a_day() { continue }
 
     // The block's starting moisture already takes in whatever came before it.
     if delivery.day >= block.start {
