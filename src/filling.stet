@@ -4,7 +4,7 @@ import ./balance
 import ./levels { brim, Levels }
 import ./orchard { Block }
 import ./schedule { Setting }
-import ./state { arrival_is_ignored, carries_over, State }
+import ./state { soil_ignores_arrival_order, carries_over, State }
 import ./units { Day }
 
 pub spec fn levels_on(state: State, block: Block, day: Day) -> Levels {
@@ -31,7 +31,7 @@ pub spec fn fits(state: State, block: Block, day: Day, liters: Int) -> Bool {
 
 // The day's irrigation left the block more than a pulse under that day's fill level.
 spec fn falls_short(state: State, block: Block, day: Day) -> Bool {
-  liters = state.watered(day, block.name) + block.drip.pulse_liters()
+  liters = state.irrigation_by_rule(day, block.name) + block.drip.pulse_liters()
   is_under(state, block, day, liters, levels_on(state, block, day).fill)
 }
 
@@ -77,7 +77,7 @@ pub proof fn shortfall_is_exact(state: State, block: Block, day: Day) {
 
 // **The order of arrival** doesn't matter. Two diaries that have the same weather, water and
 // settings for a block agree on whether it's filling, whatever else they hold.
-pub proof fn order_is_ignored(one: State, other: State, block: Block, today: Day) {
+pub proof fn filling_ignores_arrival_order(one: State, other: State, block: Block, today: Day) {
   require every day: Day {
     if day <= today {
       one.page(day).reading?.weather == other.page(day).reading?.weather
@@ -86,7 +86,7 @@ pub proof fn order_is_ignored(one: State, other: State, block: Block, today: Day
 
   require every day: Day {
     if day < today {
-      one.watered(day, block.name) == other.watered(day, block.name)
+      one.irrigation_by_rule(day, block.name) == other.irrigation_by_rule(day, block.name)
     }
   }
 
@@ -99,11 +99,11 @@ pub proof fn order_is_ignored(one: State, other: State, block: Block, today: Day
 
   claim is_filling(one, block, today) == is_filling(other, block, today)
 
-  arrival_is_ignored(one, other, block, today)
+  soil_ignores_arrival_order(one, other, block, today)
   prove levels_on(one, block, today) == levels_on(other, block, today)
   if block.start < today {
-    order_is_ignored(one, other, block, today - 1)
-    arrival_is_ignored(one, other, block, today - 1)
+    filling_ignores_arrival_order(one, other, block, today - 1)
+    soil_ignores_arrival_order(one, other, block, today - 1)
     prove levels_on(one, block, today - 1) == levels_on(other, block, today - 1)
   }
 }

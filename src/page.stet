@@ -43,7 +43,7 @@ pub spec fn Page.keeps_all_of(self, was: Page) -> Bool {
       or was.ration is none
       or (@ration?.revision else 0) > (was.ration?.revision else 0))
     and every block: Name {
-      @metered(block) >= was.metered(block)
+      @total(block) >= was.total(block)
         and (@is_final(block) or not was.is_final(block))
         and if was.allowances.has(block) {
           @allowances.get(block) == was.allowances.get(block)
@@ -80,7 +80,7 @@ pub fn Page.record_weather(edit self, reading: Reading) fails Refusal {
 
 // ## Deliveries
 
-pub fn Page.metered(self, block: Name) -> Liters { @meters.get(block)?.liters else 0 }
+pub fn Page.total(self, block: Name) -> Liters { @meters.get(block)?.liters else 0 }
 
 pub fn Page.is_final(self, block: Name) -> Bool { @meters.get(block)?.is_final else false }
 
@@ -88,15 +88,15 @@ pub fn Page.is_final(self, block: Name) -> Bool { @meters.get(block)?.is_final e
 // have carried out its plan.
 pub fn Page.irrigation(self, block: Name) -> Irrigation {
   if @meters.get(block) is some(meter) and meter.is_final { return meter.liters }
-  max(@metered(block), @head_start(block) + @allowance(block))
+  max(@total(block), @head_start(block) + @allowance(block))
 }
 
 // A report is of the day's total, which can only grow, so the highest is the latest.
 pub fn Page.record_delivery(edit self, block: Name, report: Meter) {
   // **A delivery is counted once.** Reports are never added together.
-  claim @metered(block) == max(old @metered(block), report.liters)
+  claim @total(block) == max(old @total(block), report.liters)
   claim @is_final(block) == (old @is_final(block) or report.is_final)
-  claim if report.is_final { @irrigation(block) == @metered(block) }
+  claim if report.is_final { @irrigation(block) == @total(block) }
   claim every other: Name {
     other == block or @meters.get(other) == (old @meters).get(other)
   }
@@ -104,7 +104,7 @@ pub fn Page.record_delivery(edit self, block: Name, report: Meter) {
   claim identical(self, Page { ..old self, meters: @meters })
 
   @meters[block] = Meter {
-    liters: max(@metered(block), report.liters),
+    liters: max(@total(block), report.liters),
     is_final: @is_final(block) or report.is_final,
   }
 }
@@ -118,7 +118,7 @@ pub fn Page.head_start(self, block: Name) -> Liters { @head_starts.get(block) el
 // Returns none unless the block was given some water, and its valve has made a final report.
 pub fn Page.outcome(self, block: Name) -> Outcome? {
   if @allowance(block) == 0 or not @is_final(block) { return none }
-  Outcome { planned: @allowance(block), total: @metered(block) }
+  Outcome { planned: @allowance(block), total: @total(block) }
 }
 
 pub fn Page.planned(self) -> Liters { @allowances.values().sum() }
@@ -131,7 +131,7 @@ pub fn Page.unplanned(self) -> Liters { (@ration?.liters else 0) - @planned() }
 pub fn Page.allow(edit self, block: Name, liters: Liters) {
   proved require not @allowances.has(block), liters <= @unplanned()
 
-  claim @allowances.get(block) == liters and @head_start(block) == @metered(block)
+  claim @allowances.get(block) == liters and @head_start(block) == @total(block)
   claim @allowances.values().sum() == old @allowances.values().sum() + liters
   claim every other: Name {
     other == block
@@ -141,7 +141,7 @@ pub fn Page.allow(edit self, block: Name, liters: Liters) {
 
   claim identical(self, Page { ..old self, allowances: @allowances, head_starts: @head_starts })
 
-  if @metered(block) > 0 { @head_starts[block] = @metered(block) }
+  if @total(block) > 0 { @head_starts[block] = @total(block) }
   @allowances[block] = liters
 }
 

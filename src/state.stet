@@ -127,27 +127,27 @@ pub spec fn State.only_sets_levels(self, before: State, block: Name, setting: Se
     and every other: Name { other == block or @schedule(other) == before.schedule(other) }
 }
 
-pub spec fn State.metered(self, day: Day, block: Name) -> Int {
-  @pages.row(day)?.metered(block) else 0
+pub spec fn State.total_by_rule(self, day: Day, block: Name) -> Int {
+  @pages.row(day)?.total(block) else 0
 }
 
-pub fn State.reported(self, day: Day, block: Name) -> Liters {
-  claim result == @metered(day, block)
+pub fn State.total(self, day: Day, block: Name) -> Liters {
+  claim result == @total_by_rule(day, block)
 
-  @pages.read(day, page => page.metered(block)) else 0
+  @pages.read(day, page => page.total(block)) else 0
 }
 
-pub spec fn State.is_final(self, day: Day, block: Name) -> Bool {
+pub spec fn State.is_final_by_rule(self, day: Day, block: Name) -> Bool {
   @page(day).meters.get(block) is some(meter) and meter.is_final
 }
 
 // The liters that a block's balance should gain on a day: its valve's total, and until that's
 // final, at least its plan and what came before that.
-pub spec fn State.watered(self, day: Day, block: Name) -> Irrigation {
-  reported = @page(day).meters.get(block)?.liters else 0
+pub spec fn State.irrigation_by_rule(self, day: Day, block: Name) -> Irrigation {
+  total = @page(day).meters.get(block)?.liters else 0
   planned = @page(day).allowances.get(block) else 0
   earlier = @page(day).head_starts.get(block) else 0
-  if @is_final(day, block) { reported } else { max(reported, earlier + planned) }
+  if @is_final_by_rule(day, block) { total } else { max(total, earlier + planned) }
 }
 
 pub spec fn State.differs_only_in_meters(self, before: State, block: Name) -> Bool {
@@ -184,16 +184,17 @@ pub fn State.record_weather(edit self, day: Day, reading: Reading) {
 
 pub fn State.record_delivery(edit self, day: Day, block: Name, report: Meter) {
   claim every other: Day {
-    @metered(other, block)
+    @total_by_rule(other, block)
       == if other == day {
-        max(old @metered(day, block), report.liters)
+        max(old @total_by_rule(day, block), report.liters)
       } else {
-        old @metered(other, block)
+        old @total_by_rule(other, block)
       }
   }
 
   claim every other: Day {
-    @is_final(other, block) == (old @is_final(other, block) or (other == day and report.is_final))
+    @is_final_by_rule(other, block)
+      == (old @is_final_by_rule(other, block) or (other == day and report.is_final))
   }
 
   claim @differs_only_in_meters(old self, block)
@@ -259,7 +260,7 @@ pub fn State.allow(edit self, day: Day, block: Name, liters: Liters) {
   proved require not @page(day).allowances.has(block), liters <= @page(day).unplanned()
 
   claim @page(day).allowances.get(block) == liters
-  claim @page(day).head_start(block) == @metered(day, block)
+  claim @page(day).head_start(block) == @total_by_rule(day, block)
   claim @page(day).allowances.values().sum() == old @page(day).allowances.values().sum() + liters
   claim every other: Name {
     other == block
@@ -348,7 +349,7 @@ pub proof fn each_page_adds_up(state: State, block: Block, day: Day, next_day: D
 
   spec facts = Facts {
     weather: state.page(day).reading?.weather,
-    irrigation: state.watered(day, block.name),
+    irrigation: state.irrigation_by_rule(day, block.name),
   }
 
   claim balance.adds_up(
@@ -377,7 +378,7 @@ pub proof fn carries_over(state: State, block: Block, day: Day) {
   claim state.follows_unfinished(block, day)
     == (block.start < day
       and state.gauge_on(block, day - 1)
-        .is_unfinished(state.watered(day - 1, block.name), block.drip.pulse_liters()))
+        .is_unfinished(state.irrigation_by_rule(day - 1, block.name), block.drip.pulse_liters()))
 
   if block.start < day {
     spec history = history_in(state.pages, block, day - 1)
@@ -399,17 +400,17 @@ pub proof fn keeps_soil_and_room(before: State, after: State, day: Day) {
   prove every block: Block {
     history_in(after.pages, block, day) == history_in(before.pages, block, day)
   } by {
-    arrival_is_ignored(before, after, block, day)
+    soil_ignores_arrival_order(before, after, block, day)
   }
 }
 
 // **Late weather.** Two diaries that have the same weather and the same water for a block's earlier
 // days give it the same soil, whatever else they hold and in whatever order they were filled in.
-pub proof fn arrival_is_ignored(on_time: State, late: State, block: Block, today: Day) {
+pub proof fn soil_ignores_arrival_order(on_time: State, late: State, block: Block, today: Day) {
   require every day: Day {
     if block.start <= day < today {
       late.page(day).reading?.weather == on_time.page(day).reading?.weather
-        and late.watered(day, block.name) == on_time.watered(day, block.name)
+        and late.irrigation_by_rule(day, block.name) == on_time.irrigation_by_rule(day, block.name)
     }
   }
 

@@ -29,6 +29,6 @@ pub fn describe(state: State, block: Block, today: Day) -> Text {
     line.add(" begin={gauge.levels.begin} fill={gauge.levels.fill} filling={filling}")
   }
 
-  if valve.has_stuck(state, block, today) { line.add(" valve=stuck") }
+  if valve.is_stuck(state, block, today) { line.add(" valve=stuck") }
   line
 }

@@ -4,7 +4,7 @@ import ./orchard { Block, Orchard }
 import ./ration { Thirst }
 import ./state { keeps_soil_and_room, State }
 import ./units { Day, Liters, Name }
-import ./valve { is_stuck }
+import ./valve { is_stuck_by_rule }
 
 // A block whose valve has died gets drier and drier, and would come to hold back the whole ration.
 // So none is held for a valve that has missed this many days on which others asked.
@@ -14,12 +14,12 @@ const missed_days_limit = 3
 
 // The room that remains after today's rain, and all that the valve has reported for today.
 pub spec fn room_left(state: State, block: Block, today: Day) -> Size {
-  max(state.room_on(block, today) - state.metered(today, block.name), 0)
+  max(state.room_on(block, today) - state.total_by_rule(today, block.name), 0)
 }
 
 // What a filling block still lacks of its fill level, after the same. Any other lacks nothing.
 pub spec fn shortfall_left(state: State, block: Block, today: Day) -> Size {
-  max(state.gauge_on(block, today).shortfall() - state.metered(today, block.name), 0)
+  max(state.gauge_on(block, today).shortfall() - state.total_by_rule(today, block.name), 0)
 }
 
 // The fraction of the root zone that's empty, in ten-thousandths.
@@ -30,10 +30,14 @@ pub spec fn dryness(state: State, block: Block, today: Day) -> Int {
 // What the block asks of the ration. A stuck valve needs only a trial of one pulse.
 pub spec fn need(state: State, block: Block, today: Day) -> Size {
   // No more than its need is held back for a block, so this protects those that wake before it.
-  claim if is_stuck(state, block, today) { result <= block.drip.pulse_liters() }
+  claim if is_stuck_by_rule(state, block, today) { result <= block.drip.pulse_liters() }
 
   liters = shortfall_left(state, block, today)
-  if is_stuck(state, block, today) { min(liters, block.drip.pulse_liters()) } else { liters }
+  if is_stuck_by_rule(state, block, today) {
+    min(liters, block.drip.pulse_liters())
+  } else {
+    liters
+  }
 }
 
 spec fn thirst_by_rule(state: State, block: Block, today: Day) -> Thirst {
@@ -57,7 +61,7 @@ pub spec fn is_dead(state: State, block: Block, today: Day) -> Bool {
   }
 }
 
-pub spec fn is_waiting(state: State, block: Block, today: Day) -> Bool {
+pub spec fn is_waiting_by_rule(state: State, block: Block, today: Day) -> Bool {
   block.start <= today
     and not state.page(today).allowances.has(block.name)
     and not is_dead(state, block, today)
@@ -66,7 +70,7 @@ pub spec fn is_waiting(state: State, block: Block, today: Day) -> Bool {
 // The thirsts of those of `others` that are waiting, apart from this block.
 spec fn rivals(state: State, others: [Block], block: Block, today: Day) -> [Thirst] {
   others
-    .filter(other => other.name != block.name and is_waiting(state, other, today))
+    .filter(other => other.name != block.name and is_waiting_by_rule(state, other, today))
     .map(other => thirst_by_rule(state, other, today))
 }
 
@@ -114,7 +118,7 @@ proof fn keeps_rivals(before: State, after: State, others: [Block], block: Block
   require every other: Block {
     thirst_by_rule(after, other, today) == thirst_by_rule(before, other, today)
       and (other.name == block.name
-        or is_waiting(after, other, today) == is_waiting(before, other, today))
+        or is_waiting_by_rule(after, other, today) == is_waiting_by_rule(before, other, today))
   }
 
   claim identical(rivals(after, others, block, today), rivals(before, others, block, today))
@@ -149,10 +153,10 @@ pub fn find_allowance(edit state: State, orchard: Orchard, block: Block, today: 
     }
 
     prove state.are_latest_with_plans(recent, today, 3)
-    prove is_waiting(state, other, today) == is_waiting(old state, other, today)
+    prove is_waiting_by_rule(state, other, today) == is_waiting_by_rule(old state, other, today)
     proof valve.goes_by_other_days(old state, state, today)
     prove thirst_by_rule(state, other, today) == thirst_by_rule(old state, other, today)
-    if other.name != block.name and is_expected(state, other, today, recent) {
+    if other.name != block.name and is_waiting(state, other, today, recent) {
       waiting.push(thirst(edit state, other, today))
     }
   }
@@ -163,9 +167,9 @@ pub fn find_allowance(edit state: State, orchard: Orchard, block: Block, today: 
 
 // Whether a block's valve should still be waited for today. It can't have missed a day from before
 // its start, when it would have been refused.
-fn is_expected(state: State, block: Block, today: Day, recent: [Day]) -> Bool {
+fn is_waiting(state: State, block: Block, today: Day, recent: [Day]) -> Bool {
   claim if state.are_latest_with_plans(recent, today, 3) {
-    result == is_waiting(state, block, today)
+    result == is_waiting_by_rule(state, block, today)
   }
 
   has_missed_all = recent.size == missed_days_limit
@@ -198,9 +202,9 @@ pub fn deficit_today(edit state: State, block: Block, today: Day) -> Deficit {
   claim state.only_remembers_more_than(old state)
 
   morning = state.morning(block, today)
-  reported = state.reported(today, block.name)
+  total = state.total(today, block.name)
   Deficit {
-    room: max(balance.room(block, morning.soil, state.weather(today)) - reported, 0),
-    shortfall: max(state.gauge(block, today, morning).shortfall() - reported, 0),
+    room: max(balance.room(block, morning.soil, state.weather(today)) - total, 0),
+    shortfall: max(state.gauge(block, today, morning).shortfall() - total, 0),
   }
 }

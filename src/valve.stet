@@ -13,16 +13,16 @@ spec fn counts(state: State, block: Block, today: Day, day: Day) -> Bool {
   today - 14 <= day < today
     and block.start <= day
     and state.page(day).allowance(block.name) > 0
-    and state.is_final(day, block.name)
+    and state.is_final_by_rule(day, block.name)
 }
 
 // The day's total is under a tenth of its first plan.
 spec fn has_failed(state: State, block: Block, day: Day) -> Bool {
-  10 * state.metered(day, block.name) < state.page(day).allowance(block.name)
+  10 * state.total_by_rule(day, block.name) < state.page(day).allowance(block.name)
 }
 
 // At least three days count, and each of the latest three has failed.
-pub spec fn is_stuck(state: State, block: Block, today: Day) -> Bool {
+pub spec fn is_stuck_by_rule(state: State, block: Block, today: Day) -> Bool {
   opaque
 
   any first: Day, second: Day, third: Day {
@@ -41,7 +41,7 @@ pub proof fn goes_by_other_days(before: State, after: State, today: Day) {
   require after.differs_only_on(before, today)
 
   claim every block: Block {
-    is_stuck(after, block, today) == is_stuck(before, block, today)
+    is_stuck_by_rule(after, block, today) == is_stuck_by_rule(before, block, today)
   }
 
   prove every block: Block, day: Day {
@@ -52,8 +52,8 @@ pub proof fn goes_by_other_days(before: State, after: State, today: Day) {
 // ## Working it out
 
 // Nothing is remembered, so the answer can't depend on a restart or on how often a total was sent.
-pub fn has_stuck(state: State, block: Block, today: Day) -> Bool {
-  claim result == is_stuck(state, block, today)
+pub fn is_stuck(state: State, block: Block, today: Day) -> Bool {
+  claim result == is_stuck_by_rule(state, block, today)
 
   var failed_days = List<Day>()
   for day in reverse max(block.start, today - days_looked_at)..today {
@@ -78,5 +78,5 @@ pub fn has_stuck(state: State, block: Block, today: Day) -> Bool {
 
 // Cuts `liters` down to a trial if the valve is stuck, which is enough to show a repair.
 pub fn trusted_with(state: State, block: Block, today: Day, liters: Size) -> Size {
-  if has_stuck(state, block, today) { min(liters, block.drip.pulse_liters()) } else { liters }
+  if is_stuck(state, block, today) { min(liters, block.drip.pulse_liters()) } else { liters }
 }

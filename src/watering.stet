@@ -9,7 +9,7 @@ import ./thirst {
   deficit_today, find_allowance, held_back, keeps_need_and_held_back, need, shortfall_left,
 }
 import ./units { Day, Liters, Name }
-import ./valve { is_stuck }
+import ./valve { is_stuck_by_rule }
 
 // All that a valve has delivered on one day.
 pub data Delivery { day: Day, liters: Liters }
@@ -49,17 +49,17 @@ pub spec fn counts_once(
 ) -> Bool {
   every day: Day {
     if block.start <= day {
-      total = max(before.metered(day, block.name), highest(deliveries, block, day) else 0)
+      total = max(before.total_by_rule(day, block.name), highest(deliveries, block, day) else 0)
       gained = if highest(deliveries, block, day) is none {
-        before.watered(day, block.name)
+        before.irrigation_by_rule(day, block.name)
       } else {
         total
       }
 
-      after.metered(day, block.name) == total
-        and if day < today { after.watered(day, block.name) == gained }
-        and after.is_final(day, block.name)
-          == (before.is_final(day, block.name)
+      after.total_by_rule(day, block.name) == total
+        and if day < today { after.irrigation_by_rule(day, block.name) == gained }
+        and after.is_final_by_rule(day, block.name)
+          == (before.is_final_by_rule(day, block.name)
             or (day < today and highest(deliveries, block, day) is not none))
     }
   }
@@ -85,7 +85,7 @@ pub spec fn is_fair(
 
 // What a valve has reported delivering since it got today's allowance.
 pub spec fn spent(state: State, block: Block, today: Day) -> Int {
-  state.metered(today, block.name) - (state.page(today).head_starts.get(block.name) else 0)
+  state.total_by_rule(today, block.name) - (state.page(today).head_starts.get(block.name) else 0)
 }
 
 // The drier blocks would get no more if this block's allowance were given back.
@@ -126,7 +126,7 @@ pub spec fn keeps_to_itself(
 // stuck since it got its allowance, that's only the rest of a trial.
 pub spec fn owed(state: State, block: Block, today: Day) -> Size {
   allowance = state.page(today).allowance(block.name)
-  most = if is_stuck(state, block, today) {
+  most = if is_stuck_by_rule(state, block, today) {
     min(allowance, block.drip.pulse_liters())
   } else {
     allowance
@@ -158,8 +158,8 @@ pub fn ask(
   // **Totals** are counted once, and none is ever raised to more than 24 hours of the block's flow.
   claim if succeeds { counts_once(old state, state, block, today, deliveries) }
   claim every day: Day {
-    state.metered(day, block.name)
-      <= max((old state).metered(day, block.name), 24 * block.drip.ratings.flow)
+    state.total_by_rule(day, block.name)
+      <= max((old state).total_by_rule(day, block.name), 24 * block.drip.ratings.flow)
   }
 
   // **Driest first.** A new plan never leaves too little for the drier blocks that have yet to ask.
@@ -184,17 +184,17 @@ pub fn ask(
   // **Room and levels.** With what it has already delivered today, a valve never overfills its root
   // zone or passes today's fill level. It doesn't open unless its block is filling.
   claim if succeeds and old state.is_fresh() and result.liters > 0 {
-    state.page(today).metered(block.name) + result.liters <= state.room_on(block, today)
+    state.page(today).total(block.name) + result.liters <= state.room_on(block, today)
   }
 
   claim if succeeds and old state.is_fresh() and (result.liters > 0 or result.pulses > 0) {
     filling.is_filling(state, block, today)
-      and filling.fits(state, block, today, state.metered(today, block.name) + result.liters)
+      and filling.fits(state, block, today, state.total_by_rule(today, block.name) + result.liters)
   }
 
   // **A stuck valve** is told to open once at most, and takes no more than that from the ration.
-  claim if succeeds and is_stuck(state, block, today) { result.pulses <= 1 }
-  claim if succeeds and old state.is_fresh() and is_stuck(state, block, today) {
+  claim if succeeds and is_stuck_by_rule(state, block, today) { result.pulses <= 1 }
+  claim if succeeds and old state.is_fresh() and is_stuck_by_rule(state, block, today) {
     state.page(today).planned() <= (old state).page(today).planned() + block.drip.pulse_liters()
   }
 
@@ -222,7 +222,7 @@ pub fn ask(
   proof filling.shortfall_is_exact(state, block, today)
   page = state.page(today)
   most = valve.trusted_with(state, block, today, page.allowance(block.name))
-  unspent = page.head_start(block.name) + most - page.metered(block.name)
+  unspent = page.head_start(block.name) + most - page.total(block.name)
   block.drip.plan(min(max(unspent, 0), shortfall))
 }
 
@@ -273,15 +273,15 @@ fn record_deliveries(edit state: State, block: Block, today: Day, deliveries: [D
   claim succeeds == deliveries.all(delivery => delivery.day <= today)
   claim if succeeds { counts_once(old state, state, block, today, deliveries) }
   claim state.differs_only_in_meters(old state, block.name) and state.keeps_all_of(old state)
-  claim state.is_final(today, block.name) == (old state).is_final(today, block.name)
+  claim state.is_final_by_rule(today, block.name) == (old state).is_final_by_rule(today, block.name)
   claim if old state.is_fresh() { state.is_fresh() }
 
   // `counts_once` leaves out a refused request, and the days before the block's start. There too, a
   // total can only change to a possible one that was given.
   claim every day: Day {
     if fails or day < block.start {
-      total = state.metered(day, block.name)
-      total == (old state).metered(day, block.name) or any it in deliveries {
+      total = state.total_by_rule(day, block.name)
+      total == (old state).total_by_rule(day, block.name) or any it in deliveries {
         it.day == day and it.liters == total and is_possible(block, it.liters)
       }
     }
@@ -291,9 +291,10 @@ fn record_deliveries(edit state: State, block: Block, today: Day, deliveries: [D
     invariant state.differs_only_in_meters(old state, block.name)
     invariant every day: Day {
       told = if block.start <= day { highest(deliveries[..done], block, day) } else { none }
-      state.metered(day, block.name) == max((old state).metered(day, block.name), told else 0)
-        and state.is_final(day, block.name)
-          == ((old state).is_final(day, block.name) or (told is not none and day < today))
+      state.total_by_rule(day, block.name)
+          == max((old state).total_by_rule(day, block.name), told else 0)
+        and state.is_final_by_rule(day, block.name)
+          == ((old state).is_final_by_rule(day, block.name) or (told is not none and day < today))
     }
 
     if delivery.day > today { fail Refusal.future }

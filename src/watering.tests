@@ -93,7 +93,7 @@ fn Model.planned(self) -> Int {
   @promises.filter(promise => promise.day == @today).sum(promise => promise.liters)
 }
 
-fn Model.reported(self, valve: Valve, day: Int) -> Int {
+fn Model.total(self, valve: Valve, day: Int) -> Int {
   @reports.filter(it => it.valve == valve and it.day == day).map(it => it.liters).max() else 0
 }
 
@@ -101,8 +101,8 @@ fn Model.is_final(self, valve: Valve, day: Int) -> Bool {
   @reports.any(it => it.valve == valve and it.day == day and it.made_on > day)
 }
 
-fn Model.watered(self, valve: Valve, day: Int) -> Int {
-  max(@reported(valve, day), if @is_final(valve, day) { 0 } else { @expected(valve, day) })
+fn Model.irrigation(self, valve: Valve, day: Int) -> Int {
+  max(@total(valve, day), if @is_final(valve, day) { 0 } else { @expected(valve, day) })
 }
 
 fn Model.rain_liters(self, valve: Valve, day: Int) -> Int {
@@ -120,7 +120,7 @@ fn Model.morning_water(self, valve: Valve, until: Int) -> Int {
     usual = if day < 3 { 4 } else { 5 }
     demand = (@reading(day)?.evaporation else usual) * plot.area
       * if day == 0 { 500 } else { 1_000 }
-    layers[0] += (@rain_liters(valve, day) + @watered(valve, day)) * 1_000
+    layers[0] += (@rain_liters(valve, day) + @irrigation(valve, day)) * 1_000
     layers[1] += max(layers[0] - capacities[0], 0)
     for i in 0..2 {
       layers[i] = min(layers[i], capacities[i])
@@ -134,7 +134,7 @@ fn Model.morning_water(self, valve: Valve, until: Int) -> Int {
 
 fn Model.room(self, valve: Valve) -> Int {
   held = @morning_water(valve, @today).ceil_div(1_000) + @rain_liters(valve, @today)
-  max(@full_liters(valve) - held - @reported(valve, @today), 0)
+  max(@full_liters(valve) - held - @total(valve, @today), 0)
 }
 
 fn Model.dryness(self, valve: Valve) -> Int { 10_000 * @room(valve) / @full_liters(valve) }
@@ -163,7 +163,7 @@ fn Model.is_filling(self, valve: Valve, day: Int) -> Bool {
 
 fn Model.was_unfinished(self, valve: Valve, day: Int) -> Bool {
   if day < @plots[valve].first_day { return false }
-  reached = @water_with_rain(valve, day) + 1_000 * @watered(valve, day)
+  reached = @water_with_rain(valve, day) + 1_000 * @irrigation(valve, day)
   short = @level(valve, @levels(valve, day).fill) - reached
   short > 1_000 * @plots[valve].pulse_liters() and @is_filling(valve, day)
 }
@@ -171,7 +171,7 @@ fn Model.was_unfinished(self, valve: Valve, day: Int) -> Bool {
 fn Model.need(self, valve: Valve) -> Int {
   if not @is_filling(valve, @today) { return 0 }
   short = @level(valve, @levels(valve, @today).fill) - @water_with_rain(valve, @today)
-  max(short / 1_000 - @reported(valve, @today), 0)
+  max(short / 1_000 - @total(valve, @today), 0)
 }
 
 // Runs pulses until the liters or the hours are used up, and returns the liters that took.
@@ -204,7 +204,7 @@ fn Model.is_dead(self, valve: Valve) -> Bool {
 fn Model.is_stuck(self, valve: Valve) -> Bool {
   recent = @promises.filter(it => it.valve == valve and @today - 14 <= it.day < @today)
   counted = recent.filter(it => it.liters > 0 and @is_final(valve, it.day)).sorted_by(it => it.day)
-  counted.size >= 3 and counted.last_items(3).all(it => 10 * @reported(valve, it.day) < it.liters)
+  counted.size >= 3 and counted.last_items(3).all(it => 10 * @total(valve, it.day) < it.liters)
 }
 
 // Cuts liters down to a trial if the valve is stuck.
@@ -228,7 +228,7 @@ fn Model.share(self, asker: Valve) -> Int {
 }
 
 fn Model.ask(edit self, valve: Valve) -> Int {
-  so_far = @reported(valve, @today)
+  so_far = @total(valve, @today)
   if @promised(valve, @today) is none {
     @promises.push(Promise { valve, day: @today, liters: @share(valve), on_top_of: so_far })
   }
@@ -594,7 +594,7 @@ fn season(days: [FieldDay]) -> Ending {
   Ending {
     layers: morning(state, block, last_day),
     liters,
-    is_stuck: valve.has_stuck(state, block, last_day),
+    is_stuck: valve.is_stuck(state, block, last_day),
   }
 }
 
