@@ -1,29 +1,50 @@
 # How Long to Water
 
-A UDP server that gives drip irrigation valves their running times from a daily soil water balance.
+This is a UDP server that tells an orchard's drip irrigation valves how long to open.
 
-It keeps a diary of weather, deliveries and plans, and works each block's moisture out from that, so a late reading corrects the balance however old it is. When a valve wakes, it's given short pulses that refill its root zone, or keep it between two levels, as far as the day's ration allows. The driest blocks come first.
+Each valve waters one **block** of trees. It wakes once a day, reports what it has delivered, and asks for a **plan**, which is a run of short pulses that the soil can absorb. The plan refills the block's root zone, or keeps it between two levels. The orchard's **office** sends the weather and the day's **ration** of water. When the ration is short, the driest blocks come first.
+
+The server keeps a **diary** of weather, deliveries and plans, and works out from that how much water each block's soil holds. So a late reading corrects that **balance**, however old it is.
 
 ## Running it
+You need Stet, and for this example Python 3, OpenSSL and GNU `date`. Run these from the project's top. They start the server with an empty diary, on a small orchard whose two blocks began yesterday.
 
     stet build
     export WATER_KEY=$(openssl rand -hex 16)
-    tmp/main --listen 127.0.0.1:9000 --orchard example/orchard.json --data data &
+    today=$(date -u +%F) yesterday=$(date -u -d yesterday +%F)
+    sed "s/2027-01-01/$yesterday/" example/tour.json > tmp/tour.json
+    tmp/main --listen 127.0.0.1:9000 --orchard tmp/tour.json --data "$(mktemp -d)" &
+    send() { example/send.py 127.0.0.1:9000 "$@" | sed "s/$today/TODAY/; s/$yesterday/YESTERDAY/"; }
 
-Once it prints `ready`, example/send.py can play the office and the valves. These replies are from 8 January 2027. On another day, use that day's date for RATION and ASK.
+Once the server prints `ready`, `send` can play the office and the valves. It writes the dates in a reply as words, so these are the replies on any day.
 
-    $ example/send.py 127.0.0.1:9000 RATION 2027-01-08 1 5000
+    $ send STATUS north
+    BLOCK TODAY stage=evergreen water=85000 room=15000 layers=85 missing=1 first_missing=YESTERDAY
+    $ send RATION $today 1 30000
     OK
-    $ example/send.py 127.0.0.1:9000 ASK north 2027-01-08 2027-01-07=0
-    PLAN 2027-01-08 liters=2200 pulses=1 open=880 last=880 rest=1280
-    $ example/send.py 127.0.0.1:9000 ASK ridge 2027-01-08 2027-01-07=0
-    PLAN 2027-01-08 liters=2800 pulses=2 open=1440 last=240 rest=720
-    $ example/send.py 127.0.0.1:9000 WEATHER 2027-01-05 1 12.5 0.4
-    OK
-    $ example/send.py 127.0.0.1:9000 STATUS north
-    BLOCK 2027-01-08 stage=dormant water=201400 room=1600 layers=98,99,99 missing=6 first_missing=2027-01-01
+    $ send ASK north $today $yesterday=0
+    PLAN TODAY liters=5000 pulses=3 open=1800 last=1400 rest=300
+    $ send ASK ridge $today $yesterday=0
+    PLAN TODAY liters=25000 pulses=14 open=1800 last=1600 rest=300
 
-North asked first, but water was held back for ridge, which is drier.
+North has room for 15,000 liters and asked first, but 25,000 of the ration were held back for ridge, which is drier. Now yesterday's weather arrives late, with 10 mm of rain and 3 of evaporation. That corrects north's balance, so its valve is told less if it asks again.
+
+    $ send WEATHER $yesterday 1 10 3
+    OK
+    $ send STATUS north
+    BLOCK TODAY stage=evergreen water=97000 room=3000 layers=97 missing=0
+    $ send ASK north $today
+    PLAN TODAY liters=3000 pulses=2 open=1800 last=1200 rest=300
+
+`kill $!` stops the server. For a real orchard, write [an orchard file](#the-orchard-file), and keep the same key and the same data folder from one run to the next. The server exits with one of these codes:
+
+| Code | Meaning |
+|-|-|
+| 0 | It was told to stop, and stopped cleanly. |
+| 2 | An option, WATER_KEY or the orchard file is wrong. |
+| 3 | Another server is using the data folder. |
+| 4 | The diary is damaged. |
+| 1 | Something else failed. |
 
 ## The protocol
 A datagram is a tag, a space and a line, in at most 1,200 bytes. Any request is safe to send again, so repeat it until there's a reply.

@@ -13,7 +13,7 @@ const command_line = "--listen 127.0.0.1:8090 --orchard orchard.json --data data
 // ## Starting the server
 
 // The scene begins at 05:00 UTC on this date.
-fn with_file(key: Str, file: Str, date: Str, scene: fn()) {
+pub fn with_file(key: Str, file: Str, date: Str, scene: fn()) {
   key_setting = "WATER_KEY={key}"
   settings = command_line.words().list() + [key_setting[..]]
   scenarios.run(main.main, settings: settings, files: [("orchard.json", file)], () => {
