@@ -32,12 +32,9 @@
 - Dryness is the fraction of the root zone that's empty, from its room in whole liters after today's reported rain and deliveries, rounded down to a ten-thousandth.
 - What's held for a silent valve goes unused. It hasn't missed the days before its block's start, or those on which it was told 0.
 - A block's first day doesn't follow an unfinished one. A LEVELS that's dated before its start still holds once it has started.
-- Plans use the block's longest pulse. That lasts at most 30 minutes, and a rest at least 5. It's also no more than soaks in within the watering hours. Water that doesn't fit in those hours waits for another day.
 - A new usual ration applies from the first day that has no plans yet.
 
 ### Requests and the server
 - Liters are whole numbers, and millimeters have at most three decimals. A day may have up to 2,000 mm of rain and 50 of evaporation. Anything else is malformed.
 - Every datagram is signed, but one that's overheard can be sent again, to keep the server busy or to aim its replies at another address.
 - The server trusts its clock. If that was ahead and is put back, a valve is refused for as long as it lists a day that's now in the future, and water that was planned for such a day isn't counted until then.
-- Editing a block or its crop in the orchard file recalculates its whole past, including which days were unfinished. To change it only from now on, move its `start` too. Renaming it loses its deliveries and its LEVELS.
-- A day is saved as one page, which is written again whole whenever any of it changes.

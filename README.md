@@ -47,7 +47,7 @@ North has room for 15,000 liters and asked first, but 25,000 of the ration were 
 | 1 | Something else failed. |
 
 ## The protocol
-A datagram is a tag, a space and a line, in at most 1,200 bytes. Any request is safe to send again, so repeat it until there's a reply.
+A datagram is a tag, a space and a line, in at most 1,200 bytes. Any request is safe to send again, so repeat it until there's a reply. A RATION or LEVELS that's repeated once its day is over gets `ERR past`, though the one that was saved still holds.
 
 | Line | From | Reply |
 |-|-|-|
@@ -80,7 +80,9 @@ A refused request changes nothing, and gets `ERR` and one of these:
 **Tags** are HMAC-SHA-256 in hex. A request's is over its line, and a reply's is over the request's tag, a space and the reply's line. The office's key is WATER_KEY, which has to be valid UTF-8 of at least 16 bytes, or the server says why and exits with 2. A valve's key is the lower-case hex text of the office's tag for `valve BLOCK`, so a stolen valve can only speak for its own block. A wrong tag or an unknown command gets no reply. Nothing is encrypted.
 
 ## Sharing the ration
-At a block's first ASK of the day, the server goes through the drier blocks that it's still waiting for, driest first, and equals in the orchard file's order. It holds back for each just the liters that its plan would have, out of what's left by then. The block gets its plan from the rest. So water that's too little for one block's pulses goes to the next driest that can use it.
+The liters in a block's first plan of the day are its **allowance**, and they're all that's charged to the ration. So the orchard can still draw more than the ration, if a valve delivers water that wasn't planned, or runs a plan twice.
+
+At a block's first ASK of the day, the server goes through the drier blocks that it's still waiting for, driest first, and equals in the orchard file's order. It holds back for each just the liters that its plan would have, out of what's left by then. The block gets its plan from the rest. So water that's too little for one block's pulses goes to the next driest that can use it. The server gives up waiting for a valve that has missed the last three days on which others asked.
 
 Each block gets the same first plan in any order of waking, unless something new becomes known between the requests, such as a total, a reading or the return of a valve that had been given up on. **Between equally dry blocks the first to ask comes first, so there the order can matter,** both to them and to the wetter blocks that get what they leave.
 
@@ -109,7 +111,9 @@ To stop watering north for a week of picking:
 
 **Low levels stress a crop,** which can cost growth and fruit, and the server doesn't warn of it. In the balance, a layer that's under half full gives the crop less than it wants. Levels are for the whole root zone, so one layer can be that dry while the block is still above its begin level. Water fills the layers from the top, so a low fill level can leave the deepest one dry for weeks. Watch `layers` in STATUS. A pause lasts until another LEVELS ends it, however dry the block gets. The figures above are only an example, and haven't been tried on real trees.
 
-## Short pulses
+## Pulses
+A block's **longest pulse** is as much as its ground takes at once, but no more than half an hour, or than soaks in within its watering hours. Each pulse is followed by a rest that lets it soak in, of at least five minutes. Resting between two plans is up to the valve. Water that doesn't fit in the hours waits for another day.
+
 A drip line takes a minute or two to come up to pressure, so a block may give `min_pulse_seconds`. No PLAN opens its valve for less, including a trial and the reply to a valve that asks again. A plan is worked out in the block's longest pulses, from the least of the limits on it, and then if its last is too short:
 
 - **It's added to the pulse before,** even if that makes more than half an hour. The plan has one pulse fewer. On slow soil the rests grow, so that the longer pulse soaks in too.
@@ -134,6 +138,10 @@ The server only knows what it planned and what the valve reports, which has its 
 ## The orchard file
 [example/orchard.json](example/orchard.json) is a whole one. It's read at startup.
 
+**Editing a block or its crop rewrites its past,** since the balance is worked out again from the block's first day, and so is which days were unfinished. A larger `area_m2`, say, makes it look as if the trees had always used more, and the next plan makes up for that. To change a block only from now on, move its `start` too, and set `start_percent` to how full it is.
+
+**Renaming a block loses its deliveries and ends its pause,** or any other LEVELS, because the diary keeps those under the old name. They come back if the name does.
+
 | Field | Meaning |
 |-|-|
 | `utc_offset_minutes` | Where the orchard's midnight falls. It doesn't follow summer time. |
@@ -153,7 +161,16 @@ A plan has only as many of the block's longest pulses as fit in its hours, so **
 
 Each day, rain and irrigation fill the layers from the top, and what doesn't fit drains away. The crop then draws ET0 × coefficient × area from the layers by their roots, and gets less from any that's under half full.
 
-There may be 500 blocks of 16 layers. With that many, 27 years of balance and three of deliveries, the server took 70 MB, and a second to recalculate everything. It does that at the first ASK of a day, and at the first after new weather.
+## Size and speed
+There may be 500 blocks of 16 layers. The whole diary is kept in memory, and nothing is ever dropped from it. A day is saved as one page, which is written again whole whenever any of it changes. With 500 blocks and a delivery for each on every day, **memory grows by about 35 MB a year,** and the diary on disk by about 15 MB.
+
+| Years of deliveries | Memory | The day's first ASK |
+|-|-|-|
+| 3, in 27 years of balance | 70 MB | 1 s |
+| 10 | up to 360 MB | 0.9 s |
+| 27 | 940 MB, with 415 MB on disk | 3.1 s |
+
+The day's first ASK is slow because it recalculates every block. So does the next first ASK after each new reading. With 27 years of weather, that took 1.6 s, or 3.9 s with a stage for every day of the year, and 20 readings between 20 ASKs took 14 s.
 
 ## What's proved
 Apart from a block's start, the proofs begin with a request that has been parsed, an orchard that has been read and today's date. They end with the diary and the plan's numbers. They take Stet's store at its word, and are about requests that finish. Water in the soil means the calculated balance, and water delivered means what the valve has reported, leaving out any total that was ignored.
