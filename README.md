@@ -172,34 +172,50 @@ There may be 500 blocks of 16 layers. The whole diary is kept in memory, and not
 
 The day's first ASK is slow because it recalculates every block. So does the next first ASK after each new reading. With 27 years of weather, that took 1.6 s, or 3.9 s with a stage for every day of the year, and 20 readings between 20 ASKs took 14 s.
 
-## What's proved
-Apart from a block's start, the proofs begin with a request that has been parsed, an orchard that has been read and today's date. They end with the diary and the plan's numbers. They take Stet's store at its word, and are about requests that finish. Water in the soil means the calculated balance, and water delivered means what the valve has reported, leaving out any total that was ignored.
+## What's proved, and what's only tested
+`stet prove` checks the proofs, which hold for every input. `stet test --scripts` runs the tests, which try examples and random inputs.
 
-A block's **allowance** is the liters in its first plan of the day.
+| | Proved | Only tested |
+|-|-|-|
+| **Requests** | Each is accepted just when its rules allow, and changes only what's its own. | The protocol's text, which `ERR` a refusal gets, that a refusal changes nothing, and where midnight falls. |
+| **The ration** | A day's allowances never add up to more than its ration. | |
+| **Room and levels** | No plan overfills the root zone or passes the fill level, or waters a block that isn't filling. | |
+| **Sharing** | A block gets what it can use of what the drier ones wouldn't. | That a whole day's requests give the same plans in any order. |
+| **Pulses** | None is too short, or too much for the ground, and they fit in the hours. | |
+| **Stuck valves** | A valve is stuck just when the rule says so, and is then told one pulse at most. | |
+| **Deliveries** | Each is counted once, and an impossible total is never saved. | |
+| **The balance** | Each day's water adds up, and late weather gives the same balance. | Which layers gain and lose the water, and how much less a drier layer gives. |
+| **Saving** | `OK` or `PLAN` is sent only after the store has confirmed the change. | That this survives crashes and power failures. |
+| **Tags** | A line is acted on only after its tag has been checked. | That the check is right, that any key which the server starts with works, that a valve's key works for its own block alone, and that no key reaches a datagram, the log or the disk. |
+| **The orchard file** | No layer starts under its `start_percent`, or a whole milliliter or more over it. | The rest of the file, its units, and which files are refused. |
+| **STATUS** | | All that it shows. |
 
-- **Requests.** A WEATHER, RATION or LEVELS is accepted just when its date and revision allow. A RATION also has to cover what's been planned, and a LEVELS has to name a block in the orchard. Each is saved as you gave it, and changes nothing else. Repeating it changes nothing. An ASK is answered just when it's for today, names a block that has started and reports no future day. It changes no weather, no levels, no ration that's been set and nothing of another block's. Which `ERR` a refusal gets, and that it changes nothing, is only tested.
-- **Ration.** A day's allowances never add up to more than its ration, and nothing else is charged to it. A valve that asks again is told no more than its allowance, less what it has reported delivering since. So the orchard can still draw more than the ration, if a valve delivers water that wasn't planned, or runs a plan twice.
-- **Room.** A plan never has more water than the root zone has room for, after today's reported rain and deliveries.
-- **A plan's size.** A plan has all the water that its block's levels, its allowance and a stuck valve's trial permit. That's cut only to whole seconds, to as many of the block's longest pulses as fit in its hours, and by what's left out of a short last pulse. So a block never gets fewer liters because it needs more, or because more is left for it.
-- **Levels.** A day's levels are those of the block's latest LEVELS by date, or its stage's if that says `crop` or there's none. A block is filling just when the rule under "Levels" says so, in whatever order its weather, water and LEVELS arrived. One that isn't filling is told to deliver nothing. No plan takes a block above that day's fill level, counting today's reported rain and deliveries. With both levels at 100, a block needs all of its room.
-- **Driest first.** At a block's first ASK of the day, water is held back as "Sharing the ration" says, and the block is allowed what it needs of the rest, as far as its pulses can deliver that. The drier blocks that have yet to ask can then have just as much between them as before. Nothing is held for a valve that has missed the last three days on which others asked. If the waiting blocks all differ in dryness, the rule gives each the same share before and after another has taken its own. That a whole day's requests then give the same plans in any order is only tested.
-- **Stuck valves.** A valve is stuck just when the rule under "Stuck valves" says so, counting the totals in the request itself. Repeated totals and restarts make no difference. A reply to a stuck valve has one pulse at most, and no more than a pulse's whole liters is held back for it or charged to the ration. An allowance that it got before it was known to be stuck stays charged.
-- **Counted once.** When a valve mentions a past day since its block's start, the balance gains the highest total that has ever counted for that day, in place of the plan. Its other past days gain what they did before. A total that's over 24 hours of its flow is never saved, and doesn't count as a mention.
-- **Late weather.** A plan always starts from the balance that the whole diary gives. The same weather and the same water give a block the same balance, in whatever order they arrived. (A plan that was made before a reading came may have delivered different water.)
-- **The start.** No layer starts under its block's `start_percent`, or a whole milliliter or more over it.
-- **The balance.** Each day the soil gains that day's rain and irrigation, and loses only what didn't fit and what the crop used. The crop uses no more than ET0 × area × the coefficient of its stage on that date. It uses all of that, to within a milliliter a layer, if every layer is at least half full and holds its roots' share of it. Which layers gain and lose the water, and how much less a drier layer gives, is only tested.
-- **Pulses.** They deliver the plan's liters, or under a liter less, and fit in the watering hours. None is under the block's `min_pulse_seconds`, or more than the ground takes at once. Each rest is five minutes or more, and lets the pulse soak in. Resting between two plans is up to the valve. Drippers are refused at startup just when the ground can't take their shortest pulse.
-- **Short pulses.** When liters are turned into pulses, as many seconds of a short last one are added to the one before as the ground and the hours allow, and only the rest of them are left out. Only a pulse that was added to can be over half an hour. Nothing changes if the last pulse is long enough, as it always is with a `min_pulse_seconds` of 1.
-- **The diary.** No change, including one that's added to the code later, can lose a reading, a ration, a LEVELS, a reported total or an allowance, except that a higher revision replaces a lower one.
-- **Crashes.** `OK` or `PLAN` is sent only after the store has confirmed the change. That this survives crashes and power failures is only tested.
-- **Tags.** A line is acted on only after its tag has been checked, and there's no other way for a request to reach the diary. The compiler checks that only src/signing.stet exposes the key, and that the code which words a reply can't read the environment. It's only tested that the tag check is right, that any key which the server starts with works, that a valve's key works for its own block alone, and that no key reaches a datagram, the log or the disk.
+The tests also compare random seasons in random orchards with a plain model, and test/largest.py runs the largest orchard. Nothing has been compared with real soil.
 
-The rest is only tested: all that STATUS shows, the rest of the orchard file and its units, the protocol's text, and where midnight falls. Random seasons in random orchards are compared with a plain model, and test/largest.py runs the largest orchard. Nothing has been compared with real soil.
+### The proofs in full
+Apart from a block's starting water, the proofs begin with a request that has been parsed, an orchard that has been read and today's date. They end with the diary and the plan's numbers. They take Stet's store at its word, and are about requests that finish. Water in the soil means the calculated balance, and water delivered means what the valve has reported, leaving out any total that was ignored.
+
+- **Requests.** A WEATHER, RATION or LEVELS is accepted just when its date and revision allow. A RATION also has to cover what's been planned, and a LEVELS has to name a block in the orchard. Each is saved as you gave it, and changes nothing else. Repeating it changes nothing. An ASK is answered just when it's for today, names a block that has started and reports no future day. It changes no weather, no levels, no ration that's been set and nothing of another block's.
+- **The ration.** Nothing but allowances is charged to it. A valve that asks again is told no more than its allowance, less what it has reported delivering since.
+- **Room and levels.** The room and the fill level count today's reported rain and deliveries. A day's levels are those of the block's latest LEVELS by date, or its stage's if that says `crop` or there's none. A block is filling just when the rule under "Levels" says so, in whatever order its weather, water and LEVELS arrived. With both levels at 100, it needs all of its room.
+- **Sharing.** At a block's first ASK of the day, water is held back as "Sharing the ration" says, and the block is allowed what it needs of the rest, as far as its pulses can deliver that. The drier blocks that have yet to ask can then have just as much between them as before. If the waiting blocks all differ in dryness, the rule gives each the same share before and after another has taken its own.
+- **Pulses.** A plan has all the water that its block's levels, its allowance and a stuck valve's trial permit. That's cut only to whole seconds, to as many of the block's longest pulses as fit in its hours, and by what's left out of a short last pulse. So a block never gets fewer liters because it needs more, or because more is left for it. The pulses deliver the plan's liters, or under a liter less. Each rest is five minutes or more, and lets the pulse soak in.
+- **Short pulses.** As many seconds of a short last pulse are added to the one before as the ground and the hours allow, and only the rest of them are left out. Only a pulse that was added to can be over half an hour. Nothing changes if the last pulse is long enough, as it always is with a `min_pulse_seconds` of 1.
+- **Stuck valves.** The rule is the one under "Stuck valves". It goes by the diary alone, counting the totals in the request itself, so repeated totals and restarts make no difference. No more than a pulse's whole liters is held back for a stuck valve, or charged to the ration for it. An allowance that it got before it was known to be stuck stays charged.
+- **Deliveries.** When a valve mentions a past day since its block's start, the balance gains the highest total that has ever counted for that day, in place of the plan. Its other past days gain what they did before. A total that's over 24 hours of its flow doesn't count as a mention.
+- **The balance.** Each day the soil gains that day's rain and irrigation, and loses only what didn't fit and what the crop used. The crop uses no more than ET0 × area × the coefficient of its stage on that date. It uses all of that, to within a milliliter a layer, if every layer is at least half full and holds its roots' share of it.
+- **Late weather.** A plan always starts from the balance that the whole diary gives. The same weather and the same water give a block the same balance, in whatever order they arrived. A plan that was made before a reading came may have delivered different water, though.
+- **Saving.** No change, including one that's added to the code later, can lose a reading, a ration, a LEVELS, a reported total or an allowance, except that a higher revision replaces a lower one.
+- **Tags.** There's no way for a request to reach the diary but through the tag's check. The compiler also checks that only src/signing.stet exposes the key, and that the code which words a reply can't read the environment.
 
 ## Where things are in src/
-- **main**, **talk**, **signing** and **protocol** get a request in and its reply out.
-- **entries** says what each request does to the diary, and **status** answers the grower.
-- **watering** answers a valve. **thirst** and **ration** find its share, **valve** whether it's stuck, and **drip** its pulses.
-- **state** is the diary. A **page** is one day of it, and a **schedule** is one block's LEVELS.
+- **main**, **talk**, **signing** and **protocol** get a request in and its reply out. **refusal** lists the reasons for an `ERR`.
+- **entries** says what each request does to the diary, and **status** answers the office's STATUS.
+- **watering** answers a valve. **thirst** finds what each block needs and which are waiting, and **ration** shares the water out among them. **valve** tells whether a valve is stuck, and **drip** makes its pulses.
+- **state** reads and edits the diary, and its part **mornings** remembers how each block began the day. A **page** is one day of the diary, and a **schedule** is one block's LEVELS.
 - **balance** replays a block's days through its **soil**, **crop** and **levels**. **filling** states the rule for levels, and proves that the replay follows it.
-- **orchard_file** reads the **orchard**.
+- **orchard_file** reads the **orchard**, and **units** has the quantities and their ranges.
+- **lemmas/** has the proofs about ration and state that would get in the way of their code.
+- **scenes/** tests the whole server, with a file for each rule. **samples.tests** has the tests' orchards, and **watering.tests** has the plain model.
+
+A `spec fn` states a rule for the proofs, and never runs. One whose name ends in `_by_rule`, such as `is_stuck_by_rule`, says what the code of that name has to work out. The two are kept apart on purpose, so that one slip can't change both.
