@@ -103,7 +103,6 @@ pub proof fn filling_ignores_arrival_order(one: State, other: State, block: Bloc
   prove levels_on(one, block, today) == levels_on(other, block, today)
   if block.start < today {
     filling_ignores_arrival_order(one, other, block, today - 1)
-    soil_ignores_arrival_order(one, other, block, today - 1)
     prove levels_on(one, block, today - 1) == levels_on(other, block, today - 1)
   }
 }

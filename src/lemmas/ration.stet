@@ -62,9 +62,13 @@ proof fn keeps_usable(own: Thirst, left: Int, taken: Int) {
 
   claim own.usable(left - taken) == own.usable(left)
 
-  // The new limit is between the usable liters and the old limit, and both give those liters.
+  // The usable liters, as a limit, give just those liters.
   drip.is_cut_once(own.drip, min(own.liters, left))
+
+  // The new limit is no lower than that, so it gives no fewer.
   drip.more_is_never_less(own.drip, own.usable(left), min(own.liters, left - taken))
+
+  // It's no higher than the old limit, so it gives no more.
   drip.more_is_never_less(own.drip, min(own.liters, left - taken), min(own.liters, left))
 }
 
